@@ -1,0 +1,18 @@
+# Notes
+
+## Open questions
+- **Do copying and discarding obey any laws?** The spec calls them explicit boxes, and has equality
+  go by connections alone. So they obey none: copying a wire and discarding one copy isn't a plain
+  wire, crossing the two copies makes a different diagram, and each of them takes up a stage.
+- **Does a group of boxes count if no wire ties it to the diagram's inputs or outputs?** Here it
+  does, since its boxes may have effects. It's compared, staged and evaluated like any other.
+
+## Rules that must always hold
+1. Every wire has exactly one source and one destination. Both have the same type, and no box
+   depends on itself.
+2. Two diagrams are equal exactly when they make the same connections between the same boxes.
+3. Regrouping a composition, or crossing two wires twice, never changes equality.
+4. Joining mismatched types is refused at the first bad port, and a join that fits is never refused.
+5. Each box lands in the earliest stage that its inputs allow.
+6. Replacing a box gives the diagram that I'd have got by writing the replacement in its place.
+7. Evaluating runs each box once, on the values that its wires bring it.
