@@ -1,0 +1,69 @@
+// Chaining and stacking. Both add to the diagram on the left, so `flow = flow.then(step)` takes
+// time for the step alone.
+
+part of wiring
+
+// The first port at which two lists of types differ. A type is none if its list has no such port.
+pub data Mismatch<Type: Equal + Copy + Owned> { port: Size, given: Type?, wanted: Type? }
+
+Mismatch<Type: Shown> is Shown {
+  fn text(self) -> Text {
+    given = if @given is some(wire) { "{wire}" } else { "no wire" }
+    wanted = if @wanted is some(wire) { "{wire}" } else { "no wire" }
+    "port {@port} has {given} where {wanted} is wanted"
+  }
+}
+
+// Joins this diagram's outputs to the inputs of `next`. A Mismatch's `given` is the output's type,
+// and its `wanted` is the input's.
+pub fn Diagram.then(take self, next: Diagram<Label, Type>) -> Diagram<Label, Type>
+    fails Mismatch<Type> {
+  if first_mismatch(@outputs, next.inputs) is some(mismatch) { fail mismatch }
+
+  @sources = attach(edit @boxes, next, @sources)
+  @outputs = next.outputs
+  self
+}
+
+// Stacks `below` under this diagram, with no wire between them. Its ports come after this one's.
+pub fn Diagram.beside(take self, below: Diagram<Label, Type>) -> Diagram<Label, Type> {
+  feeds = input_sources(@inputs.size, below.inputs.size)
+  @sources += attach(edit @boxes, below, feeds)
+  @inputs += below.inputs
+  @outputs += below.outputs
+  self
+}
+
+fn first_mismatch<Type: Equal + Copy + Owned>(given: [Type], wanted: [Type]) -> Mismatch<Type>? {
+  for port in 0..max(given.size, wanted.size) {
+    if port >= given.size or port >= wanted.size or given[port] != wanted[port] {
+      return Mismatch { port, given: given.get(port), wanted: wanted.get(port) }
+    }
+  }
+
+  none
+}
+
+// Adds the boxes of `part` after `boxes`, with `feeds` wired to its inputs, and returns where its
+// outputs then start. Every way of combining diagrams goes through here.
+fn attach<Label: Equal + Copy + Owned, Type: Equal + Copy + Owned>(
+  edit boxes: List<PlacedBox<Label, Type>>,
+  part: Diagram<Label, Type>,
+  feeds: [Source],
+) -> List<Source> {
+  offset = boxes.size
+  for box in part.boxes {
+    sources = box.sources.map(source => attached(source, feeds, offset))
+    boxes.push(PlacedBox { ..box, sources })
+  }
+
+  part.sources.map(source => attached(source, feeds, offset))
+}
+
+// What a source of a part becomes when the part is attached after `offset` boxes.
+fn attached(source: Source, feeds: [Source], offset: Size) -> Source {
+  match source {
+    :input(port) => feeds[port]
+    :output(from) => :output(BoxPort { box: offset + from.box, port: from.port })
+  }
+}

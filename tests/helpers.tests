@@ -1,0 +1,14 @@
+import wiring { BoxPort, Diagram, Source }
+
+pub type Wire = number | text
+pub type Flow = Diagram<Text, Wire>
+
+// A box whose ports all carry numbers.
+pub fn op(label: Str, inputs: Size = 1, outputs: Size = 1) -> Flow {
+  Flow.box(label, numbers(inputs), numbers(outputs))
+}
+
+pub fn numbers(count: Size) -> List<Wire> { List.filled(count, Wire.number) }
+pub fn straight(count: Size = 1) -> Flow { Flow.wires(numbers(count)) }
+pub fn crossing() -> Flow { Flow.cross([:number], [:number]) }
+pub fn output(box: Size, port: Size = 0) -> Source { :output(BoxPort { box, port }) }
