@@ -1,5 +1,7 @@
+import random
 import wiring { Mismatch }
 import ./helpers { Flow, Wire, crossing, op, output, straight }
+import ./model
 
 test "a box has the ports that it was declared with" {
   show = Flow.box("show", [:number, :text], [:text])
@@ -51,4 +53,26 @@ test "a refused join leaves the caller's diagram as it was" {
 test "a mismatch says what's wrong" {
   mismatch = Mismatch<Wire> { port: 2, given: :text, wanted: none }
   expect "{mismatch}" == "port 2 has text where no wire is wanted"
+}
+
+test "a diagram makes the connections that its expression describes" (seed: u64) {
+  var rng = random.new(seed)
+  term = model.any_term(edit rng, 6)
+  expect model.agrees(model.build(term), term)
+}
+
+test "a join succeeds if every port fits, and otherwise names the first that doesn't" (
+  shared: List<Wire>,
+  given_rest: List<Wire>,
+  wanted_rest: List<Wire>,
+) {
+  given = shared + given_rest
+  wanted = shared + wanted_rest
+  _ = Flow.wires(given).then(Flow.wires(wanted)) catch e {
+    expect given[..e.port] == wanted[..e.port] and e.given != e.wanted
+    expect e.given == given.get(e.port) and e.wanted == wanted.get(e.port)
+    return
+  }
+
+  expect given == wanted
 }

@@ -1,0 +1,125 @@
+// A slow and plain model of a diagram. It keeps the expression that the user wrote, and finds the
+// connections by sending a named token down each wire. Only `build` calls the package.
+
+import random { Rng }
+import wiring { Kind, Source }
+import ./helpers { Flow, Wire }
+
+pub type Term =
+  | box(Box)
+  | wires(List<Wire>)
+  | cross(List<Wire>, List<Wire>)
+  | then(Term, Term)
+  | beside(Term, Term)
+
+pub data Box { kind: Kind<Text>, inputs: List<Wire>, outputs: List<Wire> }
+
+pub fn build(term: Term) -> Flow {
+  match term {
+    :box(box) => match box.kind {
+      :labeled(label) => Flow.box(label, box.inputs, box.outputs)
+      :duplicate => Flow.duplicate(box.inputs[0])
+      :discard => Flow.discard(box.inputs[0])
+    }
+    :wires(types) => Flow.wires(types)
+    :cross(top, bottom) => Flow.cross(top, bottom)
+    :then(first, next) => build(first).then(build(next)) catch e { panic("refused: {e}") }
+    :beside(above, below) => build(above).beside(build(below))
+  }
+}
+
+pub fn inputs_of(term: Term) -> List<Wire> {
+  match term {
+    :box(box) => box.inputs
+    :wires(types) => types
+    :cross(top, bottom) => top + bottom
+    :then(first, _) => inputs_of(first)
+    :beside(above, below) => inputs_of(above) + inputs_of(below)
+  }
+}
+
+pub fn outputs_of(term: Term) -> List<Wire> {
+  match term {
+    :box(box) => box.outputs
+    :wires(types) => types
+    :cross(top, bottom) => bottom + top
+    :then(_, next) => outputs_of(next)
+    :beside(above, below) => outputs_of(above) + outputs_of(below)
+  }
+}
+
+// Sends values through a term, and calls `run` at each box in the order that they're written.
+pub fn send<V: Copy + Owned>(term: Term, values: [V], run: fn(Box, [V]) -> List<V>) -> List<V> {
+  match term {
+    :box(box) => run(box, values)
+    :wires(_) => values
+    :cross(top, _) => values[top.size..] + values[..top.size]
+    :then(first, next) => send(next, send(first, values, run), run)
+    :beside(above, below) => {
+      split = inputs_of(above).size
+      send(above, values[..split], run) + send(below, values[split..], run)
+    }
+  }
+}
+
+// The boxes of a term, each with the tokens that reach it, and the tokens that reach its outputs.
+pub data Connections { boxes: List<(Box, List<Source>)>, outputs: List<Source> }
+
+pub fn connections(term: Term) -> Connections {
+  var boxes = List<(Box, List<Source>)>()
+  tokens = List.filled_by(inputs_of(term).size, port => Source.input(port))
+  outputs = send(term, tokens, (box, arrived) => {
+    boxes.push((box, arrived.list()))
+    List.filled_by(box.outputs.size, port => helpers.output(boxes.size - 1, port))
+  })
+
+  Connections { boxes, outputs }
+}
+
+// Whether a diagram has the term's ports, and its boxes and connections in the same order.
+pub fn agrees(flow: Flow, term: Term) -> Bool {
+  boxes = flow.boxes.map(placed => {
+    (Box { kind: placed.kind, inputs: placed.inputs, outputs: placed.outputs }, placed.sources)
+  })
+
+  flow.inputs == inputs_of(term)
+    and flow.outputs == outputs_of(term)
+    and Connections { boxes, outputs: flow.sources } == connections(term)
+}
+
+// Labels and types are few, so that boxes often look alike.
+pub fn random_types(edit rng: Rng) -> List<Wire> {
+  List.filled_by(rng.below(3), _ => if rng.below(4) == 0 { Wire.text } else { Wire.number })
+}
+
+pub fn random_label(edit rng: Rng) -> Kind<Text> {
+  :labeled(if rng.below(4) == 0 { "g" } else { "f" })
+}
+
+// A term that takes `inputs`, and has at most 2^depth boxes.
+pub fn random_term(edit rng: Rng, inputs: [Wire], depth: Size) -> Term {
+  split = rng.below(inputs.size + 1)
+  if depth > 0 and rng.below(8) > 0 {
+    if rng.below(2) == 0 {
+      above = random_term(edit rng, inputs[..split], depth - 1)
+      return :beside(above, random_term(edit rng, inputs[split..], depth - 1))
+    }
+
+    first = random_term(edit rng, inputs, depth - 1)
+    next = random_term(edit rng, outputs_of(first), depth - 1)
+    return :then(first, next)
+  }
+
+  match rng.below(6) {
+    0 => :wires(inputs)
+    1 => :cross(inputs[..split], inputs[split..])
+    2 if inputs.size == 1 => :box(Box { kind: :duplicate, inputs, outputs: inputs + inputs })
+    3 if inputs.size == 1 => :box(Box { kind: :discard, inputs, outputs: [] })
+    else => :box(Box { kind: random_label(edit rng), inputs, outputs: random_types(edit rng) })
+  }
+}
+
+pub fn any_term(edit rng: Rng, depth: Size) -> Term {
+  inputs = random_types(edit rng)
+  random_term(edit rng, inputs, depth)
+}
