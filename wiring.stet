@@ -5,7 +5,7 @@
 
 pub module
 
-part compose
+part compose, stages
 
 // Where a wire starts: at one of the diagram's inputs, or at an output port of one of its boxes.
 pub type Source = input(Size) | output(BoxPort)
