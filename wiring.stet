@@ -5,7 +5,7 @@
 
 pub module
 
-part compose, stages
+part compose, stages, evaluate
 
 // Where a wire starts: at one of the diagram's inputs, or at an output port of one of its boxes.
 pub type Source = input(Size) | output(BoxPort)
