@@ -5,7 +5,9 @@
 
 pub module
 
-part compose, stages, evaluate
+import ./search
+
+part compose, stages, evaluate, equality
 
 // Where a wire starts: at one of the diagram's inputs, or at an output port of one of its boxes.
 pub type Source = input(Size) | output(BoxPort)
@@ -24,14 +26,22 @@ pub data PlacedBox<Label: Equal + Copy + Owned, Type: Equal + Copy + Owned> {
   sources: List<Source>,
 }
 
-// `boxes` is in the order that they were assembled, so each comes after those that feed it.
-// `sources` says where the wire to each of the diagram's outputs starts.
 pub type Diagram<Label: Equal + Copy + Owned, Type: Equal + Copy + Owned> {
-  pub readonly inputs: List<Type>,
-  pub readonly outputs: List<Type>,
-  pub readonly boxes: List<PlacedBox<Label, Type>>,
-  pub readonly sources: List<Source>,
+  inputs: List<Type>,
+  outputs: List<Type>,
+  boxes: List<PlacedBox<Label, Type>>,
+  sources: List<Source>,
 }
+
+pub fn Diagram.inputs(self) -> [Type] { @inputs }
+pub fn Diagram.outputs(self) -> [Type] { @outputs }
+
+// The boxes in the order that they were assembled, so each comes after those that feed it. Equal
+// diagrams may have them in different orders.
+pub fn Diagram.boxes(self) -> [PlacedBox<Label, Type>] { @boxes }
+
+// Where the wire to each of the diagram's outputs starts.
+pub fn Diagram.sources(self) -> [Source] { @sources }
 
 // One box, whose ports are the diagram's own.
 pub fn Diagram.box(take label: Label, inputs: [Type], outputs: [Type]) -> Diagram<Label, Type> {

@@ -5,32 +5,32 @@ import ./model
 
 test "a box has the ports that it was declared with" {
   show = Flow.box("show", [:number, :text], [:text])
-  expect show.inputs == [:number, :text] and show.outputs == [:text]
-  expect show.boxes.size == 1 and show.boxes[0].kind == :labeled("show")
-  expect show.boxes[0].sources == [:input(0), :input(1)] and show.sources == [output(0)]
+  expect show.inputs() == [:number, :text] and show.outputs() == [:text]
+  expect show.boxes().size == 1 and show.boxes()[0].kind == :labeled("show")
+  expect show.boxes()[0].sources == [:input(0), :input(1)] and show.sources() == [output(0)]
 }
 
 test "copying and discarding are boxes" {
   flow = Flow.duplicate(:text).then(Flow.discard(:text).beside(Flow.wires([:text])))
-  expect flow.boxes.map(box => box.kind) == [:duplicate, :discard]
-  expect flow.boxes[1].sources == [output(0, 0)] and flow.sources == [output(0, 1)]
+  expect flow.boxes().map(box => box.kind) == [:duplicate, :discard]
+  expect flow.boxes()[1].sources == [output(0, 0)] and flow.sources() == [output(0, 1)]
 }
 
 test "a crossing swaps two bundles, and has no box" {
   flow = Flow.cross([:text], [:number, :number])
-  expect flow.inputs == [:text, :number, :number] and flow.outputs == [:number, :number, :text]
-  expect flow.boxes.is_empty() and flow.sources == [:input(1), :input(2), :input(0)]
+  expect flow.inputs() == [:text, :number, :number] and flow.outputs() == [:number, :number, :text]
+  expect flow.boxes().is_empty() and flow.sources() == [:input(1), :input(2), :input(0)]
 }
 
 test "stacking numbers the lower diagram's ports and boxes after the upper one's" {
   flow = op("f", 2, 1).beside(straight()).beside(op("g", 1, 2))
-  expect flow.boxes[1].sources == [:input(3)]
-  expect flow.sources == [output(0), :input(2), output(1, 0), output(1, 1)]
+  expect flow.boxes()[1].sources == [:input(3)]
+  expect flow.sources() == [output(0), :input(2), output(1, 0), output(1, 1)]
 }
 
 test "chaining follows wires through a crossing" {
   flow = op("f").beside(straight()).then(crossing()).then(op("g", 2, 1))
-  expect flow.boxes[1].sources == [:input(1), output(0)] and flow.sources == [output(1)]
+  expect flow.boxes()[1].sources == [:input(1), output(0)] and flow.sources() == [output(1)]
 }
 
 test "a join is refused at the first bad port" {
@@ -47,7 +47,7 @@ test "a port that only one side has is a bad port" {
 test "a refused join leaves the caller's diagram as it was" {
   var flow = op("f")
   flow = flow.then(op("g", 2, 1)) catch _ { flow }
-  expect flow.boxes.size == 1 and flow.sources == [output(0)]
+  expect flow.boxes().size == 1 and flow.sources() == [output(0)]
 }
 
 test "a mismatch says what's wrong" {

@@ -78,13 +78,13 @@ pub fn connections(term: Term) -> Connections {
 
 // Whether a diagram has the term's ports, and its boxes and connections in the same order.
 pub fn agrees(flow: Flow, term: Term) -> Bool {
-  boxes = flow.boxes.map(placed => {
+  boxes = flow.boxes().map(placed => {
     (Box { kind: placed.kind, inputs: placed.inputs, outputs: placed.outputs }, placed.sources)
   })
 
-  flow.inputs == inputs_of(term)
-    and flow.outputs == outputs_of(term)
-    and Connections { boxes, outputs: flow.sources } == connections(term)
+  flow.inputs() == inputs_of(term)
+    and flow.outputs() == outputs_of(term)
+    and Connections { boxes, outputs: flow.sources() } == connections(term)
 }
 
 // Labels and types are few, so that boxes often look alike.

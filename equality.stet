@@ -1,0 +1,70 @@
+// Comparing diagrams. search.stet proposes which box is which, and `is_matching` has the last word.
+
+part of wiring
+
+// Diagrams are equal if they make the same connections, whatever the order of their `boxes`.
+pub Diagram<Label, Type> is Equal {
+  fn equals(self, other: Self) -> Bool { @matching(other) is not none }
+}
+
+// For each of `boxes`, the position of the box that plays its part in `other`. This is none if the
+// diagrams aren't equal.
+pub fn Diagram.matching(self, other: Diagram<Label, Type>) -> List<Size>? {
+  if @inputs != other.inputs or @outputs != other.outputs { return none }
+  if @boxes.size != other.boxes.size { return none }
+
+  // Regrouping keeps the boxes in order, so it needs no search.
+  in_order = List.filled_by(@boxes.size, at => Size(at))
+  if @is_matching(other, in_order) { return in_order }
+
+  partners = try search.find_partners(self, other)
+  if not @is_matching(other, partners) { panic("the search pairs only boxes that match") }
+  partners
+}
+
+// Whether renumbering the boxes by `partners` gives the boxes and wires of `other`.
+fn Diagram.is_matching(self, other: Diagram<Label, Type>, partners: [Size]) -> Bool {
+  if partners.size != @boxes.size or not is_reordering(partners, other.boxes.size) { return false }
+
+  for at, box in @boxes {
+    partner = other.boxes[partners[at]]
+    if not box.is_like(partner) or not are_renumbered(box.sources, partner.sources, partners) {
+      return false
+    }
+  }
+
+  are_renumbered(@sources, other.sources, partners)
+}
+
+// Whether `positions` has each number below `count` exactly once.
+fn is_reordering(positions: [Size], count: Size) -> Bool {
+  if positions.size != count { return false }
+
+  var is_seen = List.filled(count, false)
+  for position in positions {
+    if position >= count or is_seen[position] { return false }
+    is_seen[position] = true
+  }
+
+  true
+}
+
+// Whether two boxes were declared in the same way, however they're wired.
+internal fn PlacedBox.is_like(self, other: PlacedBox<Label, Type>) -> Bool {
+  @kind == other.kind and @inputs == other.inputs and @outputs == other.outputs
+}
+
+fn are_renumbered(ours: [Source], theirs: [Source], partners: [Size]) -> Bool {
+  if ours.size != theirs.size { return false }
+
+  for port, source in ours {
+    renumbered: Source = match source {
+      :input(_) => source
+      :output(from) => :output(BoxPort { ..from, box: partners[from.box] })
+    }
+
+    if renumbered != theirs[port] { return false }
+  }
+
+  true
+}

@@ -1,0 +1,149 @@
+// Finds which box of one diagram is which box of another.
+//
+// A port has only one wire, so pairing two boxes decides the partners of all their neighbors, and
+// so of every box that's connected to them. The diagram's own ports act as one more box, the
+// border, whose partner is known. Only an island, a group with no path to the border, needs any
+// guessing.
+
+import ./wiring { Diagram, Source }
+
+// The far end of a wire. A node is a box or the border, and `slot` counts the node's arriving wires
+// and then its leaving ones.
+data Link { node: Size, slot: Size }
+
+// The links of every node, one node after another. The border comes after the boxes.
+type Graph { starts: List<Size>, links: List<Link> }
+
+type Pairing { ours: Graph, theirs: Graph, partners: List<Size?>, is_taken: List<Bool> }
+
+// The partner in `theirs` of each box in `ours`, or none if they can't all be paired.
+pub fn find_partners<Label: Equal + Copy + Owned, Type: Equal + Copy + Owned>(
+  ours: Diagram<Label, Type>,
+  theirs: Diagram<Label, Type>,
+) -> List<Size>? {
+  require ours.boxes().size == theirs.boxes().size
+  require ours.inputs().size == theirs.inputs().size
+    and ours.outputs().size == theirs.outputs().size
+
+  border = ours.boxes().size
+  var pairing = Pairing {
+    ours: graph_of(ours),
+    theirs: graph_of(theirs),
+    partners: List.filled(border + 1, none),
+    is_taken: List.filled(border + 1, false),
+  }
+
+  if not pairing.pair_group(border, border, (a, b) => ours.boxes()[a].is_like(theirs.boxes()[b])) {
+    return none
+  }
+
+  if not pairing.pair_islands((a, b) => ours.boxes()[a].is_like(theirs.boxes()[b])) { return none }
+  pairing.partners[..border].map(partner => partner else panic("every box has been paired"))
+}
+
+// An island can take the first partner that fits, since any others that fit are just like it.
+fn Pairing.pair_islands(edit self, are_alike: fn(Size, Size) -> Bool) -> Bool {
+  for root in 0..@partners.size {
+    if @partners[root] is not none { continue }
+
+    candidates = List.filled_by(@partners.size, node => Size(node))
+    if not candidates.any(
+      it => not @is_taken[it] and are_alike(root, it) and @pair_group(root, it, are_alike)
+    ) {
+      return false
+    }
+  }
+
+  true
+}
+
+// Pairs two nodes that are alike, and then all that's connected to them. If their groups differ, it
+// returns false and leaves the pairs as they were.
+fn Pairing.pair_group(
+  edit self,
+  root: Size,
+  candidate: Size,
+  are_alike: fn(Size, Size) -> Bool,
+) -> Bool {
+  var paired: List<(Size, Size)> = [(root, candidate)], done: Size = 0
+  @partners[root] = candidate
+  @is_taken[candidate] = true
+
+  while done < paired.size and @pair_neighbors(paired[done], edit paired, are_alike) { done += 1 }
+  if done == paired.size { return true }
+
+  for (node, partner) in paired {
+    @partners[node] = none
+    @is_taken[partner] = false
+  }
+
+  false
+}
+
+// Follows each wire of a pair of nodes, and adds the new pairs that it finds to `paired`.
+fn Pairing.pair_neighbors(
+  edit self,
+  pair: (Size, Size),
+  edit paired: List<(Size, Size)>,
+  are_alike: fn(Size, Size) -> Bool,
+) -> Bool {
+  their_links = @theirs.links_of(pair.1)
+  for slot, ours in @ours.links_of(pair.0) {
+    theirs = their_links[slot]
+    if ours.slot != theirs.slot { return false }
+
+    if @partners[ours.node] is some(partner) {
+      if partner != theirs.node { return false }
+    } else {
+      if @is_taken[theirs.node] or not are_alike(ours.node, theirs.node) { return false }
+      @partners[ours.node] = theirs.node
+      @is_taken[theirs.node] = true
+      paired.push((ours.node, theirs.node))
+    }
+  }
+
+  true
+}
+
+fn graph_of<Label: Equal + Copy + Owned, Type: Equal + Copy + Owned>(
+  diagram: Diagram<Label, Type>,
+) -> Graph {
+  var starts: List<Size> = [0], total: Size = 0
+  for box in diagram.boxes() {
+    total += box.inputs.size + box.outputs.size
+    starts.push(total)
+  }
+
+  total += diagram.outputs().size + diagram.inputs().size
+  starts.push(total)
+
+  // Each wire overwrites the links at both of its ends.
+  var graph = Graph { starts, links: List.filled(total, Link { node: 0, slot: 0 }) }
+  border = diagram.boxes().size
+  for node in 0..=border {
+    sources = if node == border { diagram.sources()[..] } else { diagram.boxes()[node].sources[..] }
+    for slot, source in sources { graph.connect(link_to(diagram, source), Link { node, slot }) }
+  }
+
+  graph
+}
+
+fn link_to<Label: Equal + Copy + Owned, Type: Equal + Copy + Owned>(
+  diagram: Diagram<Label, Type>,
+  source: Source,
+) -> Link {
+  match source {
+    :input(port) => Link { node: diagram.boxes().size, slot: diagram.outputs().size + port }
+    :output(from) => Link {
+      node: from.box,
+      slot: diagram.boxes()[from.box].inputs.size + from.port,
+    }
+  }
+}
+
+fn Graph.connect(edit self, a: Link, b: Link) {
+  @links[@starts[a.node] + a.slot] = b
+  @links[@starts[b.node] + b.slot] = a
+}
+
+fn Graph.links_of(self, node: Size) -> [Link] { @links[@starts[node]..@starts[node + 1]] }
