@@ -123,3 +123,77 @@ pub fn any_term(edit rng: Rng, depth: Size) -> Term {
   inputs = random_types(edit rng)
   random_term(edit rng, inputs, depth)
 }
+
+// Whether some renumbering of the boxes turns one term's connections into the other's.
+pub fn are_equal(a: Term, b: Term) -> Bool {
+  ours = connections(a)
+  theirs = connections(b)
+  inputs_of(a) == inputs_of(b)
+    and ours.boxes.size == theirs.boxes.size
+    and can_renumber(ours, theirs, [])
+}
+
+// Tries every way to go on from the new numbers that the first boxes have been given.
+fn can_renumber(ours: Connections, theirs: Connections, numbers: [Int]) -> Bool {
+  if numbers.size == ours.boxes.size { return renumbered(ours.outputs, numbers) == theirs.outputs }
+
+  (box, tokens) = ours.boxes[numbers.size]
+  wanted = (box, renumbered(tokens, numbers))
+  for number, other in theirs.boxes {
+    if not numbers.has(number)
+        and other == wanted
+        and can_renumber(ours, theirs, numbers + [number]) {
+      return true
+    }
+  }
+
+  false
+}
+
+fn renumbered(tokens: [Source], numbers: [Int]) -> List<Source> {
+  tokens.map(token => if token is :output(from) {
+    helpers.output(numbers[from.box], from.port)
+  } else {
+    token
+  })
+}
+
+// A term that makes the given connections, one box at a time in a random order. This is none if
+// they have a cycle.
+pub fn assemble(edit rng: Rng, inputs: [Wire], wanted: Connections) -> Term? {
+  var bench = Bench {
+    term: :wires(inputs),
+    open: List.filled_by(inputs.size, port => (Source.input(port), inputs[port])),
+  }
+
+  var left = List.filled_by(wanted.boxes.size, at => at)
+  while not left.is_empty() {
+    rng.shuffle(edit left)
+    ready = try left.find_where(at => wanted.boxes[at].1.all(token => bench.has(token)))
+    at = left.remove(ready)
+    (box, tokens) = wanted.boxes[at]
+    for token in tokens { bench.move_to_bottom(token) }
+    bench.open.truncate(bench.open.size - tokens.size)
+    bench.add_below(bench.open.size, :box(box))
+    for port, wire in box.outputs { bench.open.push((helpers.output(at, port), wire)) }
+  }
+
+  for token in wanted.outputs { bench.move_to_bottom(token) }
+  bench.term
+}
+
+// A term that's being assembled, with the token and the type at each of its outputs.
+type Bench { term: Term, open: List<(Source, Wire)> }
+
+fn Bench.has(self, token: Source) -> Bool { @open.any(it => it.0 == token) }
+
+// Adds a step that leaves the top `skipped` wires alone.
+fn Bench.add_below(edit self, skipped: Size, step: Term) {
+  @term = :then(@term, :beside(:wires(@open[..skipped].map(it => it.1)), step))
+}
+
+fn Bench.move_to_bottom(edit self, token: Source) {
+  at = @open.find_where(it => it.0 == token) else panic("the token is at an output")
+  @add_below(at, :cross([@open[at].1], @open[at + 1..].map(it => it.1)))
+  @open[at..].rotate_left(1)
+}
