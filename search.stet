@@ -5,6 +5,7 @@
 // border, whose partner is known. Only an island, a group with no path to the border, needs any
 // guessing.
 
+import splitmix
 import ./wiring { Diagram, Source }
 
 // The far end of a wire. A node is a box or the border, and `slot` counts the node's arriving wires
@@ -41,17 +42,34 @@ pub fn find_partners<Label: Equal + Copy + Owned, Type: Equal + Copy + Owned>(
   pairing.partners[..border].map(partner => partner else panic("every box has been paired"))
 }
 
-// An island can take the first partner that fits, since any others that fit are just like it.
+// An island can take the first partner that fits, since any others that fit are just like it. Each
+// is tried from its rarest box, and only against boxes with the same fingerprint.
 fn Pairing.pair_islands(edit self, are_alike: fn(Size, Size) -> Bool) -> Bool {
-  for root in 0..@partners.size {
+  var roots = List<Size>()
+  for node, partner in @partners {
+    if partner is none { roots.push(node) }
+  }
+
+  if roots.is_empty() { return true }
+
+  // Each list has its first box at the end, where it's tried first and is cheap to remove.
+  var candidates = Map<u64, List<Size>>()
+  for node, fingerprint in reverse @theirs.fingerprints() {
+    if not @is_taken[node] { candidates.get_or_insert(fingerprint, []).push(node) }
+  }
+
+  fingerprints = @ours.fingerprints()
+  roots.sort_by_int(root => candidates.get(fingerprints[root])?.size else 0)
+  for root in roots {
     if @partners[root] is not none { continue }
 
-    candidates = List.filled_by(@partners.size, node => Size(node))
-    if not candidates.any(
-      it => not @is_taken[it] and are_alike(root, it) and @pair_group(root, it, are_alike)
-    ) {
-      return false
-    }
+    edit similar = candidates.get(fingerprints[root]) else return false
+    while similar.last() is some(node) and @is_taken[node] { _ = similar.pop() }
+    found = similar.find_last_where(node => {
+      not @is_taken[node] and are_alike(root, node) and @pair_group(root, node, are_alike)
+    })
+
+    _ = similar.remove(found else return false)
   }
 
   true
@@ -147,3 +165,23 @@ fn Graph.connect(edit self, a: Link, b: Link) {
 }
 
 fn Graph.links_of(self, node: Size) -> [Link] { @links[@starts[node]..@starts[node + 1]] }
+
+// A hash of the wiring around each node, which doesn't depend on how the boxes are numbered:
+// however they're ordered, a box comes after the neighbors that feed it and before the rest. Labels
+// and types are left out, since they may have nothing but `==`.
+fn Graph.fingerprints(self) -> List<u64> {
+  border = @starts.size - 2
+  var hashes = List.filled(border + 1, u64(0))
+  for node in 0..border { hashes[node] = @hash_of_neighbors(node, hashes) }
+  for node in reverse 0..border { hashes[node] = @hash_of_neighbors(node, hashes) }
+  hashes
+}
+
+fn Graph.hash_of_neighbors(self, node: Size, hashes: [u64]) -> u64 {
+  var hash = hashes[node]
+  for link in @links_of(node) {
+    hash = splitmix.mix(splitmix.mix(hash +% u64(link.slot) +% 1) ^ hashes[link.node])
+  }
+
+  hash
+}

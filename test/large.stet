@@ -1,0 +1,76 @@
+// Puts large diagrams of awkward shapes through each call, and prints how long each shape took.
+
+import wiring { Diagram }
+
+type Flow = Diagram<Int, Text>
+
+const size = 50_000
+
+fn op(label: Int, inputs: Size, outputs: Size) -> Flow {
+  Flow.box(label, numbers(inputs), numbers(outputs))
+}
+
+fn numbers(count: Size) -> List<Text> { List.filled(count, "number") }
+fn straight(count: Size) -> Flow { Flow.wires(numbers(count)) }
+
+fn chain(length: Size) -> Flow {
+  var flow = straight(1)
+  for label in 0..length { flow = flow.then(op(label, 1, 1)) }
+  flow
+}
+
+fn stack<E>(count: Size, part: fn(Int) -> Flow fails E) -> Flow {
+  var flow = straight(0)
+  for at in 0..count { flow = flow.beside(part(at)) }
+  flow
+}
+
+fn long_chains() -> Bool {
+  long = chain(size)
+  upper_first = long.beside(long)
+  lower_first = straight(1).beside(long).then(long.beside(straight(1)))
+  upper_first == lower_first
+    and upper_first.stages().size == size
+    and lower_first.evaluate([0, 1], (_, values) => [values[0] + 1]) == [size, size + 1]
+}
+
+fn wide_stacks() -> Bool {
+  wide = stack(size, at => op(at, 1, 1))
+  half = numbers(size / 2)
+  swapped = stack(size, at => op((at + size / 2) % size, 1, 1))
+  Flow.cross(half, half).then(swapped).then(Flow.cross(half, half)) == wide
+    and swapped != wide
+    and wide.stages().size == 1
+}
+
+fn many_islands() -> Bool {
+  ours = stack(size, at => op(at, 0, 1).then(op(-1, 1, 0)))
+  theirs = stack(size, at => op(at, 0, 1)).then(stack(size, _ => op(-1, 1, 0)))
+  ours == theirs
+}
+
+// One island, in which a row of identical sources feeds a row of identical sinks, each of which is
+// shared between two neighbors. The sources are written starting from the one at `first`.
+fn fence(first: Size) -> Flow {
+  sources = stack(size, _ => op(0, 0, 2))
+  turn = Flow.cross(numbers(2 * (size - first)), numbers(2 * first))
+  sinks = op(1, 1, 0).beside(stack(size - 1, _ => op(2, 2, 0))).beside(op(1, 1, 0))
+  sources.then(turn).then(sinks)
+}
+
+fn one_large_island() -> Bool { fence(size / 2) == fence(0) }
+
+data WrongAnswer { shape: Text }
+
+fn timed<E>(shape: Str, is_right: fn() -> Bool fails E) {
+  start = Clock.monotonic()
+  if not is_right() { fail WrongAnswer { shape } }
+  Console.print("{shape}: {(Clock.monotonic() - start).ms()} ms")
+}
+
+fn main() {
+  timed("long chains", long_chains)
+  timed("wide stacks", wide_stacks)
+  timed("many islands", many_islands)
+  timed("one large island", one_large_island)
+}
