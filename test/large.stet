@@ -60,6 +60,11 @@ fn fence(first: Size) -> Flow {
 
 fn one_large_island() -> Bool { fence(size / 2) == fence(0) }
 
+fn many_replacements() -> Bool {
+  doubled = chain(size).replace_where(_ => true, chain(2))
+  doubled.stages().size == 2 * size and doubled.replace(0, straight(1)).boxes().size == 2 * size - 1
+}
+
 data WrongAnswer { shape: Text }
 
 fn timed<E>(shape: Str, is_right: fn() -> Bool fails E) {
@@ -73,4 +78,5 @@ fn main() {
   timed("wide stacks", wide_stacks)
   timed("many islands", many_islands)
   timed("one large island", one_large_island)
+  timed("many replacements", many_replacements)
 }

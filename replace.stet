@@ -1,0 +1,76 @@
+// Replacing a box by a whole diagram.
+
+part of wiring
+
+// The replacement doesn't have the ports of the box at position `box`. Inputs are compared first.
+// The Mismatch's `given` is the replacement's type, and its `wanted` is the box's.
+pub data Misfit<Type: Equal + Copy + Owned> { box: Size, side: Side, mismatch: Mismatch<Type> }
+
+pub type Side = input | output
+
+Misfit<Type: Shown> is Shown {
+  fn text(self) -> Text { "can't replace box {@box}: {@side} {@mismatch}" }
+}
+
+// Puts `part` in place of the box at position `at` of `boxes`, which has to exist.
+pub fn Diagram.replace(self, at: Size, part: Diagram<Label, Type>) -> Diagram<Label, Type>
+    fails Misfit<Type> {
+  require at < @boxes().size
+
+  @replace_chosen(List.filled_by(@boxes.size, other => other == at), part)
+}
+
+// Puts `part` in place of each box that passes the test. The boxes of `part` itself aren't tested.
+pub fn Diagram.replace_where(
+  self,
+  is_chosen: fn(PlacedBox<Label, Type>) -> Bool,
+  part: Diagram<Label, Type>,
+) -> Diagram<Label, Type> fails Misfit<Type> {
+  @replace_chosen(@boxes.map(is_chosen), part)
+}
+
+pub fn PlacedBox.has_label(self, label: Label) -> Bool { @kind is :labeled(own) and own == label }
+
+fn Diagram.replace_chosen(
+  self,
+  is_chosen: [Bool],
+  part: Diagram<Label, Type>,
+) -> Diagram<Label, Type> fails Misfit<Type> {
+  for at, box in @boxes {
+    if is_chosen[at] and part.misfit(at, box) is some(misfit) { fail misfit }
+  }
+
+  // For each old box, `made` says where the wires that left it now start.
+  var boxes = List<PlacedBox<Label, Type>>(), made = List<List<Source>>()
+  for at, box in @boxes {
+    feeds = box.sources.map(source => moved(source, made))
+    if is_chosen[at] {
+      made.push(attach(edit boxes, part, feeds))
+    } else {
+      made.push(attach(edit boxes, Diagram.single(box.kind, box.inputs, box.outputs), feeds))
+    }
+  }
+
+  Diagram {
+    inputs: @inputs,
+    outputs: @outputs,
+    boxes,
+    sources: @sources.map(source => moved(source, made)),
+  }
+}
+
+// Why this diagram can't stand in for a box, if it can't.
+fn Diagram.misfit(self, at: Size, box: PlacedBox<Label, Type>) -> Misfit<Type>? {
+  if first_mismatch(@inputs, box.inputs) is some(mismatch) {
+    return Misfit { box: at, side: :input, mismatch }
+  }
+
+  Misfit { box: at, side: :output, mismatch: try first_mismatch(@outputs, box.outputs) }
+}
+
+fn moved(source: Source, made: [List<Source>]) -> Source {
+  match source {
+    :input(_) => source
+    :output(from) => made[from.box][from.port]
+  }
+}
