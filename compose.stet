@@ -18,6 +18,9 @@ Mismatch<Type: Shown> is Shown {
 // and its `wanted` is the input's.
 pub fn Diagram.then(take self, next: Diagram<Label, Type>) -> Diagram<Label, Type>
     fails Mismatch<Type> {
+  claim fails == (old @outputs != next.inputs)
+  claim if fails mismatch { is_first_mismatch(mismatch, old @outputs, next.inputs) }
+
   if first_mismatch(@outputs, next.inputs) is some(mismatch) { fail mismatch }
 
   @sources = attach(edit @boxes, next, @sources)
@@ -35,6 +38,9 @@ pub fn Diagram.beside(take self, below: Diagram<Label, Type>) -> Diagram<Label, 
 }
 
 fn first_mismatch<Type: Equal + Copy + Owned>(given: [Type], wanted: [Type]) -> Mismatch<Type>? {
+  claim (result is none) == (given == wanted)
+  claim if result is some(mismatch) { is_first_mismatch(mismatch, given, wanted) }
+
   for port in 0..max(given.size, wanted.size) {
     if port >= given.size or port >= wanted.size or given[port] != wanted[port] {
       return Mismatch { port, given: given.get(port), wanted: wanted.get(port) }
@@ -66,4 +72,19 @@ fn attached(source: Source, feeds: [Source], offset: Size) -> Source {
     :input(port) => feeds[port]
     :output(from) => :output(BoxPort { box: offset + from.box, port: from.port })
   }
+}
+
+// The lists agree before the port and differ at it, and the Mismatch says what each has there.
+spec fn is_first_mismatch<Type: Equal + Copy + Owned>(
+  mismatch: Mismatch<Type>,
+  given: [Type],
+  wanted: [Type],
+) -> Bool {
+  port = mismatch.port
+  port <= given.size
+    and port <= wanted.size
+    and (every i in 0..port { given[i] == wanted[i] })
+    and mismatch.given != mismatch.wanted
+    and mismatch.given == given.get(port)
+    and mismatch.wanted == wanted.get(port)
 }
