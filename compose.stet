@@ -57,8 +57,13 @@ fn attach<Label: Equal + Copy + Owned, Type: Equal + Copy + Owned>(
   part: Diagram<Label, Type>,
   feeds: [Source],
 ) -> List<Source> {
+  claim is_attached(old boxes, part.boxes, feeds, boxes)
+  claim all_become(part.sources, feeds, old boxes.size, result)
+
   offset = boxes.size
-  for box in part.boxes {
+  for at, box in part.boxes {
+    invariant is_attached(old boxes, part.boxes[..at], feeds, boxes)
+
     sources = box.sources.map(source => attached(source, feeds, offset))
     boxes.push(PlacedBox { ..box, sources })
   }

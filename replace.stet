@@ -16,6 +16,7 @@ Misfit<Type: Shown> is Shown {
 pub fn Diagram.replace(self, at: Size, part: Diagram<Label, Type>) -> Diagram<Label, Type>
     fails Misfit<Type> {
   require at < @boxes().size
+  claim fails == not part.fits(@boxes()[at])
 
   @replace_chosen(List.filled_by(@boxes.size, other => other == at), part)
 }
@@ -36,14 +37,26 @@ fn Diagram.replace_chosen(
   is_chosen: [Bool],
   part: Diagram<Label, Type>,
 ) -> Diagram<Label, Type> fails Misfit<Type> {
+  proved require is_chosen.size == @boxes.size
+  claim fails == any at, box in @boxes { is_chosen[at] and not part.fits(box) }
+
   for at, box in @boxes {
+    invariant every done in 0..at { not is_chosen[done] or part.fits(@boxes[done]) }
+
     if is_chosen[at] and part.misfit(at, box) is some(misfit) { fail misfit }
   }
 
   // For each old box, `made` says where the wires that left it now start.
   var boxes = List<PlacedBox<Label, Type>>(), made = List<List<Source>>()
   for at, box in @boxes {
+    invariant are_fed(@inputs, boxes)
+    invariant made.size == at
+    invariant every done in 0..at {
+      are_sources_of(@inputs, boxes, boxes.size, made[done], @boxes[done].outputs)
+    }
+
     feeds = box.sources.map(source => moved(source, made))
+    prove are_sources_of(@inputs, boxes, boxes.size, feeds, box.inputs)
     if is_chosen[at] {
       made.push(attach(edit boxes, part, feeds))
     } else {
@@ -61,6 +74,8 @@ fn Diagram.replace_chosen(
 
 // Why this diagram can't stand in for a box, if it can't.
 fn Diagram.misfit(self, at: Size, box: PlacedBox<Label, Type>) -> Misfit<Type>? {
+  claim (result is none) == @fits(box)
+
   if first_mismatch(@inputs, box.inputs) is some(mismatch) {
     return Misfit { box: at, side: :input, mismatch }
   }
@@ -73,4 +88,8 @@ fn moved(source: Source, made: [List<Source>]) -> Source {
     :input(_) => source
     :output(from) => made[from.box][from.port]
   }
+}
+
+spec fn Diagram.fits(self, box: PlacedBox<Label, Type>) -> Bool {
+  @inputs == box.inputs and @outputs == box.outputs
 }

@@ -7,7 +7,7 @@ pub module
 
 import ./search
 
-part compose, stages, evaluate, equality, replace
+part compose, stages, evaluate, equality, replace, rules
 
 // Where a wire starts: at one of the diagram's inputs, or at an output port of one of its boxes.
 pub type Source = input(Size) | output(BoxPort)
@@ -32,6 +32,9 @@ pub type Diagram<Label: Equal + Copy + Owned, Type: Equal + Copy + Owned> {
   boxes: List<PlacedBox<Label, Type>>,
   sources: List<Source>,
 }
+  // Each destination has one source, which has its type and comes before it.
+  claim are_fed(@inputs, @boxes)
+  claim are_sources_of(@inputs, @boxes, @boxes.size, @sources, @outputs)
 
 pub fn Diagram.inputs(self) -> [Type] { @inputs }
 pub fn Diagram.outputs(self) -> [Type] { @outputs }

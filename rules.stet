@@ -1,0 +1,71 @@
+// The words in which the claims about a diagram's wires are written. None of this is compiled.
+
+part of wiring
+
+// The source is an input or an output of one of the first `before` boxes, and has the type `wire`.
+spec fn carries<Label: Equal + Copy + Owned, Type: Equal + Copy + Owned>(
+  inputs: [Type],
+  boxes: [PlacedBox<Label, Type>],
+  before: Int,
+  source: Source,
+  wire: Type,
+) -> Bool {
+  match source {
+    :input(port) => port < inputs.size and inputs[port] == wire
+    :output(from) => from.box < before
+      and from.box < boxes.size
+      and from.port < boxes[from.box].outputs.size
+      and boxes[from.box].outputs[from.port] == wire
+  }
+}
+
+// There's one source for each of `types`, which carries it.
+spec fn are_sources_of<Label: Equal + Copy + Owned, Type: Equal + Copy + Owned>(
+  inputs: [Type],
+  boxes: [PlacedBox<Label, Type>],
+  before: Int,
+  sources: [Source],
+  types: [Type],
+) -> Bool {
+  sources.size == types.size
+    and every port, source in sources { carries(inputs, boxes, before, source, types[port]) }
+}
+
+// Each box gets the types that it takes, from the inputs and the boxes before it.
+spec fn are_fed<Label: Equal + Copy + Owned, Type: Equal + Copy + Owned>(
+  inputs: [Type],
+  boxes: [PlacedBox<Label, Type>],
+) -> Bool {
+  every at, box in boxes { are_sources_of(inputs, boxes, at, box.sources, box.inputs) }
+}
+
+// `after` is what `source` becomes when its diagram is attached after `offset` boxes.
+spec fn becomes(source: Source, feeds: [Source], offset: Int, after: Source) -> Bool {
+  match source {
+    :input(port) => port < feeds.size and feeds[port] == after
+    :output(from) => after is :output(to) and to.box == offset + from.box and to.port == from.port
+  }
+}
+
+spec fn all_become(sources: [Source], feeds: [Source], offset: Int, after: [Source]) -> Bool {
+  after.size == sources.size
+    and every port, source in sources { becomes(source, feeds, offset, after[port]) }
+}
+
+// `after` is `before`, followed by the boxes of a part whose inputs are wired to `feeds`.
+spec fn is_attached<Label: Equal + Copy + Owned, Type: Equal + Copy + Owned>(
+  before: [PlacedBox<Label, Type>],
+  part: [PlacedBox<Label, Type>],
+  feeds: [Source],
+  after: [PlacedBox<Label, Type>],
+) -> Bool {
+  after.size == before.size + part.size
+    and (every at, box in before { identical(after[at], box) })
+    and every at in before.size..after.size {
+      box = part[at - before.size]
+      identical(after[at].kind, box.kind)
+        and identical(after[at].inputs, box.inputs)
+        and identical(after[at].outputs, box.outputs)
+        and all_become(box.sources, feeds, before.size, after[at].sources)
+    }
+}
