@@ -57,8 +57,18 @@ fn attach<Label: Equal + Copy + Owned, Type: Equal + Copy + Owned>(
   part: Diagram<Label, Type>,
   feeds: [Source],
 ) -> List<Source> {
+  proved require feeds.size == part.inputs.size
   claim is_attached(old boxes, part.boxes, feeds, boxes)
   claim all_become(part.sources, feeds, old boxes.size, result)
+
+  // Each feed and each new output gets one more destination, counting the result as destinations.
+  claim every source: Source {
+    wires_from(boxes, source) + result.count_of(source) - wires_from(old boxes, source)
+      == feeds.count_of(source)
+        + Int(is_source(0, boxes, source) and not is_source(0, old boxes, source))
+  } by {
+    attaching_keeps_wires(old boxes, part, feeds, boxes, result, source)
+  }
 
   offset = boxes.size
   for at, box in part.boxes {

@@ -48,14 +48,22 @@ fn Diagram.replace_chosen(
 
   // For each old box, `made` says where the wires that left it now start.
   var boxes = List<PlacedBox<Label, Type>>(), made = List<List<Source>>()
+  spec var fed = List<List<Source>>()
   for at, box in @boxes {
     invariant are_fed(@inputs, boxes)
-    invariant made.size == at
+    invariant made.size == at and fed.size == at
+    invariant every done in 0..at { all_move(@boxes[done].sources, made, fed[done]) }
+    invariant every source: Source {
+      wires_from(boxes, source) + count_in(made, source)
+        == Int(is_source(0, boxes, source)) + count_in(fed, source)
+    }
+
     invariant every done in 0..at {
       are_sources_of(@inputs, boxes, boxes.size, made[done], @boxes[done].outputs)
     }
 
     feeds = box.sources.map(source => moved(source, made))
+    spec fed += [feeds]
     prove are_sources_of(@inputs, boxes, boxes.size, feeds, box.inputs)
     if is_chosen[at] {
       made.push(attach(edit boxes, part, feeds))
@@ -64,12 +72,15 @@ fn Diagram.replace_chosen(
     }
   }
 
-  Diagram {
-    inputs: @inputs,
-    outputs: @outputs,
-    boxes,
-    sources: @sources.map(source => moved(source, made)),
+  sources = @sources.map(source => moved(source, made))
+  prove every source: Source {
+    wires_from(boxes, source) + sources.count_of(source)
+      == Int(is_source(@inputs.size, boxes, source))
+  } by {
+    moving_keeps_wires(self, made, fed, sources, source)
   }
+
+  Diagram { inputs: @inputs, outputs: @outputs, boxes, sources }
 }
 
 // Why this diagram can't stand in for a box, if it can't.

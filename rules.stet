@@ -39,6 +39,25 @@ spec fn are_fed<Label: Equal + Copy + Owned, Type: Equal + Copy + Owned>(
   every at, box in boxes { are_sources_of(inputs, boxes, at, box.sources, box.inputs) }
 }
 
+spec fn is_source<Label: Equal + Copy + Owned, Type: Equal + Copy + Owned>(
+  input_count: Int,
+  boxes: [PlacedBox<Label, Type>],
+  source: Source,
+) -> Bool {
+  match source {
+    :input(port) => port < input_count
+    :output(from) => from.box < boxes.size and from.port < boxes[from.box].outputs.size
+  }
+}
+
+// How many of the boxes' input ports are wired to a source.
+spec fn wires_from<Label: Equal + Copy + Owned, Type: Equal + Copy + Owned>(
+  boxes: [PlacedBox<Label, Type>],
+  source: Source,
+) -> Int {
+  boxes.sum(box => box.sources.count_of(source))
+}
+
 // `after` is what `source` becomes when its diagram is attached after `offset` boxes.
 spec fn becomes(source: Source, feeds: [Source], offset: Int, after: Source) -> Bool {
   match source {

@@ -7,7 +7,7 @@ pub module
 
 import ./search
 
-part compose, stages, evaluate, equality, replace, rules
+part compose, stages, evaluate, equality, replace, rules, lemmas
 
 // Where a wire starts: at one of the diagram's inputs, or at an output port of one of its boxes.
 pub type Source = input(Size) | output(BoxPort)
@@ -35,6 +35,11 @@ pub type Diagram<Label: Equal + Copy + Owned, Type: Equal + Copy + Owned> {
   // Each destination has one source, which has its type and comes before it.
   claim are_fed(@inputs, @boxes)
   claim are_sources_of(@inputs, @boxes, @boxes.size, @sources, @outputs)
+  // Each source has one destination.
+  claim every source: Source {
+    wires_from(@boxes, source) + @sources.count_of(source)
+      == Int(is_source(@inputs.size, @boxes, source))
+  }
 
 pub fn Diagram.inputs(self) -> [Type] { @inputs }
 pub fn Diagram.outputs(self) -> [Type] { @outputs }
@@ -80,9 +85,25 @@ fn Diagram.single(take kind: Kind<Label>, inputs: [Type], outputs: [Type]) -> Di
 }
 
 fn input_sources(first: Size, count: Size) -> List<Source> {
+  claim result.size == count
+  claim every at, source in result { source is :input(port) and port == first + at }
+  claim every source: Source {
+    result.count_of(source) == Int(source is :input(port) and first <= port < first + count)
+  }
+
   List.filled_by(count, port => Source.input(first + port))
 }
 
 fn output_sources(box: Size, count: Size) -> List<Source> {
+  claim result.size == count
+  claim every port, source in result {
+    source is :output(from) and from.box == box and from.port == port
+  }
+
+  claim every source: Source {
+    result.count_of(source)
+      == Int(source is :output(from) and from.box == box and from.port < count)
+  }
+
   List.filled_by(count, port => Source.output(BoxPort { box, port }))
 }
