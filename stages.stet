@@ -5,8 +5,13 @@ part of wiring
 // The positions of the boxes in each stage, in rising order. Each box is in the earliest stage that
 // its inputs allow, so one that no box feeds is in stage 0. Crossings aren't boxes, and take none.
 pub fn Diagram.stages(self) -> List<List<Size>> {
+  claim lists_by_stage(result, @box_stages())
+
   var stages = List<List<Size>>()
-  for at, stage in @box_stages() {
+  box_stages = @box_stages()
+  for at, stage in box_stages {
+    invariant lists_by_stage(stages, box_stages[..at])
+
     stages.grow_to(stage + 1, [])
     stages[stage].push(at)
   }
@@ -16,16 +21,63 @@ pub fn Diagram.stages(self) -> List<List<Size>> {
 
 // The stage of each of `boxes`.
 pub fn Diagram.box_stages(self) -> List<Size> {
+  claim is_schedule(@boxes, result)
+
+  // No schedule has any box earlier.
+  claim every other: List<Size> {
+    if is_schedule(@boxes, other) {
+      every at, stage in result { stage <= other[at] }
+    }
+  }
+
   var stages = List<Size>()
-  for box in @boxes { stages.push(earliest_stage(box.sources, stages)) }
+  for at, box in @boxes {
+    invariant is_schedule(@boxes[..at], stages)
+    invariant every other: List<Size> {
+      if is_schedule(@boxes, other) {
+        every done, stage in stages { stage <= other[done] }
+      }
+    }
+
+    stages.push(earliest_stage(box.sources, stages))
+  }
+
   stages
 }
 
 fn earliest_stage(sources: [Source], stages: [Size]) -> Size {
+  claim is_after(sources, stages, result)
+  claim result == 0 or any source in sources {
+    source is :output(from) and from.box < stages.size and result == stages[from.box] + 1
+  }
+
   var earliest: Size = 0
   for source in sources {
     if source is :output(from) { earliest = max(earliest, stages[from.box] + 1) }
   }
 
   earliest
+}
+
+// Each box is in a later stage than all the boxes that feed it.
+spec fn is_schedule<Label: Equal + Copy + Owned, Type: Equal + Copy + Owned>(
+  boxes: [PlacedBox<Label, Type>],
+  stages: [Size],
+) -> Bool {
+  stages.size == boxes.size and every at, box in boxes { is_after(box.sources, stages, stages[at]) }
+}
+
+spec fn is_after(sources: [Source], stages: [Size], stage: Int) -> Bool {
+  every source in sources {
+    if source is :output(from) { from.box < stages.size and stages[from.box] < stage }
+  }
+}
+
+// Each box is listed once, in its own stage, and nothing else is listed.
+spec fn lists_by_stage(lists: [List<Size>], stages: [Size]) -> Bool {
+  (every at, stage in stages { stage < lists.size and lists[stage].has(at) })
+    and every stage, list in lists {
+      (every at in list { at < stages.size and stages[at] == stage })
+        and every i in 1..list.size { list[i - 1] < list[i] }
+    }
 }
