@@ -10,6 +10,12 @@ pub Diagram<Label, Type> is Equal {
 // For each of `boxes`, the position of the box that plays its part in `other`. This is none if the
 // diagrams aren't equal.
 pub fn Diagram.matching(self, other: Diagram<Label, Type>) -> List<Size>? {
+  claim if result is some(partners) {
+    @inputs == other.inputs and @outputs == other.outputs and @renumbers_to(other, partners)
+  }
+
+  claim if @is_written_as(other) { result is not none }
+
   if @inputs != other.inputs or @outputs != other.outputs { return none }
   if @boxes.size != other.boxes.size { return none }
 
@@ -24,6 +30,8 @@ pub fn Diagram.matching(self, other: Diagram<Label, Type>) -> List<Size>? {
 
 // Whether renumbering the boxes by `partners` gives the boxes and wires of `other`.
 fn Diagram.is_matching(self, other: Diagram<Label, Type>, partners: [Size]) -> Bool {
+  claim result == @renumbers_to(other, partners)
+
   if partners.size != @boxes.size or not is_reordering(partners, other.boxes.size) { return false }
 
   for at, box in @boxes {
@@ -38,10 +46,21 @@ fn Diagram.is_matching(self, other: Diagram<Label, Type>, partners: [Size]) -> B
 
 // Whether `positions` has each number below `count` exactly once.
 fn is_reordering(positions: [Size], count: Size) -> Bool {
+  claim result == has_each_once(positions, count)
+
   if positions.size != count { return false }
 
   var is_seen = List.filled(count, false)
-  for position in positions {
+  for at, position in positions {
+    invariant is_seen.size == count
+    invariant every number in 0..count {
+      is_seen[number] == any done in 0..at { positions[done] == number }
+    }
+
+    invariant every j in 0..at {
+      positions[j] < count and every i in 0..j { positions[i] != positions[j] }
+    }
+
     if position >= count or is_seen[position] { return false }
     is_seen[position] = true
   }
@@ -55,6 +74,8 @@ internal fn PlacedBox.is_like(self, other: PlacedBox<Label, Type>) -> Bool {
 }
 
 fn are_renumbered(ours: [Source], theirs: [Source], partners: [Size]) -> Bool {
+  claim result == same_ends(ours, theirs, partners)
+
   if ours.size != theirs.size { return false }
 
   for port, source in ours {
@@ -67,4 +88,43 @@ fn are_renumbered(ours: [Source], theirs: [Source], partners: [Size]) -> Bool {
   }
 
   true
+}
+
+// Each box has a partner of its own in `other`, which is declared and wired as it is, and no box
+// there is left over. The outputs are wired in the same way too.
+spec fn Diagram.renumbers_to(self, other: Diagram<Label, Type>, partners: [Size]) -> Bool {
+  partners.size == @boxes.size
+    and has_each_once(partners, other.boxes.size)
+    and same_ends(@sources, other.sources, partners)
+    and every at, box in @boxes {
+      partner = other.boxes[partners[at]]
+      box.kind == partner.kind
+        and box.inputs == partner.inputs
+        and box.outputs == partner.outputs
+        and same_ends(box.sources, partner.sources, partners)
+    }
+}
+
+spec fn has_each_once(positions: [Size], count: Int) -> Bool {
+  positions.size == count and every j, position in positions {
+    position < count and every i in 0..j { positions[i] != position }
+  }
+}
+
+spec fn same_ends(ours: [Source], theirs: [Source], partners: [Size]) -> Bool {
+  ours.size == theirs.size and every port, source in ours {
+    match source {
+      :input(_) => theirs[port] == source
+      :output(from) =>
+        theirs[port] is :output(to) and partners.get(from.box) == to.box and from.port == to.port
+    }
+  }
+}
+
+// The diagrams have the same boxes and wires in the same order.
+spec fn Diagram.is_written_as(self, other: Diagram<Label, Type>) -> Bool {
+  @inputs == other.inputs
+    and @outputs == other.outputs
+    and @boxes == other.boxes
+    and @sources == other.sources
 }
