@@ -51,16 +51,7 @@ fn is_reordering(positions: [Size], count: Size) -> Bool {
   if positions.size != count { return false }
 
   var is_seen = List.filled(count, false)
-  for at, position in positions {
-    invariant is_seen.size == count
-    invariant every number in 0..count {
-      is_seen[number] == any done in 0..at { positions[done] == number }
-    }
-
-    invariant every j in 0..at {
-      positions[j] < count and every i in 0..j { positions[i] != positions[j] }
-    }
-
+  for position in positions {
     if position >= count or is_seen[position] { return false }
     is_seen[position] = true
   }

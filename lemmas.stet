@@ -52,8 +52,6 @@ proof fn renamed_boxes<Label: Equal + Copy + Owned, Type: Equal + Copy + Owned>(
       after[after.size - 1].sources,
       target,
     )
-  } else {
-    prove identical(after, before)
   }
 }
 
@@ -104,8 +102,6 @@ proof fn attaching_keeps_wires<Label: Equal + Copy + Owned, Type: Equal + Copy +
     origin = Source.output(BoxPort { box: to.box - before.size, port: to.port })
     prove count_becoming(all, feeds, before.size, target)
       == count_fed(all, feeds, target) + all.count_of(origin)
-  } else {
-    prove count_becoming(all, feeds, before.size, target) == count_fed(all, feeds, target)
   }
 }
 
@@ -215,8 +211,6 @@ proof fn made_once(sources: [Source], made: [List<Source>], target: Source) {
     box = made.size - 1
     made_once(sources, made[..box], target)
     made_once_by(sources, box, made[box], target)
-    prove count_made(sources, made, target)
-      == count_made(sources, made[..box], target) + count_made_by(sources, box, made[box], target)
   }
 }
 

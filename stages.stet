@@ -31,16 +31,7 @@ pub fn Diagram.box_stages(self) -> List<Size> {
   }
 
   var stages = List<Size>()
-  for at, box in @boxes {
-    invariant is_schedule(@boxes[..at], stages)
-    invariant every other: List<Size> {
-      if is_schedule(@boxes, other) {
-        every done, stage in stages { stage <= other[done] }
-      }
-    }
-
-    stages.push(earliest_stage(box.sources, stages))
-  }
+  for box in @boxes { stages.push(earliest_stage(box.sources, stages)) }
 
   stages
 }
