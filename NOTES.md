@@ -16,3 +16,14 @@
 5. Each box lands in the earliest stage that its inputs allow.
 6. Replacing a box gives the diagram that I'd have got by writing the replacement in its place.
 7. Evaluating runs each box once, on the values that its wires bring it.
+
+## Other rules
+- Ports are ordered, on a box and on a diagram, and boxes are the same only if their labels and all
+  their ports' types are.
+- If one side of a join has more ports than the other and the rest fit, the first spare port is the
+  bad one.
+- `replace` with a position that no box has is the caller's bug, and panics.
+- `replace_where` refuses the whole call at the first chosen box that doesn't fit, and returns an
+  equal diagram if no box is chosen.
+- Evaluation counts a box's values, but can't tell whether they have the wires' types. That's up to
+  the function that's passed in.
