@@ -31,6 +31,7 @@ proof fn renamed_list(
   claim after.count_of(target) == count_becoming(sources, feeds, offset, target)
 }
 
+// The wires that a source gains are those of the part's sources that become it.
 proof fn renamed_boxes<Label: Equal + Copy + Owned, Type: Equal + Copy + Owned>(
   before: [PlacedBox<Label, Type>],
   part: [PlacedBox<Label, Type>],
@@ -55,10 +56,12 @@ proof fn renamed_boxes<Label: Equal + Copy + Owned, Type: Equal + Copy + Owned>(
   }
 }
 
+// How many of `sources` are inputs that `target` feeds.
 spec fn count_fed(sources: [Source], feeds: [Source], target: Source) -> Int {
   sources.count(source => source is :input(port) and port < feeds.size and feeds[port] == target)
 }
 
+// If each input is used once, a source gains one wire for each input that it feeds.
 proof fn fed_once(sources: [Source], feeds: [Source], target: Source) {
   require feeds.size <= 1 << 48
   require every source: Source {
@@ -77,6 +80,7 @@ proof fn fed_once(sources: [Source], feeds: [Source], target: Source) {
   }
 }
 
+// `ends` is where the part's outputs start once it's attached.
 proof fn attaching_keeps_wires<Label: Equal + Copy + Owned, Type: Equal + Copy + Owned>(
   before: [PlacedBox<Label, Type>],
   part: Diagram<Label, Type>,
@@ -113,6 +117,7 @@ spec fn moves(source: Source, made: [List<Source>], after: Source) -> Bool {
   }
 }
 
+// `source` is an old box's output, whose wire now starts at `after`.
 spec fn is_made(source: Source, made: [List<Source>], after: Source) -> Bool {
   source is :output(from)
     and from.box < made.size
@@ -144,6 +149,7 @@ proof fn moved_list(sources: [Source], made: [List<Source>], after: [Source], ta
   }
 }
 
+// Counts the new sources in `fed` by the old sources that moved to them.
 proof fn moved_boxes<Label: Equal + Copy + Owned, Type: Equal + Copy + Owned>(
   boxes: [PlacedBox<Label, Type>],
   made: [List<Source>],
@@ -163,6 +169,7 @@ proof fn moved_boxes<Label: Equal + Copy + Owned, Type: Equal + Copy + Owned>(
   }
 }
 
+// The part of `count_made` that comes from one old box, whose outputs moved to `ends`.
 spec fn count_made_by(sources: [Source], box: Int, ends: [Source], target: Source) -> Int {
   sources.count(
     source => source is :output(from)
@@ -196,6 +203,7 @@ proof fn made_once_by(sources: [Source], box: Size, ends: [Source], target: Sour
   }
 }
 
+// If each old output is used once, a source gains one wire for each time that it's in `made`.
 proof fn made_once(sources: [Source], made: [List<Source>], target: Source) {
   require made.size <= 1 << 48, every ends in made { ends.size <= 1 << 48 }
   require every source: Source {

@@ -48,7 +48,7 @@ fn Diagram.replace_chosen(
 
   // For each old box, `made` says where the wires that left it now start.
   var boxes = List<PlacedBox<Label, Type>>(), made = List<List<Source>>()
-  spec var fed = List<List<Source>>()
+  spec var fed = List<List<Source>>()  // The same for the wires that reached it.
   for at, box in @boxes {
     invariant are_fed(@inputs, boxes)
     invariant made.size == at and fed.size == at
