@@ -1,10 +1,15 @@
-// Puts large diagrams of awkward shapes through each call, and prints how long each shape took.
+// Holds each call to README.md's promises of speed, on large diagrams of awkward shapes.
+//
+// Each shape takes well under a second. A call that became quadratic would take tens of billions of
+// steps, so a limit on CPU time tells the two apart, even on a slow or busy machine.
 
+import tasks
 import wiring { Diagram }
 
 type Flow = Diagram<Int, Text>
 
-const size = 50_000
+const size = 200_000
+const cpu_limit = 10s
 
 fn op(label: Int, inputs: Size, outputs: Size) -> Flow {
   Flow.box(label, numbers(inputs), numbers(outputs))
@@ -41,12 +46,40 @@ fn wide_stacks() -> Bool {
   Flow.cross(half, half).then(swapped).then(Flow.cross(half, half)) == wide
     and swapped != wide
     and wide.stages().size == 1
+    and wide.evaluate(List.filled(size, 0), (box, _) => [box.label])[size - 1] == size - 1
+}
+
+// The time for a box is in proportion to its ports too.
+fn wide_boxes() -> Bool {
+  turn = Flow.cross(numbers(1), numbers(size - 1))
+  flow = op(0, 0, size).then(turn).then(op(1, size, size))
+  flow == op(0, 0, size).then(op(2, size, size)).then(op(1, size, size)).replace(1, turn)
+    and flow.stages().size == 2
+    and flow.evaluate(List<Int>(), (_, _) => List.filled(size, 0)).size == size
 }
 
 fn many_islands() -> Bool {
   ours = stack(size, at => op(at, 0, 1).then(op(-1, 1, 0)))
   theirs = stack(size, at => op(at, 0, 1)).then(stack(size, _ => op(-1, 1, 0)))
   ours == theirs
+}
+
+// An island of two boxes, whose nine wires are in a different order for each number below 9!.
+fn braid(number: Int) -> Flow {
+  var flow = op(0, 0, 9), rest = number
+  for width in 2..=9 {
+    turn = Flow.cross(numbers(rest % width), numbers(width - rest % width))
+    flow = flow.then(turn.beside(straight(9 - width)))
+    rest /= width
+  }
+
+  flow.then(op(1, 9, 0))
+}
+
+// No two of these are wired alike, so their order mustn't matter.
+fn unlike_islands() -> Bool {
+  braids = List.filled_by(size / 4, braid)
+  stack(braids.size, at => braids[at]) == stack(braids.size, at => braids[braids.size - 1 - at])
 }
 
 // One island, in which a row of identical sources feeds a row of identical sinks, each of which is
@@ -66,17 +99,25 @@ fn many_replacements() -> Bool {
 }
 
 data WrongAnswer { shape: Text }
+data Stopped { shape: Text, reason: tasks.StopReason }
 
-fn timed<E>(shape: Str, is_right: fn() -> Bool fails E) {
+fn timed<E: Copy>(shape: Str, is_right: concurrent fn() -> Bool fails E) {
   start = Clock.monotonic()
-  if not is_right() { fail WrongAnswer { shape } }
+  limits = tasks.Limits { cpu: :total(cpu_limit) }
+  was_right = tasks.isolated(limits: limits, is_right) catch tasks.StopReport(report) {
+    fail Stopped { shape, reason: report.reason }
+  }
+
+  if not was_right { fail WrongAnswer { shape } }
   Console.print("{shape}: {(Clock.monotonic() - start).ms()} ms")
 }
 
 fn main() {
   timed("long chains", long_chains)
   timed("wide stacks", wide_stacks)
+  timed("wide boxes", wide_boxes)
   timed("many islands", many_islands)
+  timed("unlike islands", unlike_islands)
   timed("one large island", one_large_island)
   timed("many replacements", many_replacements)
 }
