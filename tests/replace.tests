@@ -1,4 +1,6 @@
 import random
+import sim
+import tasks
 import wiring { Misfit, Mismatch }
 import ./helpers { Flow, Wire, crossing, op, straight }
 import ./model { Box, Term }
@@ -38,6 +40,16 @@ test "a replacement is refused at the first bad port of the first box that it do
     box: 2,
     side: :input,
     mismatch: Mismatch { port: 1, given: :text, wanted: :number },
+  }
+}
+
+test "replacing a box that isn't there panics" {
+  sim.allow_panics(1)
+  flow = each(straight(), op("f"), op("f").then(op("g")))
+  at = flow.boxes().size + each(0, 1, 1000)
+  expect tasks.isolated(() => flow.replace(at, op("h"))) fails tasks.StopReport {
+    reason: :panic,
+    ..,
   }
 }
 
