@@ -83,6 +83,9 @@ fn Pairing.pair_group(
   candidate: Size,
   are_alike: fn(Size, Size) -> Bool,
 ) -> Bool {
+  // Backing out would free a node that another group holds.
+  require @partners[root] is none, not @is_taken[candidate]
+
   var paired: List<(Size, Size)> = [(root, candidate)], done: Size = 0
   @partners[root] = candidate
   @is_taken[candidate] = true

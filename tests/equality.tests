@@ -62,6 +62,13 @@ test "one long ring isn't two short ones" {
   expect ring(2).beside(ring(4)) == ring(4).beside(ring(2))
 }
 
+// The first ring takes boxes that are still listed as candidates, between some that aren't taken.
+test "a box that one island has taken isn't tried for another" {
+  twos = ring(2).beside(ring(2))
+  expect ring(2).beside(ring(3)).beside(ring(4)) == ring(4).beside(ring(2)).beside(ring(3))
+  expect twos.beside(ring(4)) != ring(4).beside(ring(2)).beside(ring(1)).beside(ring(1))
+}
+
 test "a label can be a diagram, and is compared as one" {
   plain = Diagram<Flow, Int>.box(straight(2), [], [])
   expect plain == Diagram<Flow, Int>.box(crossing().then(crossing()), [], [])
