@@ -6,11 +6,13 @@ part of wiring
 // its inputs allow, so one that no box feeds is in stage 0. Crossings aren't boxes, and take none.
 pub fn Diagram.stages(self) -> List<List<Size>> {
   claim lists_by_stage(result, @box_stages())
+  claim every stage in result { not stage.is_empty() }
 
   var stages = List<List<Size>>()
   box_stages = @box_stages()
   for at, stage in box_stages {
     invariant lists_by_stage(stages, box_stages[..at])
+    invariant every list in stages { not list.is_empty() }
 
     stages.grow_to(stage + 1, [])
     stages[stage].push(at)
@@ -28,6 +30,11 @@ pub fn Diagram.box_stages(self) -> List<Size> {
     if is_schedule(@boxes, other) {
       every at, stage in result { stage <= other[at] }
     }
+  }
+
+  // No stage is skipped.
+  claim every at, stage in result {
+    stage == 0 or any earlier in 0..at { result[earlier] == stage - 1 }
   }
 
   var stages = List<Size>()
