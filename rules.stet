@@ -88,3 +88,15 @@ spec fn is_attached<Label: Equal + Copy + Owned, Type: Equal + Copy + Owned>(
         and all_become(box.sources, feeds, before.size, after[at].sources)
     }
 }
+
+// The diagram is one box, with each port wired to the diagram's own port of the same number.
+spec fn Diagram.is_just(self, kind: Kind<Label>, inputs: [Type], outputs: [Type]) -> Bool {
+  @boxes is [box]
+    and identical(box.kind, kind)
+    and identical(box.inputs, inputs)
+    and identical(box.outputs, outputs)
+    and identical(@inputs, inputs)
+    and identical(@outputs, outputs)
+    and (every port, source in box.sources { source == :input(port) })
+    and every port, source in @sources { source == :output(BoxPort { box: 0, port }) }
+}

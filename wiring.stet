@@ -53,24 +53,42 @@ pub fn Diagram.sources(self) -> [Source] { @sources }
 
 // One box, whose ports are the diagram's own.
 pub fn Diagram.box(take label: Label, inputs: [Type], outputs: [Type]) -> Diagram<Label, Type> {
+  claim result.is_just(:labeled(label), inputs, outputs)
+
   Diagram.single(:labeled(label), inputs, outputs)
 }
 
 // The box that copies a wire's value to two wires.
 pub fn Diagram.duplicate(wire: Type) -> Diagram<Label, Type> {
+  claim result.is_just(:duplicate, [wire], [wire, wire])
+
   Diagram.single(:duplicate, [wire], [wire, wire])
 }
 
 // The box that ends a wire.
-pub fn Diagram.discard(wire: Type) -> Diagram<Label, Type> { Diagram.single(:discard, [wire], []) }
+pub fn Diagram.discard(wire: Type) -> Diagram<Label, Type> {
+  claim result.is_just(:discard, [wire], [])
+
+  Diagram.single(:discard, [wire], [])
+}
 
 // Wires that run straight through. With no types, this is the empty diagram.
 pub fn Diagram.wires(types: [Type]) -> Diagram<Label, Type> {
+  claim identical(result.inputs, types), identical(result.outputs, types), result.boxes.is_empty()
+  claim every port, source in result.sources { source == :input(port) }
+
   Diagram { inputs: types, outputs: types, boxes: [], sources: input_sources(0, types.size) }
 }
 
 // Crosses two bundles of wires, so that `top` goes in above `bottom` and comes out below it.
 pub fn Diagram.cross(top: [Type], bottom: [Type]) -> Diagram<Label, Type> {
+  claim identical(result.inputs, top + bottom), identical(result.outputs, bottom + top)
+  claim result.boxes.is_empty()
+  claim every port, source in result.sources {
+    source is :input(from)
+      and from == if port < bottom.size { top.size + port } else { port - bottom.size }
+  }
+
   Diagram {
     inputs: top + bottom,
     outputs: bottom + top,
