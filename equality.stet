@@ -4,7 +4,12 @@ part of wiring
 
 // Diagrams are equal if they make the same connections, whatever the order of their `boxes`.
 pub Diagram<Label, Type> is Equal {
-  fn equals(self, other: Self) -> Bool { @matching(other) is not none }
+  fn equals(self, other: Self) -> Bool {
+    claim if result { @connects_as(other) }
+    claim if @is_written_as(other) { result }
+
+    @matching(other) is not none
+  }
 }
 
 // For each of `boxes`, the position of the box that plays its part in `other`. This is none if the
@@ -79,6 +84,13 @@ fn are_renumbered(ours: [Source], theirs: [Source], partners: [Size]) -> Bool {
   }
 
   true
+}
+
+// The diagrams have the same ports, and make the same connections between the same boxes.
+spec fn Diagram.connects_as(self, other: Diagram<Label, Type>) -> Bool {
+  @inputs == other.inputs
+    and @outputs == other.outputs
+    and any partners: List<Size> { @renumbers_to(other, partners) }
 }
 
 // Each box has a partner of its own in `other`, which is declared and wired as it is, and no box
