@@ -17,6 +17,7 @@ pub fn Diagram.replace(self, at: Size, part: Diagram<Label, Type>) -> Diagram<La
     fails Misfit<Type> {
   require at < @boxes().size
   claim fails == not part.fits(@boxes()[at])
+  claim if fails misfit { misfit.box == at and part.is_misfit(misfit, @boxes()[at]) }
 
   @replace_chosen(List.filled_by(@boxes.size, other => other == at), part)
 }
@@ -27,6 +28,9 @@ pub fn Diagram.replace_where(
   is_chosen: fn(PlacedBox<Label, Type>) -> Bool,
   part: Diagram<Label, Type>,
 ) -> Diagram<Label, Type> fails Misfit<Type> {
+  claim fails == any box in @boxes { is_chosen(box) and not part.fits(box) }
+  claim if fails misfit { @is_first_misfit(misfit, @boxes.map(is_chosen), part) }
+
   @replace_chosen(@boxes.map(is_chosen), part)
 }
 
@@ -39,6 +43,7 @@ fn Diagram.replace_chosen(
 ) -> Diagram<Label, Type> fails Misfit<Type> {
   proved require is_chosen.size == @boxes.size
   claim fails == any at, box in @boxes { is_chosen[at] and not part.fits(box) }
+  claim if fails misfit { @is_first_misfit(misfit, is_chosen, part) }
 
   for at, box in @boxes {
     invariant every done in 0..at { not is_chosen[done] or part.fits(@boxes[done]) }
@@ -86,6 +91,7 @@ fn Diagram.replace_chosen(
 // Why this diagram can't stand in for a box, if it can't.
 fn Diagram.misfit(self, at: Size, box: PlacedBox<Label, Type>) -> Misfit<Type>? {
   claim (result is none) == @fits(box)
+  claim if result is some(misfit) { misfit.box == at and @is_misfit(misfit, box) }
 
   if first_mismatch(@inputs, box.inputs) is some(mismatch) {
     return Misfit { box: at, side: :input, mismatch }
@@ -103,4 +109,25 @@ fn moved(source: Source, made: [List<Source>]) -> Source {
 
 spec fn Diagram.fits(self, box: PlacedBox<Label, Type>) -> Bool {
   @inputs == box.inputs and @outputs == box.outputs
+}
+
+// The Misfit names the first port at which this diagram differs from the box, inputs first.
+spec fn Diagram.is_misfit(self, misfit: Misfit<Type>, box: PlacedBox<Label, Type>) -> Bool {
+  match misfit.side {
+    :input => is_first_mismatch(misfit.mismatch, @inputs, box.inputs)
+    :output => @inputs == box.inputs and is_first_mismatch(misfit.mismatch, @outputs, box.outputs)
+  }
+}
+
+// The Misfit is about the first chosen box that `part` doesn't fit.
+spec fn Diagram.is_first_misfit(
+  self,
+  misfit: Misfit<Type>,
+  is_chosen: [Bool],
+  part: Diagram<Label, Type>,
+) -> Bool {
+  misfit.box < @boxes.size
+    and is_chosen.get(misfit.box) == true
+    and part.is_misfit(misfit, @boxes[misfit.box])
+    and every at in 0..misfit.box { not is_chosen[at] or part.fits(@boxes[at]) }
 }
