@@ -245,3 +245,10 @@ proof fn moving_keeps_wires<Label: Equal + Copy + Owned, Type: Equal + Copy + Ow
   moved_list(diagram.sources, made, ends, target)
   made_once(all, made, target)
 }
+
+// `ends` says where the wires that left the old box at `at` now start.
+spec fn Substitution.reroutes_outputs(self, at: Size, ends: [Source]) -> Bool {
+  every port, end in ends {
+    port < 1 << 48 and @reroutes(:output(BoxPort { box: at, port }), end)
+  }
+}

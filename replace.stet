@@ -18,6 +18,9 @@ pub fn Diagram.replace(self, at: Size, part: Diagram<Label, Type>) -> Diagram<La
   require at < @boxes().size
   claim fails == not part.fits(@boxes()[at])
   claim if fails misfit { misfit.box == at and part.is_misfit(misfit, @boxes()[at]) }
+  claim if succeeds {
+    @is_replaced(range_list(0, @boxes.size).map(other => other == at), part, result)
+  }
 
   @replace_chosen(List.filled_by(@boxes.size, other => other == at), part)
 }
@@ -30,6 +33,7 @@ pub fn Diagram.replace_where(
 ) -> Diagram<Label, Type> fails Misfit<Type> {
   claim fails == any box in @boxes { is_chosen(box) and not part.fits(box) }
   claim if fails misfit { @is_first_misfit(misfit, @boxes.map(is_chosen), part) }
+  claim if succeeds { @is_replaced(@boxes.map(is_chosen), part, result) }
 
   @replace_chosen(@boxes.map(is_chosen), part)
 }
@@ -44,6 +48,7 @@ fn Diagram.replace_chosen(
   proved require is_chosen.size == @boxes.size
   claim fails == any at, box in @boxes { is_chosen[at] and not part.fits(box) }
   claim if fails misfit { @is_first_misfit(misfit, is_chosen, part) }
+  claim if succeeds { @is_replaced(is_chosen, part, result) }
 
   for at, box in @boxes {
     invariant every done in 0..at { not is_chosen[done] or part.fits(@boxes[done]) }
@@ -54,6 +59,7 @@ fn Diagram.replace_chosen(
   // For each old box, `made` says where the wires that left it now start.
   var boxes = List<PlacedBox<Label, Type>>(), made = List<List<Source>>()
   spec var fed = List<List<Source>>()  // The same for the wires that reached it.
+  spec change = Substitution { boxes: @boxes, is_chosen, part }
   for at, box in @boxes {
     invariant are_fed(@inputs, boxes)
     invariant made.size == at and fed.size == at
@@ -67,7 +73,12 @@ fn Diagram.replace_chosen(
       are_sources_of(@inputs, boxes, boxes.size, made[done], @boxes[done].outputs)
     }
 
+    invariant boxes.size == change.position(at)
+    invariant every done in 0..at { change.has_placed(done, boxes) }
+    invariant every done in 0..at { change.reroutes_outputs(done, made[done]) }
+
     feeds = box.sources.map(source => moved(source, made))
+    prove change.reroutes_all(box.sources, feeds)
     spec fed += [feeds]
     prove are_sources_of(@inputs, boxes, boxes.size, feeds, box.inputs)
     if is_chosen[at] {
