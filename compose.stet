@@ -20,15 +20,7 @@ pub fn Diagram.then(take self, next: Diagram<Label, Type>) -> Diagram<Label, Typ
     fails Mismatch<Type> {
   claim fails == (old @outputs != next.inputs)
   claim if fails mismatch { is_first_mismatch(mismatch, old @outputs, next.inputs) }
-
-  // The boxes of `next` follow this diagram's. A wire that left its input n now starts where the
-  // wire to this diagram's output n did, and no other wire changes.
-  claim if succeeds {
-    identical(result.inputs, old @inputs)
-      and identical(result.outputs, next.outputs)
-      and is_attached(old @boxes, next.boxes, old @sources, result.boxes)
-      and all_become(next.sources, old @sources, old @boxes.size, result.sources)
-  }
+  claim if succeeds { result.is_chain_of(old self, next) }
 
   if first_mismatch(@outputs, next.inputs) is some(mismatch) { fail mismatch }
 
@@ -39,14 +31,7 @@ pub fn Diagram.then(take self, next: Diagram<Label, Type>) -> Diagram<Label, Typ
 
 // Stacks `below` under this diagram, with no wire between them. Its ports come after this one's.
 pub fn Diagram.beside(take self, below: Diagram<Label, Type>) -> Diagram<Label, Type> {
-  claim identical(result.inputs, old @inputs + below.inputs)
-  claim identical(result.outputs, old @outputs + below.outputs)
-
-  // This diagram's wires don't change, and those of `below` only get new numbers.
-  spec new_inputs = input_sources(old @inputs.size, below.inputs.size)
-  claim is_attached(old @boxes, below.boxes, new_inputs, result.boxes)
-  claim (old @sources).is_prefix_of(result.sources)
-    and all_become(below.sources, new_inputs, old @boxes.size, result.sources[old @sources.size..])
+  claim result.is_stack_of(old self, below)
 
   feeds = input_sources(@inputs.size, below.inputs.size)
   @sources += attach(edit @boxes, below, feeds)

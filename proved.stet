@@ -1,6 +1,6 @@
 // Laws about several calls, each stated by a function that makes them. Users can't import this.
 
-import ./wiring { Diagram }
+import ./wiring { Diagram, Replaced }
 
 pub type Flow = Diagram<Text, Int>
 
@@ -71,3 +71,142 @@ pub fn straight_wires_change_nothing(a: Flow) -> Bool {
 
   Flow.wires(a.inputs()).then(a).then(Flow.wires(a.outputs())) == a
 }
+
+// Replacing a box gives the diagram that writing the replacement in its place would have. The laws
+// below say so for each way of building a diagram, and so cover every expression.
+
+pub fn replacing_a_lone_box(label: Text, part: Flow) -> Bool {
+  claim succeeds and result
+
+  box = Flow.box(label, part.inputs(), part.outputs())
+  are_the_same(box.replace(0, part), part) and are_the_same(replace_label(box, label, part), part)
+}
+
+pub fn replacing_a_lone_copy_or_discard(wire: Int, is_copy: Bool, part: Flow) -> Bool {
+  claim if succeeds { result }
+
+  box = if is_copy { Flow.duplicate(wire) } else { Flow.discard(wire) }
+  are_the_same(box.replace(0, part), part)
+}
+
+pub fn replacing_an_absent_label(a: Flow, label: Text, part: Flow) -> Bool {
+  require not a.boxes().any(box => box.has_label(label))
+  claim succeeds and result
+
+  replaced = replace_label(a, label, part)
+  proof {
+    a.none_replaced(labeled(label, a), part)
+    a.one_way_to_replace(labeled(label, a), part, replaced, a)
+  }
+
+  are_the_same(replaced, a)
+}
+
+pub fn replacing_in_a_chain(a: Flow, b: Flow, at: Size, part: Flow) -> Bool {
+  require a.outputs() == b.inputs(), at < a.boxes().size + b.boxes().size
+  claim if succeeds { result }
+
+  whole = a.then(b)
+  new_a = if at < a.boxes().size { a.replace(at, part) } else { a }
+  new_b = if at < a.boxes().size { b } else { b.replace(at - a.boxes().size, part) }
+  spec first = Replaced { before: a, is_chosen: only(at, a), after: new_a }
+  spec next = Replaced { before: b, is_chosen: only(at - a.boxes().size, b), after: new_b }
+  replaced = whole.replace(at, part)
+  rewritten = new_a.then(new_b)
+  proof {
+    if at < a.boxes().size {
+      b.none_replaced(next.is_chosen, part)
+    } else {
+      a.none_replaced(first.is_chosen, part)
+    }
+
+    both = Replaced { before: whole, is_chosen: only(at, whole), after: rewritten }
+    both.chain_replaced(first, next, part)
+    whole.one_way_to_replace(only(at, whole), part, replaced, rewritten)
+  }
+
+  are_the_same(replaced, rewritten)
+}
+
+pub fn replacing_a_label_in_a_chain(a: Flow, b: Flow, label: Text, part: Flow) -> Bool {
+  require a.outputs() == b.inputs()
+  claim if succeeds { result }
+
+  whole = a.then(b)
+  new_a = replace_label(a, label, part)
+  new_b = replace_label(b, label, part)
+  spec first = Replaced { before: a, is_chosen: labeled(label, a), after: new_a }
+  spec next = Replaced { before: b, is_chosen: labeled(label, b), after: new_b }
+  replaced = replace_label(whole, label, part)
+  rewritten = new_a.then(new_b)
+  proof {
+    both = Replaced { before: whole, is_chosen: labeled(label, whole), after: rewritten }
+    both.chain_replaced(first, next, part)
+    whole.one_way_to_replace(labeled(label, whole), part, replaced, rewritten)
+  }
+
+  are_the_same(replaced, rewritten)
+}
+
+pub fn replacing_in_a_stack(a: Flow, b: Flow, at: Size, part: Flow) -> Bool {
+  require at < a.boxes().size + b.boxes().size
+  claim if succeeds { result }
+
+  whole = a.beside(b)
+  new_a = if at < a.boxes().size { a.replace(at, part) } else { a }
+  new_b = if at < a.boxes().size { b } else { b.replace(at - a.boxes().size, part) }
+  spec first = Replaced { before: a, is_chosen: only(at, a), after: new_a }
+  spec next = Replaced { before: b, is_chosen: only(at - a.boxes().size, b), after: new_b }
+  replaced = whole.replace(at, part)
+  rewritten = new_a.beside(new_b)
+  proof {
+    if at < a.boxes().size {
+      b.none_replaced(next.is_chosen, part)
+    } else {
+      a.none_replaced(first.is_chosen, part)
+    }
+
+    both = Replaced { before: whole, is_chosen: only(at, whole), after: rewritten }
+    both.stack_replaced(first, next, part)
+    whole.one_way_to_replace(only(at, whole), part, replaced, rewritten)
+  }
+
+  are_the_same(replaced, rewritten)
+}
+
+pub fn replacing_a_label_in_a_stack(a: Flow, b: Flow, label: Text, part: Flow) -> Bool {
+  claim if succeeds { result }
+
+  whole = a.beside(b)
+  new_a = replace_label(a, label, part)
+  new_b = replace_label(b, label, part)
+  spec first = Replaced { before: a, is_chosen: labeled(label, a), after: new_a }
+  spec next = Replaced { before: b, is_chosen: labeled(label, b), after: new_b }
+  replaced = replace_label(whole, label, part)
+  rewritten = new_a.beside(new_b)
+  proof {
+    both = Replaced { before: whole, is_chosen: labeled(label, whole), after: rewritten }
+    both.stack_replaced(first, next, part)
+    whole.one_way_to_replace(labeled(label, whole), part, replaced, rewritten)
+  }
+
+  are_the_same(replaced, rewritten)
+}
+
+fn replace_label(flow: Flow, label: Text, part: Flow) -> Flow {
+  flow.replace_where(box => box.has_label(label), part)
+}
+
+// This asks more than `==` does, since the boxes have to be in the same order.
+fn are_the_same(a: Flow, b: Flow) -> Bool {
+  a.inputs() == b.inputs()
+    and a.outputs() == b.outputs()
+    and a.boxes() == b.boxes()
+    and a.sources() == b.sources()
+}
+
+spec fn only(at: Int, flow: Flow) -> [Bool] {
+  range_list(0, flow.boxes().size).map(other => other == at)
+}
+
+spec fn labeled(label: Text, flow: Flow) -> [Bool] { flow.boxes().map(box => box.has_label(label)) }

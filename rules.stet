@@ -100,3 +100,32 @@ spec fn Diagram.is_just(self, kind: Kind<Label>, inputs: [Type], outputs: [Type]
     and (every port, source in box.sources { source == :input(port) })
     and every port, source in @sources { source == :output(BoxPort { box: 0, port }) }
 }
+
+// The boxes of `next` follow those of `first`. A wire that left input n of `next` now starts where
+// the wire to output n of `first` did, and no other wire changes.
+spec fn Diagram.is_chain_of(self, first: Diagram<Label, Type>, next: Diagram<Label, Type>) -> Bool {
+  identical(@inputs, first.inputs)
+    and identical(@outputs, next.outputs)
+    and is_attached(first.boxes, next.boxes, first.sources, @boxes)
+    and all_become(next.sources, first.sources, first.boxes.size, @sources)
+}
+
+// The wires of `above` don't change, and those of `below` only get new numbers.
+spec fn Diagram.is_stack_of(
+  self,
+  above: Diagram<Label, Type>,
+  below: Diagram<Label, Type>,
+) -> Bool {
+  new_inputs = inputs_from(above.inputs.size, below.inputs.size)
+  identical(@inputs, above.inputs + below.inputs)
+    and identical(@outputs, above.outputs + below.outputs)
+    and is_attached(above.boxes, below.boxes, new_inputs, @boxes)
+    and above.sources.is_prefix_of(@sources)
+    and all_become(below.sources, new_inputs, above.boxes.size, @sources[above.sources.size..])
+}
+
+spec fn inputs_from(first: Int, count: Int) -> [Source] {
+  require first >= 0, count >= 0, first + count <= Size.largest()
+
+  range_list(0, count).map(port => Source.input(first + port))
+}

@@ -7,7 +7,7 @@ pub module
 
 import ./search
 
-part compose, stages, evaluate, equality, replace, rules, substitution, lemmas
+part compose, stages, evaluate, equality, replace, rules, substitution, lemmas, proofs/replacing
 
 // Where a wire starts: at one of the diagram's inputs, or at an output port of one of its boxes.
 pub type Source = input(Size) | output(BoxPort)
