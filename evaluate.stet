@@ -39,7 +39,7 @@ pub fn Diagram.evaluate<Label: Equal + Copy + Owned, Type: Equal + Copy + Owned,
     outputs: List.filled(@boxes.size, []),
   }
 
-  for at in @stages().flatten() {
+  for at in @running_order() {
     box = @boxes[at]
     var values = waiting.take_all(box.sources)
     match box.kind {

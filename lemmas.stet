@@ -252,3 +252,26 @@ spec fn Substitution.reroutes_outputs(self, at: Size, ends: [Source]) -> Bool {
     port < 1 << 48 and @reroutes(:output(BoxPort { box: at, port }), end)
   }
 }
+
+proof fn flattened_by_stage(lists: [List<Size>], stages: [Size], count: Int) {
+  spec order = lists[..count].flat_map(list => list)
+
+  require lists_by_stage(lists, stages), 0 <= count <= lists.size
+
+  claim is_by_stage(order, stages)
+  claim every at in order { stages[at] < count }
+  claim every at, stage in stages {
+    if stage < count { order.has(at) }
+  }
+
+  decreases count
+
+  if count > 0 {
+    flattened_by_stage(lists, stages, count - 1)
+    last = lists[count - 1]
+    prove order == lists[..count - 1].flat_map(list => list) + last
+    prove every j in 0..last.size {
+      every i in 0..j { last[i] < last[j] }
+    }
+  }
+}

@@ -21,6 +21,16 @@ pub fn Diagram.stages(self) -> List<List<Size>> {
   stages
 }
 
+// The boxes of each stage in turn.
+fn Diagram.running_order(self) -> List<Size> {
+  claim is_by_stage(result, @box_stages())
+  claim is_running_order(@boxes, result)
+
+  stages = @stages()
+  proof flattened_by_stage(stages, @box_stages(), stages.size)
+  stages.flatten()
+}
+
 // The stage of each of `boxes`.
 pub fn Diagram.box_stages(self) -> List<Size> {
   claim is_schedule(@boxes, result)
@@ -78,4 +88,25 @@ spec fn lists_by_stage(lists: [List<Size>], stages: [Size]) -> Bool {
       (every at in list { at < stages.size and stages[at] == stage })
         and every i in 1..list.size { list[i - 1] < list[i] }
     }
+}
+
+// Only boxes are listed, by their stages and then by their positions, so none is there twice.
+spec fn is_by_stage(order: [Size], stages: [Size]) -> Bool {
+  (every at in order { at < stages.size }) and every j, later in order {
+    every i in 0..j {
+      stages[order[i]] < stages[later] or (stages[order[i]] == stages[later] and order[i] < later)
+    }
+  }
+}
+
+// Each box is listed once, after those that feed it.
+spec fn is_running_order<Label: Equal + Copy + Owned, Type: Equal + Copy + Owned>(
+  boxes: [PlacedBox<Label, Type>],
+  order: [Size],
+) -> Bool {
+  (every at in 0..boxes.size { order.has(at) }) and every turn, at in order {
+    at < boxes.size and not order[..turn].has(at) and every source in boxes[at].sources {
+      if source is :output(from) { order[..turn].has(from.box) }
+    }
+  }
 }
