@@ -30,6 +30,24 @@ pub fn Diagram.evaluate<Label: Equal + Copy + Owned, Type: Equal + Copy + Owned,
   take inputs: List<Value>,
   run: fn(LabeledBox<Label, Type>, take List<Value>) -> List<Value> fails E,
 ) -> List<Value> fails WrongCount | E {
+  spec given = old inputs
+
+  // No box runs twice, or after a failure, and each gets the values that its wires bring it.
+  claim before run_box<Label, Type, Value>(at, box, values, _) {
+    run_box<Label, Type, Value>(at: at) never called
+      and run_box never failed
+      and at < @boxes.size
+      and identical(box, @boxes[at])
+      and bring<Label, Type, Value>(box.sources, given, values)
+  }
+
+  claim if succeeds {
+    every at in 0..@boxes.size { run_box<Label, Type, Value>(at: at) returned _ }
+  }
+
+  claim if succeeds { bring<Label, Type, Value>(@sources, given, result) }
+  claim fails == (given.size != @inputs.size or run_box failed _)
+
   if inputs.size != @inputs.size {
     fail WrongCount { box: none, given: inputs.size, wanted: @inputs.size }
   }
@@ -39,31 +57,113 @@ pub fn Diagram.evaluate<Label: Equal + Copy + Owned, Type: Equal + Copy + Owned,
     outputs: List.filled(@boxes.size, []),
   }
 
-  for at in @running_order() {
-    box = @boxes[at]
-    var values = waiting.take_all(box.sources)
-    match box.kind {
-      :labeled(label) => {
-        values = run(LabeledBox { label, inputs: box.inputs, outputs: box.outputs }, values)
-      }
-      :duplicate => values.push(values[0])
-      :discard => values.clear()
+  order = @running_order()
+  for turn, at in order {
+    invariant run_box never failed
+    invariant every box: Size {
+      run_box<Label, Type, Value>(at: box) called == order[..turn].has(box)
     }
 
-    if values.size != box.outputs.size {
-      fail WrongCount { box: at, given: values.size, wanted: box.outputs.size }
+    invariant every box in order[..turn] { run_box<Label, Type, Value>(at: box) returned _ }
+    invariant waiting.outputs.size == @boxes.size
+    invariant every source: Source {
+      if waiting.at(source) is some(value) { brings<Label, Type, Value>(source, given, value) }
     }
 
-    waiting.outputs[at] = filled_wires(values)
+    values = waiting.take_all(@boxes[at].sources)
+    waiting.outputs[at] = filled_wires(run_box(at, @boxes[at], values, run))
   }
 
   waiting.take_all(@sources)
 }
 
+fn run_box<Label: Equal + Copy + Owned, Type: Equal + Copy + Owned, Value: Copy + Owned, E>(
+  at: Size,
+  box: PlacedBox<Label, Type>,
+  take values: List<Value>,
+  run: fn(LabeledBox<Label, Type>, take List<Value>) -> List<Value> fails E,
+) -> List<Value> fails WrongCount | E {
+  claim if succeeds { result.size == box.outputs.size }
+  claim if succeeds and box.kind is :duplicate { identical(result, old values + [(old values)[0]]) }
+  claim if succeeds and box.kind is :discard { result.is_empty() }
+  claim if box.kind is :labeled(label) {
+    if run(
+      LabeledBox { label, inputs: box.inputs, outputs: box.outputs },
+      old values,
+    ) returns made {
+      if made.size == box.outputs.size {
+        succeeds and identical(result, made)
+      } else {
+        fails WrongCount(wrong)
+          and wrong.box == at
+          and wrong.given == made.size
+          and wrong.wanted == box.outputs.size
+      }
+    }
+  }
+
+  match box.kind {
+    :labeled(label) => {
+      values = run(LabeledBox { label, inputs: box.inputs, outputs: box.outputs }, values)
+    }
+    :duplicate => values.push(values[0])
+    :discard => values.clear()
+  }
+
+  if values.size != box.outputs.size {
+    fail WrongCount { box: at, given: values.size, wanted: box.outputs.size }
+  }
+
+  values
+}
+
+// The value was put in at that input, or has come out of that port of a box.
+spec fn brings<Label: Equal + Copy + Owned, Type: Equal + Copy + Owned, Value: Copy + Owned>(
+  source: Source,
+  given: [Value],
+  value: Value,
+) -> Bool {
+  match source {
+    :input(port) => port < given.size and identical(given[port], value)
+    :output(from) => any run_box<Label, Type, Value>(at, _, _, _) returned made {
+      at == from.box and from.port < made.size and identical(made[from.port], value)
+    }
+  }
+}
+
+spec fn bring<Label: Equal + Copy + Owned, Type: Equal + Copy + Owned, Value: Copy + Owned>(
+  sources: [Source],
+  given: [Value],
+  values: [Value],
+) -> Bool {
+  values.size == sources.size
+    and every port, source in sources { brings<Label, Type, Value>(source, given, values[port]) }
+}
+
 // The value at each source, from when it's made until its one destination takes it.
 type Waiting<Value: Owned> { inputs: List<Value?>, outputs: List<List<Value?>> }
 
+spec fn Waiting.at(self, source: Source) -> Value? {
+  match source {
+    :input(port) => if port < @inputs.size { @inputs[port] } else { none }
+    :output(from) => if from.box < @outputs.size and from.port < @outputs[from.box].size {
+      @outputs[from.box][from.port]
+    } else {
+      none
+    }
+  }
+}
+
 fn Waiting.take_all(edit self, sources: [Source]) -> List<Value> {
+  claim result.size == sources.size, @outputs.size == old @outputs.size
+  claim every port, source in sources {
+    (old self).at(source) is some(value) and identical(value, result[port])
+  }
+
+  claim every source: Source {
+    identical(@at(source), if sources.has(source) { none } else { (old self).at(source) })
+  }
+
   sources.map(source => {
     value = match source {
       :input(port) => @inputs[port].take()
@@ -75,6 +175,9 @@ fn Waiting.take_all(edit self, sources: [Source]) -> List<Value> {
 }
 
 fn filled_wires<Value: Owned>(take values: List<Value>) -> List<Value?> {
+  claim result.size == values.size
+  claim every port, value in values { identical(result[port], some(value)) }
+
   var wires = List<Value?>()
   for value in take values { wires.push(some(value)) }
   wires
