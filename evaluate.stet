@@ -58,6 +58,7 @@ pub fn Diagram.evaluate<Label: Equal + Copy + Owned, Type: Equal + Copy + Owned,
   }
 
   order = @running_order()
+  proof @has_no_shared_sources()
   for turn, at in order {
     invariant run_box never failed
     invariant every box: Size {
@@ -70,8 +71,15 @@ pub fn Diagram.evaluate<Label: Equal + Copy + Owned, Type: Equal + Copy + Owned,
       if waiting.at(source) is some(value) { brings<Label, Type, Value>(source, given, value) }
     }
 
+    invariant @has_waiting(order[..turn], waiting)
+
     values = waiting.take_all(@boxes[at].sources)
     waiting.outputs[at] = filled_wires(run_box(at, @boxes[at], values, run))
+  }
+
+  prove not order.has(@boxes.size), @sources_at(@boxes.size) == @sources
+  prove every source in @sources {
+    if source is :output(from) { order.has(from.box) }
   }
 
   waiting.take_all(@sources)
@@ -83,9 +91,10 @@ fn run_box<Label: Equal + Copy + Owned, Type: Equal + Copy + Owned, Value: Copy 
   take values: List<Value>,
   run: fn(LabeledBox<Label, Type>, take List<Value>) -> List<Value> fails E,
 ) -> List<Value> fails WrongCount | E {
+  proved require values.size == box.inputs.size, has_its_ports(box.kind, box.inputs, box.outputs)
   claim if succeeds { result.size == box.outputs.size }
-  claim if succeeds and box.kind is :duplicate { identical(result, old values + [(old values)[0]]) }
-  claim if succeeds and box.kind is :discard { result.is_empty() }
+  claim if box.kind is :duplicate { succeeds and identical(result, old values + old values) }
+  claim if box.kind is :discard { succeeds and result.is_empty() }
   claim if box.kind is :labeled(label) {
     if run(
       LabeledBox { label, inputs: box.inputs, outputs: box.outputs },
@@ -140,6 +149,21 @@ spec fn bring<Label: Equal + Copy + Owned, Type: Equal + Copy + Owned, Value: Co
     and every port, source in sources { brings<Label, Type, Value>(source, given, values[port]) }
 }
 
+// There's a value on each wire that leads from an input or a box that's done, to an output or a box
+// that isn't.
+spec fn Diagram.has_waiting<Label: Equal + Copy + Owned, Type: Equal + Copy + Owned, Value: Copy + Owned>(
+  self,
+  done: [Size],
+  waiting: Waiting<Value>,
+) -> Bool {
+  every node in 0..@boxes.size + 1 {
+    every source in @sources_at(node) {
+      is_made = if source is :output(from) { done.has(from.box) } else { true }
+      if is_made and not done.has(node) { waiting.at(source) is not none }
+    }
+  }
+}
+
 // The value at each source, from when it's made until its one destination takes it.
 type Waiting<Value: Owned> { inputs: List<Value?>, outputs: List<List<Value?>> }
 
@@ -155,6 +179,11 @@ spec fn Waiting.at(self, source: Source) -> Value? {
 }
 
 fn Waiting.take_all(edit self, sources: [Source]) -> List<Value> {
+  proved require every port, source in sources {
+    @at(source) is not none and not sources[..port].has(source)
+  }
+
+  claim never panics
   claim result.size == sources.size, @outputs.size == old @outputs.size
   claim every port, source in sources {
     (old self).at(source) is some(value) and identical(value, result[port])

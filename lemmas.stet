@@ -275,3 +275,30 @@ proof fn flattened_by_stage(lists: [List<Size>], stages: [Size], count: Int) {
     }
   }
 }
+
+proof fn Diagram.one_destination(self, a: Int, a_port: Int, b: Int, b_port: Int) {
+  require 0 <= a <= @boxes.size, 0 <= a_port < @sources_at(a).size
+  require 0 <= b <= @boxes.size, 0 <= b_port < @sources_at(b).size
+  require @sources_at(a)[a_port] == @sources_at(b)[b_port]
+  claim a == b and a_port == b_port
+
+  source = @sources_at(a)[a_port]
+  prove wires_from(@boxes, source) + @sources.count_of(source) <= 1
+  prove @sources_at(a).count_of(source) >= 1, @sources_at(b).count_of(source) >= 1
+  prove @sources_at(a).count_of(source) <= 1
+}
+
+// No two destinations share a source.
+internal proof fn Diagram.has_no_shared_sources(self) {
+  claim every a in 0..@boxes.size + 1 {
+    every b in 0..@boxes.size + 1 {
+      every a_port, source in @sources_at(a) {
+        every b_port, other in @sources_at(b) {
+          if source == other { a == b and a_port == b_port }
+        }
+      }
+    }
+  } by {
+    @one_destination(a, a_port, b, b_port)
+  }
+}

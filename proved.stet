@@ -72,6 +72,18 @@ pub fn straight_wires_change_nothing(a: Flow) -> Bool {
   Flow.wires(a.inputs()).then(a).then(Flow.wires(a.outputs())) == a
 }
 
+// Stands for any function that runs boxes, since a proof knows nothing about a port's answers.
+pub port Machine {
+  run(label: Str, values: [Int]) -> List<Int>
+}
+
+pub fn evaluating_only_panics_if_a_box_does(a: Flow, inputs: List<Int>) -> List<Int> {
+  claim never panics
+  claim terminates
+
+  a.evaluate(inputs, (box, values) => Machine.run(box.label, values))
+}
+
 // Replacing a box gives the diagram that writing the replacement in its place would have. The laws
 // below say so for each way of building a diagram, and so cover every expression.
 

@@ -129,3 +129,23 @@ spec fn inputs_from(first: Int, count: Int) -> [Source] {
 
   range_list(0, count).map(port => Source.input(first + port))
 }
+
+// A box that copies has one input and two outputs of its type, and one that discards has just the
+// input.
+spec fn has_its_ports<Label: Equal + Copy + Owned, Type: Equal + Copy + Owned>(
+  kind: Kind<Label>,
+  inputs: [Type],
+  outputs: [Type],
+) -> Bool {
+  match kind {
+    :labeled(_) => true
+    :duplicate => inputs.size == 1 and identical(outputs, inputs + inputs)
+    :discard => inputs.size == 1 and outputs.is_empty()
+  }
+}
+
+// Where the wires to a node start. The nodes are the boxes and then the border, whose arriving
+// wires are the diagram's outputs.
+internal spec fn Diagram.sources_at(self, node: Int) -> [Source] {
+  if 0 <= node < @boxes.size { @boxes[node].sources } else { @sources }
+}

@@ -5,6 +5,7 @@ part of wiring
 // The positions of the boxes in each stage, in rising order. Each box is in the earliest stage that
 // its inputs allow, so one that no box feeds is in stage 0. Crossings aren't boxes, and take none.
 pub fn Diagram.stages(self) -> List<List<Size>> {
+  claim never panics
   claim lists_by_stage(result, @box_stages())
   claim every stage in result { not stage.is_empty() }
 
@@ -33,7 +34,9 @@ fn Diagram.running_order(self) -> List<Size> {
 
 // The stage of each of `boxes`.
 pub fn Diagram.box_stages(self) -> List<Size> {
+  claim never panics
   claim is_schedule(@boxes, result)
+  claim every at, stage in result { stage <= at }
 
   // No schedule has any box earlier.
   claim every other: List<Size> {
@@ -54,6 +57,9 @@ pub fn Diagram.box_stages(self) -> List<Size> {
 }
 
 fn earliest_stage(sources: [Source], stages: [Size]) -> Size {
+  proved require every source in sources { rank(source) <= stages.size }
+  proved require every at, stage in stages { stage <= at }
+  claim never panics
   claim is_after(sources, stages, result)
   claim result == 0 or any source in sources {
     source is :output(from) and from.box < stages.size and result == stages[from.box] + 1

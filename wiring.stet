@@ -35,6 +35,7 @@ pub type Diagram<Label: Equal + Copy + Owned, Type: Equal + Copy + Owned> {
   // Each destination has one source, which has its type and comes before it.
   claim are_fed(@inputs, @boxes)
   claim are_sources_of(@inputs, @boxes, @boxes.size, @sources, @outputs)
+  claim every box in @boxes { has_its_ports(box.kind, box.inputs, box.outputs) }
   // Each source has one destination.
   claim every source: Source {
     wires_from(@boxes, source) + @sources.count_of(source)
@@ -98,6 +99,8 @@ pub fn Diagram.cross(top: [Type], bottom: [Type]) -> Diagram<Label, Type> {
 }
 
 fn Diagram.single(take kind: Kind<Label>, inputs: [Type], outputs: [Type]) -> Diagram<Label, Type> {
+  proved require has_its_ports(kind, inputs, outputs)
+
   box = PlacedBox { kind, inputs, outputs, sources: input_sources(0, inputs.size) }
   Diagram { inputs, outputs, boxes: [box], sources: output_sources(0, outputs.size) }
 }
