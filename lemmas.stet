@@ -302,3 +302,17 @@ internal proof fn Diagram.has_no_shared_sources(self) {
     @one_destination(a, a_port, b, b_port)
   }
 }
+
+internal proof fn Diagram.has_a_destination(self, source: Source) {
+  require is_source(@inputs.size, @boxes, source)
+  claim any node in 0..@boxes.size + 1 { @sources_at(node).has(source) }
+
+  prove wires_from(@boxes, source) + @sources.count_of(source) == 1
+
+  if @boxes.find_where(box => box.sources.has(source)) is some(node) {
+    prove @sources_at(node).has(source)
+  } else {
+    prove wires_from(@boxes, source) == 0
+    prove @sources_at(@boxes.size).has(source)
+  }
+}

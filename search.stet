@@ -6,14 +6,21 @@
 // guessing.
 
 import splitmix
-import ./wiring { Diagram, Source }
+import ./wiring { BoxPort, Diagram, Source }
+
+part proofs/graphs
 
 // The far end of a wire. A node is a box or the border, and `slot` counts the node's arriving wires
 // and then its leaving ones.
 data Link { node: Size, slot: Size }
 
 // The links of every node, one node after another. The border comes after the boxes.
-type Graph { starts: List<Size>, links: List<Link> }
+type Graph { starts: List<Size>, links: List<Link>, nodes: ProofOnly<List<Node>> }
+  claim @starts.size == @nodes.size + 1, is_graph(@nodes), is_ordered(@nodes)
+  claim every at, node in @nodes {
+    @starts[at] <= @starts[at + 1] <= @links.size
+      and node.links == @links[@starts[at]..@starts[at + 1]]
+  }
 
 type Pairing { ours: Graph, theirs: Graph, partners: List<Size?>, is_taken: List<Bool> }
 
@@ -28,8 +35,8 @@ pub fn find_partners<Label: Equal + Copy + Owned, Type: Equal + Copy + Owned>(
 
   border = ours.boxes().size
   var pairing = Pairing {
-    ours: graph_of(ours),
-    theirs: graph_of(theirs),
+    ours: graph_of(ours, proof_only(classes_of(ours, ours, -2))),
+    theirs: graph_of(theirs, proof_only(classes_of(theirs, ours, -3))),
     partners: List.filled(border + 1, none),
     is_taken: List.filled(border + 1, false),
   }
@@ -128,25 +135,74 @@ fn Pairing.pair_neighbors(
 
 fn graph_of<Label: Equal + Copy + Owned, Type: Equal + Copy + Owned>(
   diagram: Diagram<Label, Type>,
+  classes: ProofOnly<List<Int>>,
 ) -> Graph {
+  proved require classes.size == diagram.boxes().size + 1
+  claim draws(result.nodes, diagram), every at, node in result.nodes { node.class == classes[at] }
+
+  starts = starts_of(diagram)
+  border = diagram.boxes().size
+
+  // Each wire overwrites the links at both of its ends.
+  var links = List.filled(starts[border + 1], Link { node: 0, slot: 0 })
+  for node in 0..border + 1 {
+    invariant links.size == starts[border + 1]
+    invariant every at in 0..node {
+      is_linked(nodes_of(diagram, classes, starts, links), diagram, at, diagram.sources_at(at).size)
+    }
+
+    sources = if node == border { diagram.sources()[..] } else { diagram.boxes()[node].sources[..] }
+    for slot, source in sources {
+      invariant links.size == starts[border + 1]
+      invariant every at in 0..node {
+        is_linked(
+          nodes_of(diagram, classes, starts, links),
+          diagram,
+          at,
+          diagram.sources_at(at).size,
+        )
+      }
+
+      invariant is_linked(nodes_of(diagram, classes, starts, links), diagram, node, slot)
+
+      spec before = nodes_of(diagram, classes, starts, links)
+      from = link_to(diagram, source)
+      to = Link { node, slot }
+      prove is_slot_of(diagram, source, from)
+      links[starts[from.node] + from.slot] = to
+      links[starts[node] + slot] = from
+      proof connecting_keeps_links(
+        diagram,
+        before,
+        from,
+        to,
+        nodes_of(diagram, classes, starts, links),
+      )
+    }
+  }
+
+  spec nodes = nodes_of(diagram, classes, starts, links)
+  proof drawing_is_a_graph(nodes, diagram)
+  Graph { starts, links, nodes: proof_only(nodes) }
+}
+
+// Where each node's links start, and then where the last one's end.
+fn starts_of<Label: Equal + Copy + Owned, Type: Equal + Copy + Owned>(
+  diagram: Diagram<Label, Type>,
+) -> List<Size> {
+  claim result.size == diagram.boxes().size + 2, lays_out(result, diagram)
+
   var starts: List<Size> = [0], total: Size = 0
-  for box in diagram.boxes() {
+  for at, box in diagram.boxes() {
+    invariant starts.size == at + 1, starts[at] == total, lays_out(starts, diagram)
+
     total += box.inputs.size + box.outputs.size
     starts.push(total)
   }
 
   total += diagram.outputs().size + diagram.inputs().size
   starts.push(total)
-
-  // Each wire overwrites the links at both of its ends.
-  var graph = Graph { starts, links: List.filled(total, Link { node: 0, slot: 0 }) }
-  border = diagram.boxes().size
-  for node in 0..=border {
-    sources = if node == border { diagram.sources()[..] } else { diagram.boxes()[node].sources[..] }
-    for slot, source in sources { graph.connect(link_to(diagram, source), Link { node, slot }) }
-  }
-
-  graph
+  starts
 }
 
 fn link_to<Label: Equal + Copy + Owned, Type: Equal + Copy + Owned>(
@@ -160,11 +216,6 @@ fn link_to<Label: Equal + Copy + Owned, Type: Equal + Copy + Owned>(
       slot: diagram.boxes()[from.box].inputs.size + from.port,
     }
   }
-}
-
-fn Graph.connect(edit self, a: Link, b: Link) {
-  @links[@starts[a.node] + a.slot] = b
-  @links[@starts[b.node] + b.slot] = a
 }
 
 fn Graph.links_of(self, node: Size) -> [Link] { @links[@starts[node]..@starts[node + 1]] }
