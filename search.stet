@@ -8,7 +8,7 @@
 import splitmix
 import ./wiring { BoxPort, Diagram, Source }
 
-part proofs/graphs
+part proofs/graphs, proofs/fingerprints
 
 // The far end of a wire. A node is a box or the border, and `slot` counts the node's arriving wires
 // and then its leaving ones.
@@ -218,24 +218,59 @@ fn link_to<Label: Equal + Copy + Owned, Type: Equal + Copy + Owned>(
   }
 }
 
-fn Graph.links_of(self, node: Size) -> [Link] { @links[@starts[node]..@starts[node + 1]] }
+fn Graph.links_of(self, node: Size) -> [Link] {
+  claim node < @nodes.size and result == @nodes[node].links
+
+  @links[@starts[node]..@starts[node + 1]]
+}
 
 // A hash of the wiring around each node, which doesn't depend on how the boxes are numbered:
 // however they're ordered, a box comes after the neighbors that feed it and before the rest. Labels
 // and types are left out, since they may have nothing but `==`.
 fn Graph.fingerprints(self) -> List<u64> {
+  claim has_come_back(@nodes, 0, result)
+
   border = @starts.size - 2
   var hashes = List.filled(border + 1, u64(0))
-  for node in 0..border { hashes[node] = @hash_of_neighbors(node, hashes) }
-  for node in reverse 0..border { hashes[node] = @hash_of_neighbors(node, hashes) }
+  for node in 0..border {
+    invariant has_gone_forward(@nodes, node, hashes)
+
+    hashes[node] = @hash_of_neighbors(node, hashes)
+  }
+
+  for node in reverse 0..border {
+    invariant has_come_back(@nodes, node, hashes)
+
+    hashes[node] = @hash_of_neighbors(node, hashes)
+  }
+
   hashes
 }
 
 fn Graph.hash_of_neighbors(self, node: Size, hashes: [u64]) -> u64 {
+  spec is_forward = has_gone_forward(@nodes, node, hashes)
+  spec is_backward = has_come_back(@nodes, node + 1, hashes)
+
+  proved require node < @nodes.size - 1, hashes.size == @nodes.size
+  claim if is_forward {
+    result == forward_hash(@nodes, node, @nodes[node].links.size)
+  }
+
+  claim if is_backward {
+    result == backward_hash(@nodes, node, @nodes[node].links.size)
+  }
+
   var hash = hashes[node]
-  for link in @links_of(node) {
-    hash = splitmix.mix(splitmix.mix(hash +% u64(link.slot) +% 1) ^ hashes[link.node])
+  for slot, link in @links_of(node) {
+    invariant if is_forward { hash == forward_hash(@nodes, node, slot) }
+    invariant if is_backward { hash == backward_hash(@nodes, node, slot) }
+
+    hash = mixed(hash, link.slot, hashes[link.node])
   }
 
   hash
+}
+
+fn mixed(hash: u64, slot: Size, neighbor: u64) -> u64 {
+  splitmix.mix(splitmix.mix(hash +% u64(slot) +% 1) ^ neighbor)
 }

@@ -225,3 +225,23 @@ spec fn classes_of<Label: Equal + Copy + Owned, Type: Equal + Copy + Owned>(
   diagram.boxes().map(box => ours.boxes().find_where(other => other.is_like(box)) else unknown)
     + [-1]
 }
+
+spec fn Node.is_like(self, other: Node) -> Bool {
+  @class == other.class and @arriving == other.arriving and @links.size == other.links.size
+}
+
+// Renumbering our nodes by `partners` gives theirs, and the border stays the border.
+spec fn is_solution(ours: [Node], theirs: [Node], partners: [Size]) -> Bool {
+  ours.size == theirs.size
+    and partners.size == ours.size
+    and partners.last() == ours.size - 1
+    and every at, partner in partners {
+      partner < theirs.size
+        and (every other in 0..partners.size { partners[other] != partner or other == at })
+        and ours[at].is_like(theirs[partner])
+        and every slot, link in ours[at].links {
+          partners.get(link.node) == theirs[partner].links[slot].node
+            and link.slot == theirs[partner].links[slot].slot
+        }
+    }
+}
