@@ -8,7 +8,7 @@
 import splitmix
 import ./wiring { BoxPort, Diagram, Source }
 
-part proofs/graphs, proofs/fingerprints
+part proofs/graphs, proofs/fingerprints, proofs/pairing
 
 // The far end of a wire. A node is a box or the border, and `slot` counts the node's arriving wires
 // and then its leaving ones.
@@ -23,6 +23,7 @@ type Graph { starts: List<Size>, links: List<Link>, nodes: ProofOnly<List<Node>>
   }
 
 type Pairing { ours: Graph, theirs: Graph, partners: List<Size?>, is_taken: List<Bool> }
+  claim is_pairing(@ours.nodes, @theirs.nodes, @partners), marks_partners(@is_taken, @partners)
 
 // The partner in `theirs` of each box in `ours`, or none if they can't all be paired.
 pub fn find_partners<Label: Equal + Copy + Owned, Type: Equal + Copy + Owned>(
@@ -41,6 +42,7 @@ pub fn find_partners<Label: Equal + Copy + Owned, Type: Equal + Copy + Owned>(
     is_taken: List.filled(border + 1, false),
   }
 
+  proof classes_are_right(ours, theirs, pairing.ours.nodes, pairing.theirs.nodes)
   if not pairing.pair_group(border, border, (a, b) => ours.boxes()[a].is_like(theirs.boxes()[b])) {
     return none
   }
@@ -52,6 +54,11 @@ pub fn find_partners<Label: Equal + Copy + Owned, Type: Equal + Copy + Owned>(
 // An island can take the first partner that fits, since any others that fit are just like it. Each
 // is tried from its rarest box, and only against boxes with the same fingerprint.
 fn Pairing.pair_islands(edit self, are_alike: fn(Size, Size) -> Bool) -> Bool {
+  proved require @has_whole_groups(), @has_border(), compares(@ours.nodes, @theirs.nodes, are_alike)
+  claim if result {
+    @has_whole_groups() and @has_border() and every partner in @partners { partner is not none }
+  }
+
   var roots = List<Size>()
   for node, partner in @partners {
     if partner is none { roots.push(node) }
@@ -67,19 +74,43 @@ fn Pairing.pair_islands(edit self, are_alike: fn(Size, Size) -> Bool) -> Bool {
 
   fingerprints = @ours.fingerprints()
   roots.sort_by_int(root => candidates.get(fingerprints[root])?.size else 0)
-  for root in roots {
+  prove every node, partner in @partners { partner is not none or roots.has(node) }
+  for turn, root in roots {
+    invariant @has_whole_groups(), keeps_pairs(old @partners, @partners)
+    invariant every done in roots[..turn] { @partners[done] is not none }
+
     if @partners[root] is not none { continue }
 
     edit similar = candidates.get(fingerprints[root]) else return false
-    while similar.last() is some(node) and @is_taken[node] { _ = similar.pop() }
-    found = similar.find_last_where(node => {
-      not @is_taken[node] and are_alike(root, node) and @pair_group(root, node, are_alike)
-    })
-
-    _ = similar.remove(found else return false)
+    if not @pair_island(root, edit similar, are_alike) { return false }
   }
 
   true
+}
+
+// Pairs the island of `root` by the last of `similar` that fits, which is then taken off the list.
+fn Pairing.pair_island(
+  edit self,
+  root: Size,
+  edit similar: List<Size>,
+  are_alike: fn(Size, Size) -> Bool,
+) -> Bool {
+  proved require @has_whole_groups(), @has_border(), compares(@ours.nodes, @theirs.nodes, are_alike)
+  proved require root < @partners.size, @partners[root] is none
+  claim @has_whole_groups(), keeps_pairs(old @partners, @partners)
+  claim if result { @partners[root] is not none }
+
+  while similar.last() is some(node) and @is_taken[node] { _ = similar.pop() }
+  for at, node in reverse similar {
+    invariant @partners == old @partners, @is_taken == old @is_taken
+
+    if not @is_taken[node] and are_alike(root, node) and @pair_group(root, node, are_alike) {
+      _ = similar.remove(at)
+      return true
+    }
+  }
+
+  false
 }
 
 // Pairs two nodes that are alike, and then all that's connected to them. If their groups differ, it
@@ -92,17 +123,69 @@ fn Pairing.pair_group(
 ) -> Bool {
   // Backing out would free a node that another group holds.
   require @partners[root] is none, not @is_taken[candidate]
+  proved require @has_whole_groups(), compares(@ours.nodes, @theirs.nodes, are_alike)
+  proved require @ours.nodes[root].is_like(@theirs.nodes[candidate])
+  proved require @has_border() or (root == @border() and candidate == @border())
+  claim @has_whole_groups()
+  claim if result {
+    keeps_pairs(old @partners, @partners) and @partners[root] == candidate
+  } else {
+    @partners == old @partners and @is_taken == old @is_taken
+  }
+
+  // It only gives up if no solution has this pair.
+  claim every solution: List<Size> {
+    if (old self).is_finished_by(solution) and solution[root] == candidate {
+      result and @is_finished_by(solution)
+    }
+  }
 
   var paired: List<(Size, Size)> = [(root, candidate)], done: Size = 0
   @partners[root] = candidate
   @is_taken[candidate] = true
 
-  while done < paired.size and @pair_neighbors(paired[done], edit paired, are_alike) { done += 1 }
+  while done < paired.size {
+    invariant is_pairing(@ours.nodes, @theirs.nodes, @partners),
+      marks_partners(@is_taken, @partners)
+    invariant done <= paired.size, paired.first() == (root, candidate), @has_border()
+    invariant adds_pairs(old @partners, paired, @partners), is_one_group(@ours.nodes, paired)
+    invariant every pair in paired[..done] {
+      is_followed(@ours.nodes, @theirs.nodes, @partners, pair.0)
+    }
+
+    invariant every solution: List<Size> {
+      if (old self).is_finished_by(solution) and solution[root] == candidate {
+        @is_finished_by(solution)
+      }
+    }
+
+    decreases @unpaired() + paired.size - done
+
+    if not @pair_neighbors(paired[done], edit paired, are_alike) { break }
+    done += 1
+  }
+
+  prove adds_pairs(old @partners, paired, @partners)
   if done == paired.size { return true }
 
-  for (node, partner) in paired {
+  spec tried = self
+  for undone, (node, partner) in paired {
+    invariant @partners.size == tried.partners.size, @is_taken.size == tried.is_taken.size
+    invariant every at, found in @partners {
+      found == if paired[..undone].any(pair => pair.0 == at) { none } else { tried.partners[at] }
+    }
+
+    invariant every at, taken in @is_taken {
+      taken == (tried.is_taken[at] and not paired[..undone].any(pair => pair.1 == at))
+    }
+
     @partners[node] = none
     @is_taken[partner] = false
+  }
+
+  prove @partners == old @partners
+  prove every node, taken in @is_taken { taken == (old @is_taken)[node] } by {
+    taken_before(old self, paired, tried, node)
   }
 
   false
@@ -115,8 +198,37 @@ fn Pairing.pair_neighbors(
   edit paired: List<(Size, Size)>,
   are_alike: fn(Size, Size) -> Bool,
 ) -> Bool {
+  spec nodes = old @ours.nodes
+  spec before = old @partners
+
+  proved require @has_border(), compares(@ours.nodes, @theirs.nodes, are_alike)
+  proved require @partners.get(pair.0) == some(some(pair.1))
+  claim (old paired).is_prefix_of(paired), adds_pairs(before, paired[old paired.size..], @partners)
+  claim every new in old paired.size..paired.size { are_neighbors(nodes, pair.0, paired[new].0) }
+  claim @unpaired() + paired.size == (old self).unpaired() + old paired.size
+  claim if result { is_followed(nodes, @theirs.nodes, @partners, pair.0) }
+  claim every solution: List<Size> {
+    if (old self).is_finished_by(solution) { result and @is_finished_by(solution) }
+  }
+
   their_links = @theirs.links_of(pair.1)
   for slot, ours in @ours.links_of(pair.0) {
+    invariant is_pairing(nodes, @theirs.nodes, @partners), marks_partners(@is_taken, @partners)
+    invariant (old paired).is_prefix_of(paired),
+      adds_pairs(before, paired[old paired.size..], @partners)
+    invariant every new in old paired.size..paired.size {
+      are_neighbors(nodes, pair.0, paired[new].0)
+    }
+
+    invariant @unpaired() + paired.size == (old self).unpaired() + old paired.size
+    invariant every done, link in nodes[pair.0].links[..slot] {
+      @partners[link.node] == their_links[done].node and link.slot == their_links[done].slot
+    }
+
+    invariant every solution: List<Size> {
+      if (old self).is_finished_by(solution) { @is_finished_by(solution) }
+    }
+
     theirs = their_links[slot]
     if ours.slot != theirs.slot { return false }
 

@@ -1,0 +1,99 @@
+// What the search knows about the pairs that it has made. None of this is compiled.
+
+part of search
+
+// Each node that has a partner is like it, and shares it with no other.
+spec fn is_pairing(ours: [Node], theirs: [Node], partners: [Size?]) -> Bool {
+  theirs.size == ours.size and partners.size == ours.size and every at, found in partners {
+    if found is some(partner) {
+      partner < theirs.size
+        and ours[at].is_like(theirs[partner])
+        and every other in 0..partners.size { partners[other] != partner or other == at }
+    }
+  }
+}
+
+// `is_taken` marks the partners, and nothing else.
+spec fn marks_partners(is_taken: [Bool], partners: [Size?]) -> Bool {
+  is_taken.size == partners.size and every node, taken in is_taken { taken == partners.has(node) }
+}
+
+// If a node has a partner, its neighbors are paired with the partner's, slot for slot.
+spec fn is_followed(ours: [Node], theirs: [Node], partners: [Size?], at: Int) -> Bool {
+  require is_pairing(ours, theirs, partners), 0 <= at < ours.size
+
+  partner = partners[at] else return true
+  every slot, link in ours[at].links {
+    link.node < partners.size
+      and partners[link.node] == theirs[partner].links[slot].node
+      and link.slot == theirs[partner].links[slot].slot
+  }
+}
+
+// Only whole groups are paired.
+spec fn is_closed(ours: [Node], theirs: [Node], partners: [Size?]) -> Bool {
+  is_pairing(ours, theirs, partners)
+    and every at in 0..ours.size { is_followed(ours, theirs, partners, at) }
+}
+
+// `after` has all the pairs of `before`.
+spec fn keeps_pairs(before: [Size?], after: [Size?]) -> Bool {
+  after.size == before.size
+    and every at, partner in before { partner is none or after[at] == partner }
+}
+
+// `after` is `before` with the new pairs in `paired`.
+spec fn adds_pairs(before: [Size?], paired: [(Size, Size)], after: [Size?]) -> Bool {
+  keeps_pairs(before, after)
+    and (every pair in paired {
+      pair.0 < before.size and before[pair.0] is none and after[pair.0] == pair.1
+    })
+    and every at, partner in after {
+      partner == before[at] or any pair in paired { pair.0 == at }
+    }
+}
+
+// Each pair after the first was reached by a wire from an earlier one.
+spec fn is_one_group(ours: [Node], paired: [(Size, Size)]) -> Bool {
+  every later in 1..paired.size {
+    any earlier in 0..later { are_neighbors(ours, paired[earlier].0, paired[later].0) }
+  }
+}
+
+spec fn are_neighbors(nodes: [Node], a: Size, b: Size) -> Bool {
+  a < nodes.size and any link in nodes[a].links { link.node == b }
+}
+
+// The solution has all the pairs that have been made.
+spec fn finishes(ours: [Node], theirs: [Node], partners: [Size?], solution: [Size]) -> Bool {
+  is_solution(ours, theirs, solution)
+    and solution.size == partners.size
+    and every at, partner in partners { partner is none or partner == solution[at] }
+}
+
+spec fn Pairing.is_finished_by(self, solution: [Size]) -> Bool {
+  finishes(@ours.nodes, @theirs.nodes, @partners, solution)
+}
+
+spec fn Pairing.has_whole_groups(self) -> Bool { is_closed(@ours.nodes, @theirs.nodes, @partners) }
+spec fn Pairing.border(self) -> Int { @partners.size - 1 }
+spec fn Pairing.has_border(self) -> Bool { @partners[@border()] == @border() }
+spec fn Pairing.unpaired(self) -> Int { @partners.count(partner => partner is none) }
+
+// `are_alike` gives the right answer for any two boxes.
+spec fn compares(ours: [Node], theirs: [Node], are_alike: fn(Size, Size) -> Bool) -> Bool {
+  every a in 0..ours.size - 1 {
+    every b in 0..theirs.size - 1 { are_alike(a, b) == ours[a].is_like(theirs[b]) }
+  }
+}
+
+// The nodes that were taken before are those that are taken now, less the new partners.
+proof fn taken_before(before: Pairing, paired: [(Size, Size)], after: Pairing, node: Size) {
+  require adds_pairs(before.partners, paired, after.partners), node < before.is_taken.size
+  claim before.is_taken[node] == (after.is_taken[node] and not paired.any(pair => pair.1 == node))
+
+  if after.partners.find(node) is some(owner) {
+    prove paired.any(pair => pair.1 == node) == paired.any(pair => pair.0 == owner)
+    prove before.partners.has(node) == (before.partners[owner] is not none)
+  }
+}
