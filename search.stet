@@ -8,7 +8,7 @@
 import splitmix
 import ./wiring { BoxPort, Diagram, Source }
 
-part proofs/graphs, proofs/fingerprints, proofs/pairing
+part proofs/graphs, proofs/fingerprints, proofs/pairing, proofs/islands
 
 // The far end of a wire. A node is a box or the border, and `slot` counts the node's arriving wires
 // and then its leaving ones.
@@ -59,6 +59,8 @@ fn Pairing.pair_islands(edit self, are_alike: fn(Size, Size) -> Bool) -> Bool {
     @has_whole_groups() and @has_border() and every partner in @partners { partner is not none }
   }
 
+  claim if (old self).can_finish() { result }
+
   var roots = List<Size>()
   for node, partner in @partners {
     if partner is none { roots.push(node) }
@@ -68,7 +70,10 @@ fn Pairing.pair_islands(edit self, are_alike: fn(Size, Size) -> Bool) -> Bool {
 
   // Each list has its first box at the end, where it's tried first and is cheap to remove.
   var candidates = Map<u64, List<Size>>()
-  for node, fingerprint in reverse @theirs.fingerprints() {
+  their_fingerprints = @theirs.fingerprints()
+  for node, fingerprint in reverse their_fingerprints {
+    invariant lists_free_nodes(candidates, their_fingerprints, @is_taken, node)
+
     if not @is_taken[node] { candidates.get_or_insert(fingerprint, []).push(node) }
   }
 
@@ -78,8 +83,18 @@ fn Pairing.pair_islands(edit self, are_alike: fn(Size, Size) -> Bool) -> Bool {
   for turn, root in roots {
     invariant @has_whole_groups(), keeps_pairs(old @partners, @partners)
     invariant every done in roots[..turn] { @partners[done] is not none }
+    invariant lists_free_nodes(candidates, their_fingerprints, @is_taken, 0)
+    invariant if (old self).can_finish() { @can_finish() }
 
     if @partners[root] is not none { continue }
+
+    prove every solution: List<Size> {
+      if @is_finished_by(solution) {
+        candidates.get(fingerprints[root]) is some(listed) and listed.has(solution[root])
+      }
+    } by {
+      same_fingerprints(@ours.nodes, @theirs.nodes, solution, fingerprints, their_fingerprints)
+    }
 
     edit similar = candidates.get(fingerprints[root]) else return false
     if not @pair_island(root, edit similar, are_alike) { return false }
@@ -99,10 +114,28 @@ fn Pairing.pair_island(
   proved require root < @partners.size, @partners[root] is none
   claim @has_whole_groups(), keeps_pairs(old @partners, @partners)
   claim if result { @partners[root] is not none }
+  claim if (old self).can_finish() { @can_finish() }
+  claim every node in old similar {
+    node >= @is_taken.size or @is_taken[node] or similar.has(node)
+  }
 
-  while similar.last() is some(node) and @is_taken[node] { _ = similar.pop() }
+  claim every solution: List<Size> {
+    if (old self).is_finished_by(solution) and (old similar).has(solution[root]) { result }
+  }
+
+  while similar.last() is some(node) and @is_taken[node] {
+    invariant every listed in old similar {
+      listed >= @is_taken.size or @is_taken[listed] or similar.has(listed)
+    }
+
+    _ = similar.pop()
+  }
+
   for at, node in reverse similar {
     invariant @partners == old @partners, @is_taken == old @is_taken
+    invariant every solution: List<Size> {
+      if (old self).is_finished_by(solution) { not similar[at..].has(solution[root]) }
+    }
 
     if not @is_taken[node] and are_alike(root, node) and @pair_group(root, node, are_alike) {
       _ = similar.remove(at)
@@ -132,6 +165,8 @@ fn Pairing.pair_group(
   } else {
     @partners == old @partners and @is_taken == old @is_taken
   }
+
+  claim if (old self).has_border() and (old self).can_finish() { @can_finish() }
 
   // It only gives up if no solution has this pair.
   claim every solution: List<Size> {
@@ -166,7 +201,16 @@ fn Pairing.pair_group(
   }
 
   prove adds_pairs(old @partners, paired, @partners)
-  if done == paired.size { return true }
+  if done == paired.size {
+    prove @has_whole_groups()
+    prove every solution: List<Size> {
+      if (old self).has_border() and (old self).is_finished_by(solution) { @can_finish() }
+    } by {
+      Step { before: old self, paired, after: self, solution }.keeps_a_solution()
+    }
+
+    return true
+  }
 
   spec tried = self
   for undone, (node, partner) in paired {

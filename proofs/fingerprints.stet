@@ -105,7 +105,7 @@ proof fn same_backward_hash(ours: [Node], theirs: [Node], partners: [Size], at: 
   }
 }
 
-pub proof fn same_fingerprints(
+proof fn same_fingerprints(
   ours: [Node],
   theirs: [Node],
   partners: [Size],
