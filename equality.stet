@@ -5,7 +5,7 @@ part of wiring
 // Diagrams are equal if they make the same connections, whatever the order of their `boxes`.
 pub Diagram<Label, Type> is Equal {
   fn equals(self, other: Self) -> Bool {
-    claim if result { @connects_as(other) }
+    claim result == @connects_as(other)
     claim if @is_written_as(other) { result }
 
     @matching(other) is not none
@@ -19,6 +19,7 @@ pub fn Diagram.matching(self, other: Diagram<Label, Type>) -> List<Size>? {
     @inputs == other.inputs and @outputs == other.outputs and @renumbers_to(other, partners)
   }
 
+  claim if @connects_as(other) { result is not none }
   claim if @is_written_as(other) { result is not none }
 
   if @inputs != other.inputs or @outputs != other.outputs { return none }
@@ -95,7 +96,7 @@ spec fn Diagram.connects_as(self, other: Diagram<Label, Type>) -> Bool {
 
 // Each box has a partner of its own in `other`, which is declared and wired as it is, and no box
 // there is left over. The outputs are wired in the same way too.
-spec fn Diagram.renumbers_to(self, other: Diagram<Label, Type>, partners: [Size]) -> Bool {
+internal spec fn Diagram.renumbers_to(self, other: Diagram<Label, Type>, partners: [Size]) -> Bool {
   partners.size == @boxes.size
     and has_each_once(partners, other.boxes.size)
     and same_ends(@sources, other.sources, partners)
@@ -114,7 +115,7 @@ spec fn has_each_once(positions: [Size], count: Int) -> Bool {
   }
 }
 
-spec fn same_ends(ours: [Source], theirs: [Source], partners: [Size]) -> Bool {
+internal spec fn same_ends(ours: [Source], theirs: [Source], partners: [Size]) -> Bool {
   ours.size == theirs.size and every port, source in ours {
     match source {
       :input(_) => theirs[port] == source

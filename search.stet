@@ -6,9 +6,9 @@
 // guessing.
 
 import splitmix
-import ./wiring { BoxPort, Diagram, Source }
+import ./wiring { BoxPort, Diagram, Source, same_ends }
 
-part proofs/graphs, proofs/fingerprints, proofs/pairing, proofs/islands
+part proofs/graphs, proofs/fingerprints, proofs/pairing, proofs/islands, proofs/renumbering
 
 // The far end of a wire. A node is a box or the border, and `slot` counts the node's arriving wires
 // and then its leaving ones.
@@ -33,6 +33,10 @@ pub fn find_partners<Label: Equal + Copy + Owned, Type: Equal + Copy + Owned>(
   require ours.boxes().size == theirs.boxes().size
   require ours.inputs().size == theirs.inputs().size
     and ours.outputs().size == theirs.outputs().size
+  claim if result is some(partners) { ours.renumbers_to(theirs, partners) }
+  claim every partners: List<Size> {
+    if ours.renumbers_to(theirs, partners) { result is not none }
+  }
 
   border = ours.boxes().size
   var pairing = Pairing {
@@ -42,13 +46,32 @@ pub fn find_partners<Label: Equal + Copy + Owned, Type: Equal + Copy + Owned>(
     is_taken: List.filled(border + 1, false),
   }
 
+  spec drawings = Drawings {
+    ours,
+    theirs,
+    our_nodes: pairing.ours.nodes,
+    their_nodes: pairing.theirs.nodes,
+  }
+
   proof classes_are_right(ours, theirs, pairing.ours.nodes, pairing.theirs.nodes)
+  prove every partners: List<Size> {
+    if ours.renumbers_to(theirs, partners) { pairing.is_finished_by(with_border(partners)) }
+  } by {
+    drawings.renumbering_solves(partners)
+  }
+
   if not pairing.pair_group(border, border, (a, b) => ours.boxes()[a].is_like(theirs.boxes()[b])) {
     return none
   }
 
   if not pairing.pair_islands((a, b) => ours.boxes()[a].is_like(theirs.boxes()[b])) { return none }
-  pairing.partners[..border].map(partner => partner else panic("every box has been paired"))
+  found = pairing.partners[..border].map(partner => partner else panic("every box has been paired"))
+  proof {
+    pairing.is_solved_by(found)
+    drawings.solution_renumbers(found)
+  }
+
+  found
 }
 
 // An island can take the first partner that fits, since any others that fit are just like it. Each

@@ -1,0 +1,130 @@
+// Why renumbering a diagram's boxes is the same as solving its graph. None of this is compiled.
+
+part of search
+
+// Two diagrams with as many boxes and ports, and their graphs.
+spec data Drawings<Label: Equal + Copy + Owned, Type: Equal + Copy + Owned> {
+  ours: Diagram<Label, Type>,
+  theirs: Diagram<Label, Type>,
+  our_nodes: List<Node>,
+  their_nodes: List<Node>,
+}
+
+spec fn Drawings.is_valid(self) -> Bool {
+  draw_both(@ours, @theirs, @our_nodes, @their_nodes)
+    and @ours.boxes().size == @theirs.boxes().size
+    and @ours.inputs().size == @theirs.inputs().size
+    and @ours.outputs().size == @theirs.outputs().size
+}
+
+// The border is its own partner.
+spec fn with_border(partners: [Size]) -> [Size] {
+  require partners.size <= Size.largest()
+
+  partners + [Size(partners.size)]
+}
+
+// A slot and its partner's lead to nodes that are partners, and to the same slot there.
+spec fn Drawings.agree_at(self, solution: [Size], node: Int, slot: Int) -> Bool {
+  require 0 <= node < @our_nodes.size, 0 <= slot < @our_nodes[node].links.size
+
+  link = @our_nodes[node].links[slot]
+  solution.get(node) is some(partner)
+    and partner < @their_nodes.size
+    and slot < @their_nodes[partner].links.size
+    and solution.get(link.node) == @their_nodes[partner].links[slot].node
+    and link.slot == @their_nodes[partner].links[slot].slot
+}
+
+proof fn Drawings.arriving_wire_agrees(self, partners: [Size], node: Int, slot: Int) {
+  require @is_valid(), @ours.renumbers_to(@theirs, partners)
+  require 0 <= node < @our_nodes.size, 0 <= slot < @our_nodes[node].arriving
+  claim @agree_at(with_border(partners), node, slot)
+
+  partner = with_border(partners)[node]
+  prove same_ends(@ours.sources_at(node), @theirs.sources_at(partner), partners)
+  prove is_slot_of(@ours, @ours.sources_at(node)[slot], @our_nodes[node].links[slot])
+  prove is_slot_of(@theirs, @theirs.sources_at(partner)[slot], @their_nodes[partner].links[slot])
+}
+
+proof fn Drawings.wire_agrees(self, partners: [Size], node: Int, slot: Int) {
+  require @is_valid(), @ours.renumbers_to(@theirs, partners)
+  require 0 <= node < @our_nodes.size, 0 <= slot < @our_nodes[node].links.size
+  claim @agree_at(with_border(partners), node, slot)
+
+  if slot < @our_nodes[node].arriving {
+    @arriving_wire_agrees(partners, node, slot)
+  } else {
+    slot_is_filled(@our_nodes, @ours, node, slot)
+    drawing_is_a_graph(@their_nodes, @theirs)
+    link = @our_nodes[node].links[slot]
+    @arriving_wire_agrees(partners, link.node, link.slot)
+    far = with_border(partners)[link.node]
+    prove leads_to(@their_nodes, @their_nodes[far].links[link.slot], far, link.slot)
+  }
+}
+
+proof fn Drawings.renumbering_solves(self, partners: [Size]) {
+  require @is_valid(), @ours.renumbers_to(@theirs, partners)
+  claim is_solution(@our_nodes, @their_nodes, with_border(partners))
+
+  classes_are_right(@ours, @theirs, @our_nodes, @their_nodes)
+  solution = with_border(partners)
+  prove every node, partner in solution {
+    partner < solution.size and @our_nodes[node].is_like(@their_nodes[partner])
+  }
+
+  prove every node, ours in @our_nodes {
+    every slot in 0..ours.links.size { @agree_at(solution, node, slot) }
+  } by {
+    @wire_agrees(partners, node, slot)
+  }
+}
+
+proof fn Drawings.solved_node_has_same_ends(self, partners: [Size], node: Int) {
+  require @is_valid(),
+    partners.size == @ours.boxes().size,
+    is_solution(@our_nodes, @their_nodes, with_border(partners)),
+    0 <= node <= partners.size
+  claim same_ends(@ours.sources_at(node), @theirs.sources_at(with_border(partners)[node]), partners)
+
+  solution = with_border(partners)
+  partner = solution[node]
+  prove every slot, source in @ours.sources_at(node) {
+    @agree_at(solution, node, slot)
+      and is_slot_of(@ours, source, @our_nodes[node].links[slot])
+      and is_slot_of(@theirs, @theirs.sources_at(partner)[slot], @their_nodes[partner].links[slot])
+  }
+}
+
+proof fn Drawings.solution_renumbers(self, partners: [Size]) {
+  require @is_valid(),
+    partners.size == @ours.boxes().size,
+    is_solution(@our_nodes, @their_nodes, with_border(partners))
+  claim @ours.renumbers_to(@theirs, partners)
+
+  classes_are_right(@ours, @theirs, @our_nodes, @their_nodes)
+  prove every at, partner in partners {
+    with_border(partners)[at] == partner and partner < partners.size
+  }
+
+  @solved_node_has_same_ends(partners, partners.size)
+  prove every at, box in @ours.boxes() {
+    same_ends(box.sources, @theirs.boxes()[partners[at]].sources, partners)
+  } by {
+    @solved_node_has_same_ends(partners, at)
+  }
+}
+
+// Once every node has a partner, the pairs are a solution.
+proof fn Pairing.is_solved_by(self, partners: [Size]) {
+  require @has_whole_groups(),
+    @has_border(),
+    partners.size == @border(),
+    every at, partner in partners { @partners[at] == partner }
+  claim is_solution(@ours.nodes, @theirs.nodes, with_border(partners))
+
+  prove every at, partner in with_border(partners) {
+    @partners[at] == partner and is_followed(@ours.nodes, @theirs.nodes, @partners, at)
+  }
+}
