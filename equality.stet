@@ -20,6 +20,8 @@ pub fn Diagram.matching(self, other: Diagram<Label, Type>) -> List<Size>? {
   }
 
   claim if @connects_as(other) { result is not none }
+  claim never panics except [search.starts_of]
+  claim terminates
   claim if @is_written_as(other) { result is not none }
 
   if @inputs != other.inputs or @outputs != other.outputs { return none }

@@ -1,5 +1,6 @@
 // Laws about several calls, each stated by a function that makes them. Users can't import this.
 
+import ./search
 import ./wiring { Diagram, Replaced }
 
 pub type Flow = Diagram<Text, Int>
@@ -70,6 +71,14 @@ pub fn straight_wires_change_nothing(a: Flow) -> Bool {
   claim succeeds and result
 
   Flow.wires(a.inputs()).then(a).then(Flow.wires(a.outputs())) == a
+}
+
+// The one exception is for more ports in all than a Size can count, which wouldn't fit in memory.
+pub fn comparing_never_panics(a: Flow, b: Flow) -> Bool {
+  claim never panics except [search.starts_of]
+  claim terminates
+
+  a == b
 }
 
 // Stands for any function that runs boxes, since a proof knows nothing about a port's answers.

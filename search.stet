@@ -6,7 +6,7 @@
 // guessing.
 
 import splitmix
-import ./wiring { BoxPort, Diagram, Source, same_ends }
+import ./wiring { BoxPort, Diagram, PlacedBox, Source, same_ends }
 
 part proofs/graphs, proofs/fingerprints, proofs/pairing, proofs/islands, proofs/renumbering
 
@@ -25,6 +25,14 @@ type Graph { starts: List<Size>, links: List<Link>, nodes: ProofOnly<List<Node>>
 type Pairing { ours: Graph, theirs: Graph, partners: List<Size?>, is_taken: List<Bool> }
   claim is_pairing(@ours.nodes, @theirs.nodes, @partners), marks_partners(@is_taken, @partners)
 
+// The graphs have only the wires, and these say what's at each node.
+data Boxes<Label: Equal + Copy + Owned, Type: Equal + Copy + Owned> {
+  ours: [PlacedBox<Label, Type>],
+  theirs: [PlacedBox<Label, Type>],
+}
+
+fn Boxes.are_alike(self, a: Size, b: Size) -> Bool { @ours[a].is_like(@theirs[b]) }
+
 // The partner in `theirs` of each box in `ours`, or none if they can't all be paired.
 pub fn find_partners<Label: Equal + Copy + Owned, Type: Equal + Copy + Owned>(
   ours: Diagram<Label, Type>,
@@ -33,12 +41,15 @@ pub fn find_partners<Label: Equal + Copy + Owned, Type: Equal + Copy + Owned>(
   require ours.boxes().size == theirs.boxes().size
   require ours.inputs().size == theirs.inputs().size
     and ours.outputs().size == theirs.outputs().size
+  claim never panics except [starts_of]
+  claim terminates
   claim if result is some(partners) { ours.renumbers_to(theirs, partners) }
   claim every partners: List<Size> {
     if ours.renumbers_to(theirs, partners) { result is not none }
   }
 
   border = ours.boxes().size
+  boxes = Boxes { ours: ours.boxes(), theirs: theirs.boxes() }
   var pairing = Pairing {
     ours: graph_of(ours, proof_only(classes_of(ours, ours, -2))),
     theirs: graph_of(theirs, proof_only(classes_of(theirs, ours, -3))),
@@ -60,11 +71,9 @@ pub fn find_partners<Label: Equal + Copy + Owned, Type: Equal + Copy + Owned>(
     drawings.renumbering_solves(partners)
   }
 
-  if not pairing.pair_group(border, border, (a, b) => ours.boxes()[a].is_like(theirs.boxes()[b])) {
-    return none
-  }
+  if not pairing.pair_group(border, border, boxes) { return none }
 
-  if not pairing.pair_islands((a, b) => ours.boxes()[a].is_like(theirs.boxes()[b])) { return none }
+  if not pairing.pair_islands(boxes) { return none }
   found = pairing.partners[..border].map(partner => partner else panic("every box has been paired"))
   proof {
     pairing.is_solved_by(found)
@@ -76,8 +85,13 @@ pub fn find_partners<Label: Equal + Copy + Owned, Type: Equal + Copy + Owned>(
 
 // An island can take the first partner that fits, since any others that fit are just like it. Each
 // is tried from its rarest box, and only against boxes with the same fingerprint.
-fn Pairing.pair_islands(edit self, are_alike: fn(Size, Size) -> Bool) -> Bool {
-  proved require @has_whole_groups(), @has_border(), compares(@ours.nodes, @theirs.nodes, are_alike)
+fn Pairing.pair_islands<Label: Equal + Copy + Owned, Type: Equal + Copy + Owned>(
+  edit self,
+  boxes: Boxes<Label, Type>,
+) -> Bool {
+  proved require @has_whole_groups(), @has_border(), @compares(boxes)
+  claim never panics
+  claim terminates
   claim if result {
     @has_whole_groups() and @has_border() and every partner in @partners { partner is not none }
   }
@@ -86,6 +100,8 @@ fn Pairing.pair_islands(edit self, are_alike: fn(Size, Size) -> Bool) -> Bool {
 
   var roots = List<Size>()
   for node, partner in @partners {
+    invariant roots.size <= node, every root in roots { root < node }
+
     if partner is none { roots.push(node) }
   }
 
@@ -107,6 +123,7 @@ fn Pairing.pair_islands(edit self, are_alike: fn(Size, Size) -> Bool) -> Bool {
     invariant @has_whole_groups(), keeps_pairs(old @partners, @partners)
     invariant every done in roots[..turn] { @partners[done] is not none }
     invariant lists_free_nodes(candidates, their_fingerprints, @is_taken, 0)
+    invariant every node in roots { node < @partners.size }
     invariant if (old self).can_finish() { @can_finish() }
 
     if @partners[root] is not none { continue }
@@ -120,36 +137,38 @@ fn Pairing.pair_islands(edit self, are_alike: fn(Size, Size) -> Bool) -> Bool {
     }
 
     edit similar = candidates.get(fingerprints[root]) else return false
-    if not @pair_island(root, edit similar, are_alike) { return false }
+    if not @pair_island(root, edit similar, boxes) { return false }
   }
 
   true
 }
 
 // Pairs the island of `root` by the last of `similar` that fits, which is then taken off the list.
-fn Pairing.pair_island(
+fn Pairing.pair_island<Label: Equal + Copy + Owned, Type: Equal + Copy + Owned>(
   edit self,
   root: Size,
   edit similar: List<Size>,
-  are_alike: fn(Size, Size) -> Bool,
+  boxes: Boxes<Label, Type>,
 ) -> Bool {
-  proved require @has_whole_groups(), @has_border(), compares(@ours.nodes, @theirs.nodes, are_alike)
-  proved require root < @partners.size, @partners[root] is none
+  proved require @has_whole_groups(), @has_border(), @compares(boxes)
+  proved require root < @partners.size,
+    @partners[root] is none,
+    every node in similar { node < @partners.size }
+  claim never panics
+  claim terminates
+  claim every node in similar { node < @partners.size }
   claim @has_whole_groups(), keeps_pairs(old @partners, @partners)
   claim if result { @partners[root] is not none }
   claim if (old self).can_finish() { @can_finish() }
-  claim every node in old similar {
-    node >= @is_taken.size or @is_taken[node] or similar.has(node)
-  }
+  claim every node in old similar { @is_taken[node] or similar.has(node) }
 
   claim every solution: List<Size> {
     if (old self).is_finished_by(solution) and (old similar).has(solution[root]) { result }
   }
 
   while similar.last() is some(node) and @is_taken[node] {
-    invariant every listed in old similar {
-      listed >= @is_taken.size or @is_taken[listed] or similar.has(listed)
-    }
+    invariant every listed in similar { listed < @partners.size }
+    invariant every listed in old similar { @is_taken[listed] or similar.has(listed) }
 
     _ = similar.pop()
   }
@@ -160,7 +179,7 @@ fn Pairing.pair_island(
       if (old self).is_finished_by(solution) { not similar[at..].has(solution[root]) }
     }
 
-    if not @is_taken[node] and are_alike(root, node) and @pair_group(root, node, are_alike) {
+    if not @is_taken[node] and boxes.are_alike(root, node) and @pair_group(root, node, boxes) {
       _ = similar.remove(at)
       return true
     }
@@ -171,17 +190,19 @@ fn Pairing.pair_island(
 
 // Pairs two nodes that are alike, and then all that's connected to them. If their groups differ, it
 // returns false and leaves the pairs as they were.
-fn Pairing.pair_group(
+fn Pairing.pair_group<Label: Equal + Copy + Owned, Type: Equal + Copy + Owned>(
   edit self,
   root: Size,
   candidate: Size,
-  are_alike: fn(Size, Size) -> Bool,
+  boxes: Boxes<Label, Type>,
 ) -> Bool {
   // Backing out would free a node that another group holds.
   require @partners[root] is none, not @is_taken[candidate]
-  proved require @has_whole_groups(), compares(@ours.nodes, @theirs.nodes, are_alike)
+  proved require @has_whole_groups(), @compares(boxes)
   proved require @ours.nodes[root].is_like(@theirs.nodes[candidate])
   proved require @has_border() or (root == @border() and candidate == @border())
+  claim never panics
+  claim terminates
   claim @has_whole_groups()
   claim if result {
     keeps_pairs(old @partners, @partners) and @partners[root] == candidate
@@ -219,7 +240,7 @@ fn Pairing.pair_group(
 
     decreases @unpaired() + paired.size - done
 
-    if not @pair_neighbors(paired[done], edit paired, are_alike) { break }
+    if not @pair_neighbors(paired[done], edit paired, boxes) { break }
     done += 1
   }
 
@@ -259,17 +280,18 @@ fn Pairing.pair_group(
 }
 
 // Follows each wire of a pair of nodes, and adds the new pairs that it finds to `paired`.
-fn Pairing.pair_neighbors(
+fn Pairing.pair_neighbors<Label: Equal + Copy + Owned, Type: Equal + Copy + Owned>(
   edit self,
   pair: (Size, Size),
   edit paired: List<(Size, Size)>,
-  are_alike: fn(Size, Size) -> Bool,
+  boxes: Boxes<Label, Type>,
 ) -> Bool {
   spec nodes = old @ours.nodes
   spec before = old @partners
 
-  proved require @has_border(), compares(@ours.nodes, @theirs.nodes, are_alike)
+  proved require @has_border(), @compares(boxes)
   proved require @partners.get(pair.0) == some(some(pair.1))
+  claim never panics
   claim (old paired).is_prefix_of(paired), adds_pairs(before, paired[old paired.size..], @partners)
   claim every new in old paired.size..paired.size { are_neighbors(nodes, pair.0, paired[new].0) }
   claim @unpaired() + paired.size == (old self).unpaired() + old paired.size
@@ -302,7 +324,7 @@ fn Pairing.pair_neighbors(
     if @partners[ours.node] is some(partner) {
       if partner != theirs.node { return false }
     } else {
-      if @is_taken[theirs.node] or not are_alike(ours.node, theirs.node) { return false }
+      if @is_taken[theirs.node] or not boxes.are_alike(ours.node, theirs.node) { return false }
       @partners[ours.node] = theirs.node
       @is_taken[theirs.node] = true
       paired.push((ours.node, theirs.node))
@@ -317,6 +339,7 @@ fn graph_of<Label: Equal + Copy + Owned, Type: Equal + Copy + Owned>(
   classes: ProofOnly<List<Int>>,
 ) -> Graph {
   proved require classes.size == diagram.boxes().size + 1
+  claim never panics except [starts_of]
   claim draws(result.nodes, diagram), every at, node in result.nodes { node.class == classes[at] }
 
   starts = starts_of(diagram)
@@ -407,6 +430,7 @@ fn Graph.links_of(self, node: Size) -> [Link] {
 // however they're ordered, a box comes after the neighbors that feed it and before the rest. Labels
 // and types are left out, since they may have nothing but `==`.
 fn Graph.fingerprints(self) -> List<u64> {
+  claim never panics
   claim has_come_back(@nodes, 0, result)
 
   border = @starts.size - 2
@@ -431,6 +455,7 @@ fn Graph.hash_of_neighbors(self, node: Size, hashes: [u64]) -> u64 {
   spec is_backward = has_come_back(@nodes, node + 1, hashes)
 
   proved require node < @nodes.size - 1, hashes.size == @nodes.size
+  claim never panics
   claim if is_forward {
     result == forward_hash(@nodes, node, @nodes[node].links.size)
   }

@@ -192,7 +192,10 @@ spec fn lists_free_nodes(
 ) -> Bool {
   require 0 <= from, fingerprints.size == is_taken.size
 
-  every node in from..is_taken.size {
-    is_taken[node] or (candidates.get(fingerprints[node]) is some(similar) and similar.has(node))
-  }
+  (every _, similar in candidates {
+    every node in similar { node < is_taken.size }
+  })
+    and every node in from..is_taken.size {
+      is_taken[node] or (candidates.get(fingerprints[node]) is some(similar) and similar.has(node))
+    }
 }

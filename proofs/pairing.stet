@@ -80,10 +80,15 @@ spec fn Pairing.border(self) -> Int { @partners.size - 1 }
 spec fn Pairing.has_border(self) -> Bool { @partners[@border()] == @border() }
 spec fn Pairing.unpaired(self) -> Int { @partners.count(partner => partner is none) }
 
-// `are_alike` gives the right answer for any two boxes.
-spec fn compares(ours: [Node], theirs: [Node], are_alike: fn(Size, Size) -> Bool) -> Bool {
-  every a in 0..ours.size - 1 {
-    every b in 0..theirs.size - 1 { are_alike(a, b) == ours[a].is_like(theirs[b]) }
+// Two boxes are alike exactly when their nodes are.
+spec fn Pairing.compares<Label: Equal + Copy + Owned, Type: Equal + Copy + Owned>(
+  self,
+  boxes: Boxes<Label, Type>,
+) -> Bool {
+  boxes.ours.size == @border() and boxes.theirs.size == @border() and every a, box in boxes.ours {
+    every b, other in boxes.theirs {
+      box.is_like(other) == @ours.nodes[a].is_like(@theirs.nodes[b])
+    }
   }
 }
 
