@@ -1,7 +1,7 @@
 // Laws about several calls, each stated by a function that makes them. Users can't import this.
 
 import ./search
-import ./wiring { Diagram, Replaced }
+import ./wiring { Diagram, Replaced, Square }
 
 pub type Flow = Diagram<Text, Int>
 
@@ -71,6 +71,18 @@ pub fn straight_wires_change_nothing(a: Flow) -> Bool {
   claim succeeds and result
 
   Flow.wires(a.inputs()).then(a).then(Flow.wires(a.outputs())) == a
+}
+
+// Stacking and then chaining is the same as chaining and then stacking.
+pub fn chains_and_stacks_interchange(a: Flow, b: Flow, c: Flow, d: Flow) -> Bool {
+  require a.outputs() == b.inputs(), c.outputs() == d.inputs()
+  claim succeeds and result
+
+  (left, right, upper, lower) = (a.beside(c), b.beside(d), a.then(b), c.then(d))
+  stacked_first = (copy left).then(right)
+  chained_first = (copy upper).beside(lower)
+  proof Square { a, b, c, d, upper, lower, left, right, stacked_first, chained_first }.commutes()
+  stacked_first == chained_first
 }
 
 // The one exception is for more ports in all than a Size can count, which wouldn't fit in memory.

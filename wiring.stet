@@ -7,7 +7,16 @@ pub module
 
 import ./search
 
-part compose, stages, evaluate, equality, replace, rules, substitution, lemmas, proofs/replacing
+part compose
+part stages
+part evaluate
+part equality
+part replace
+part rules
+part substitution
+part lemmas
+part proofs/replacing
+part proofs/sliding
 
 // Where a wire starts: at one of the diagram's inputs, or at an output port of one of its boxes.
 pub type Source = input(Size) | output(BoxPort)
