@@ -1,7 +1,7 @@
 // Laws about several calls, each stated by a function that makes them. Users can't import this.
 
 import ./search
-import ./wiring { Diagram, Replaced, Square }
+import ./wiring { Diagram, Replaced, Slide, Square }
 
 pub type Flow = Diagram<Text, Int>
 
@@ -83,6 +83,28 @@ pub fn chains_and_stacks_interchange(a: Flow, b: Flow, c: Flow, d: Flow) -> Bool
   chained_first = (copy upper).beside(lower)
   proof Square { a, b, c, d, upper, lower, left, right, stacked_first, chained_first }.commutes()
   stacked_first == chained_first
+}
+
+pub fn diagrams_slide_through_a_crossing(a: Flow, b: Flow) -> Bool {
+  claim succeeds and result
+
+  (ab, ba) = (a.beside(b), b.beside(a))
+  inputs_crossed = Flow.cross(a.inputs(), b.inputs())
+  outputs_crossed = Flow.cross(a.outputs(), b.outputs())
+  crossed_first = (copy inputs_crossed).then(ba)
+  crossed_last = (copy ab).then(outputs_crossed)
+  proof Slide {
+    a,
+    b,
+    ab,
+    ba,
+    inputs_crossed,
+    outputs_crossed,
+    crossed_first,
+    crossed_last,
+  }.commutes()
+
+  crossed_last == crossed_first
 }
 
 // The one exception is for more ports in all than a Size can count, which wouldn't fit in memory.

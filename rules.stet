@@ -101,6 +101,17 @@ spec fn Diagram.is_just(self, kind: Kind<Label>, inputs: [Type], outputs: [Type]
     and every port, source in @sources { source == :output(BoxPort { box: 0, port }) }
 }
 
+// There are no boxes, and the inputs of `bottom` lead to the first outputs.
+spec fn Diagram.is_crossing_of(self, top: [Type], bottom: [Type]) -> Bool {
+  identical(@inputs, top + bottom)
+    and identical(@outputs, bottom + top)
+    and @boxes.is_empty()
+    and every port, source in @sources {
+      source is :input(from)
+        and from == if port < bottom.size { top.size + port } else { port - bottom.size }
+    }
+}
+
 // The boxes of `next` follow those of `first`. A wire that left input n of `next` now starts where
 // the wire to output n of `first` did, and no other wire changes.
 spec fn Diagram.is_chain_of(self, first: Diagram<Label, Type>, next: Diagram<Label, Type>) -> Bool {

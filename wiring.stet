@@ -92,12 +92,7 @@ pub fn Diagram.wires(types: [Type]) -> Diagram<Label, Type> {
 
 // Crosses two bundles of wires, so that `top` goes in above `bottom` and comes out below it.
 pub fn Diagram.cross(top: [Type], bottom: [Type]) -> Diagram<Label, Type> {
-  claim identical(result.inputs, top + bottom), identical(result.outputs, bottom + top)
-  claim result.boxes.is_empty()
-  claim every port, source in result.sources {
-    source is :input(from)
-      and from == if port < bottom.size { top.size + port } else { port - bottom.size }
-  }
+  claim result.is_crossing_of(top, bottom)
 
   Diagram {
     inputs: top + bottom,

@@ -153,3 +153,72 @@ internal proof fn Square.commutes(self) {
   prove same_ends(@stacked_first.sources, @chained_first.sources, partners)
   prove @stacked_first.renumbers_to(@chained_first, partners)
 }
+
+// `ab` and `ba` stack a and b in each order, and each is joined to a crossing.
+internal spec data Slide<Label: Equal + Copy + Owned, Type: Equal + Copy + Owned> {
+  a: Diagram<Label, Type>,
+  b: Diagram<Label, Type>,
+  ab: Diagram<Label, Type>,
+  ba: Diagram<Label, Type>,
+  inputs_crossed: Diagram<Label, Type>,
+  outputs_crossed: Diagram<Label, Type>,
+  crossed_first: Diagram<Label, Type>,
+  crossed_last: Diagram<Label, Type>,
+}
+
+spec fn Slide.is_valid(self) -> Bool {
+  @ab.is_stack_of(@a, @b)
+    and @ba.is_stack_of(@b, @a)
+    and @inputs_crossed.is_crossing_of(@a.inputs, @b.inputs)
+    and @outputs_crossed.is_crossing_of(@a.outputs, @b.outputs)
+    and @crossed_first.is_chain_of(@inputs_crossed, @ba)
+    and @crossed_last.is_chain_of(@ab, @outputs_crossed)
+}
+
+spec fn Slide.is_renumbered_by(self, partners: [Size]) -> Bool {
+  @is_valid() and is_swap(partners, 0, @a.boxes.size, @b.boxes.size, 0)
+}
+
+proof fn Slide.renumbers_a_box(self, partners: [Size], at: Int) {
+  require @is_renumbered_by(partners), 0 <= at < partners.size
+  claim @crossed_last.renumbers_box(@crossed_first, partners, at)
+
+  prove identical(@crossed_last.boxes[at], @ab.boxes[at])
+
+  if at < @a.boxes.size {
+    prove identical(@ab.boxes[at], @a.boxes[at])
+    prove @crossed_last.renumbers_box(@crossed_first, partners, at)
+  } else {
+    prove identical(@ba.boxes[partners[at]], @b.boxes[at - @a.boxes.size])
+    prove @crossed_last.renumbers_box(@crossed_first, partners, at)
+  }
+}
+
+internal proof fn Slide.commutes(self) {
+  require @is_valid(), @crossed_last.boxes.size <= Size.max_items()
+  claim @crossed_last.connects_as(@crossed_first)
+
+  partners = swap_of(0, @a.boxes.size, @b.boxes.size, 0)
+  prove every at in 0..partners.size {
+    @crossed_last.renumbers_box(@crossed_first, partners, at)
+  } by {
+    @renumbers_a_box(partners, at)
+  }
+
+  above = @b.sources.size
+  prove @crossed_last.sources[..above] == @ab.sources[@a.sources.size..],
+    @crossed_last.sources[above..] == @a.sources
+  prove same_ends(@crossed_last.sources[..above], @crossed_first.sources[..above], partners)
+  prove every port, source in @a.sources {
+    becomes(
+      source,
+      inputs_from(@b.inputs.size, @a.inputs.size),
+      @b.boxes.size,
+      @ba.sources[above + port],
+    )
+  }
+
+  prove same_ends(@a.sources, @crossed_first.sources[above..], partners)
+  prove same_ends(@crossed_last.sources, @crossed_first.sources, partners)
+  prove @crossed_last.renumbers_to(@crossed_first, partners)
+}
