@@ -41,12 +41,23 @@ pub fn Diagram.evaluate<Label: Equal + Copy + Owned, Type: Equal + Copy + Owned,
       and bring<Label, Type, Value>(box.sources, given, values)
   }
 
+  claim before run_box<Label, Type, Value>(at, _, _, _) {
+    @running_order().get(run_box.calls.size) == at
+  }
+
   claim if succeeds {
     every at in 0..@boxes.size { run_box<Label, Type, Value>(at: at) returned _ }
   }
 
   claim if succeeds { bring<Label, Type, Value>(@sources, given, result) }
   claim fails == (given.size != @inputs.size or run_box failed _)
+  claim if given.size != @inputs.size {
+    run_box never called
+      and fails WrongCount(wrong)
+      and wrong.box is none
+      and wrong.given == given.size
+      and wrong.wanted == @inputs.size
+  }
 
   if inputs.size != @inputs.size {
     fail WrongCount { box: none, given: inputs.size, wanted: @inputs.size }
@@ -60,7 +71,7 @@ pub fn Diagram.evaluate<Label: Equal + Copy + Owned, Type: Equal + Copy + Owned,
   order = @running_order()
   proof @has_no_shared_sources()
   for turn, at in order {
-    invariant run_box never failed
+    invariant run_box never failed, run_box.calls.size == turn
     invariant every box: Size {
       run_box<Label, Type, Value>(at: box) called == order[..turn].has(box)
     }

@@ -38,7 +38,11 @@ pub fn Diagram.replace_where(
   @replace_chosen(@boxes.map(is_chosen), part)
 }
 
-pub fn PlacedBox.has_label(self, label: Label) -> Bool { @kind is :labeled(own) and own == label }
+pub fn PlacedBox.has_label(self, label: Label) -> Bool {
+  claim result == (@kind == :labeled(label))
+
+  @kind is :labeled(own) and own == label
+}
 
 fn Diagram.replace_chosen(
   self,

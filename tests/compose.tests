@@ -53,6 +53,9 @@ test "a refused join leaves the caller's diagram as it was" {
 test "a mismatch says what's wrong" {
   mismatch = Mismatch<Wire> { port: 2, given: :text, wanted: none }
   expect "{mismatch}" == "port 2 has text where no wire is wanted"
+
+  missing = Mismatch<Wire> { port: 0, given: none, wanted: :number }
+  expect "{missing}" == "port 0 has no wire where number is wanted"
 }
 
 test "a diagram makes the connections that its expression describes" (seed: u64) {
