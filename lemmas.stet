@@ -80,6 +80,19 @@ proof fn fed_once(sources: [Source], feeds: [Source], target: Source) {
   }
 }
 
+// An output of a new box gets the wires that left it in the part, and any that it feeds.
+proof fn becoming_an_output(sources: [Source], feeds: [Source], offset: Int, to: BoxPort) {
+  require 0 <= offset <= to.box
+  claim count_becoming(sources, feeds, offset, :output(to))
+    == count_fed(sources, feeds, :output(to))
+      + sources.count_of(Source.output(BoxPort { box: to.box - offset, port: to.port }))
+  decreases sources.size
+
+  if sources.size > 0 {
+    becoming_an_output(sources[..sources.size - 1], feeds, offset, to)
+  }
+}
+
 // `ends` is where the part's outputs start once it's attached.
 proof fn attaching_keeps_wires<Label: Equal + Copy + Owned, Type: Equal + Copy + Owned>(
   before: [PlacedBox<Label, Type>],
@@ -103,9 +116,7 @@ proof fn attaching_keeps_wires<Label: Equal + Copy + Owned, Type: Equal + Copy +
     == count_becoming(all, feeds, before.size, target)
   fed_once(all, feeds, target)
   if target is :output(to) and to.box >= before.size {
-    origin = Source.output(BoxPort { box: to.box - before.size, port: to.port })
-    prove count_becoming(all, feeds, before.size, target)
-      == count_fed(all, feeds, target) + all.count_of(origin)
+    becoming_an_output(all, feeds, before.size, to)
   }
 }
 

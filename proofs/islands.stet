@@ -190,7 +190,7 @@ spec fn lists_free_nodes(
   is_taken: [Bool],
   from: Int,
 ) -> Bool {
-  require 0 <= from, fingerprints.size == is_taken.size
+  require 0 <= from, fingerprints.size == is_taken.size, is_taken.size <= Size.max_items()
 
   (every _, similar in candidates {
     every node in similar { node < is_taken.size }

@@ -1,0 +1,37 @@
+#!/bin/sh
+# A program whose own claims rest on the package's proves those again, for its own types and without
+# proofs/found. So a proof that only just passes here can stop a user's release.
+set -eu
+
+package=$PWD
+program=$(mktemp -d)
+trap 'rm -rf "$program"' EXIT
+stet new "$program/user" tool empty
+cd "$program/user"
+rm -f src/*.tests
+stet add "$package" local/wiring
+
+cat > src/main.stet <<'END'
+import local/wiring { Diagram }
+
+type Flow = Diagram<F64, Text>
+
+fn doubled(flow: Flow) -> Flow {
+  claim result.boxes().size == 2 * flow.boxes().size
+
+  flow.beside(flow)
+}
+
+fn main() {
+  gain = Flow.box(0.5, ["volts"], ["volts"])
+  both = doubled(gain)
+  outputs = both.evaluate([8.0, 2.0], (box, values) => {
+    Console.print("{box.label} runs on {values}")
+    [values[0] * box.label]
+  })
+
+  Console.print("{outputs}, and {both.replace(1, gain) == both}")
+}
+END
+
+stet prove --thorough
