@@ -74,9 +74,7 @@ fn attach<Label: Equal + Copy + Owned, Type: Equal + Copy + Owned>(
   }
 
   offset = boxes.size
-  for at, box in part.boxes {
-    invariant is_attached(old boxes, part.boxes[..at], feeds, boxes)
-
+  for box in part.boxes {
     sources = box.sources.map(source => attached(source, feeds, offset))
     boxes.push(PlacedBox { ..box, sources })
   }

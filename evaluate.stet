@@ -77,7 +77,6 @@ pub fn Diagram.evaluate<Label: Equal + Copy + Owned, Type: Equal + Copy + Owned,
     }
 
     invariant every box in order[..turn] { run_box<Label, Type, Value>(at: box) returned _ }
-    invariant waiting.outputs.size == @boxes.size
     invariant every source: Source {
       if waiting.at(source) is some(value) { brings<Label, Type, Value>(source, given, value) }
     }

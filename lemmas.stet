@@ -277,26 +277,7 @@ proof fn flattened_by_stage(lists: [List<Size>], stages: [Size], count: Int) {
 
   decreases count
 
-  if count > 0 {
-    flattened_by_stage(lists, stages, count - 1)
-    last = lists[count - 1]
-    prove order == lists[..count - 1].flat_map(list => list) + last
-    prove every j in 0..last.size {
-      every i in 0..j { last[i] < last[j] }
-    }
-  }
-}
-
-proof fn Diagram.one_destination(self, a: Int, a_port: Int, b: Int, b_port: Int) {
-  require 0 <= a <= @boxes.size, 0 <= a_port < @sources_at(a).size
-  require 0 <= b <= @boxes.size, 0 <= b_port < @sources_at(b).size
-  require @sources_at(a)[a_port] == @sources_at(b)[b_port]
-  claim a == b and a_port == b_port
-
-  source = @sources_at(a)[a_port]
-  prove wires_from(@boxes, source) + @sources.count_of(source) <= 1
-  prove @sources_at(a).count_of(source) >= 1, @sources_at(b).count_of(source) >= 1
-  prove @sources_at(a).count_of(source) <= 1
+  if count > 0 { flattened_by_stage(lists, stages, count - 1) }
 }
 
 // No two destinations share a source.
@@ -309,21 +290,10 @@ internal proof fn Diagram.has_no_shared_sources(self) {
         }
       }
     }
-  } by {
-    @one_destination(a, a_port, b, b_port)
   }
 }
 
 internal proof fn Diagram.has_a_destination(self, source: Source) {
   require is_source(@inputs.size, @boxes, source)
   claim any node in 0..@boxes.size + 1 { @sources_at(node).has(source) }
-
-  prove wires_from(@boxes, source) + @sources.count_of(source) == 1
-
-  if @boxes.find_where(box => box.sources.has(source)) is some(node) {
-    prove @sources_at(node).has(source)
-  } else {
-    prove wires_from(@boxes, source) == 0
-    prove @sources_at(@boxes.size).has(source)
-  }
 }

@@ -169,6 +169,7 @@ pub fn replacing_in_a_chain(a: Flow, b: Flow, at: Size, part: Flow) -> Bool {
   replaced = whole.replace(at, part)
   rewritten = new_a.then(new_b)
   proof {
+    // The half that doesn't have the box stays as it is.
     if at < a.boxes().size {
       b.none_replaced(next.is_chosen, part)
     } else {
@@ -215,6 +216,7 @@ pub fn replacing_in_a_stack(a: Flow, b: Flow, at: Size, part: Flow) -> Bool {
   replaced = whole.replace(at, part)
   rewritten = new_a.beside(new_b)
   proof {
+    // The half that doesn't have the box stays as it is.
     if at < a.boxes().size {
       b.none_replaced(next.is_chosen, part)
     } else {

@@ -67,7 +67,6 @@ fn Diagram.replace_chosen(
   for at, box in @boxes {
     invariant are_fed(@inputs, boxes)
     invariant made.size == at and fed.size == at
-    invariant every done in 0..at { all_move(@boxes[done].sources, made, fed[done]) }
     invariant every source: Source {
       wires_from(boxes, source) + count_in(made, source)
         == Int(is_source(0, boxes, source)) + count_in(fed, source)

@@ -75,10 +75,7 @@ pub fn find_partners<Label: Equal + Copy + Owned, Type: Equal + Copy + Owned>(
 
   if not pairing.pair_islands(boxes) { return none }
   found = pairing.partners[..border].map(partner => partner else panic("every box has been paired"))
-  proof {
-    pairing.is_solved_by(found)
-    drawings.solution_renumbers(found)
-  }
+  proof { drawings.solution_renumbers(found) }
 
   found
 }
@@ -167,7 +164,6 @@ fn Pairing.pair_island<Label: Equal + Copy + Owned, Type: Equal + Copy + Owned>(
   }
 
   while similar.last() is some(node) and @is_taken[node] {
-    invariant every listed in similar { listed < @partners.size }
     invariant every listed in old similar { @is_taken[listed] or similar.has(listed) }
 
     _ = similar.pop()
@@ -226,12 +222,12 @@ fn Pairing.pair_group<Label: Equal + Copy + Owned, Type: Equal + Copy + Owned>(
   while done < paired.size {
     invariant is_pairing(@ours.nodes, @theirs.nodes, @partners),
       marks_partners(@is_taken, @partners)
-    invariant done <= paired.size, paired.first() == (root, candidate), @has_border()
     invariant adds_pairs(old @partners, paired, @partners), is_one_group(@ours.nodes, paired)
     invariant every pair in paired[..done] {
       is_followed(@ours.nodes, @theirs.nodes, @partners, pair.0)
     }
 
+    // A port has one wire, so each new pair is forced by the first.
     invariant every solution: List<Size> {
       if (old self).is_finished_by(solution) and solution[root] == candidate {
         @is_finished_by(solution)
@@ -258,7 +254,6 @@ fn Pairing.pair_group<Label: Equal + Copy + Owned, Type: Equal + Copy + Owned>(
 
   spec tried = self
   for undone, (node, partner) in paired {
-    invariant @partners.size == tried.partners.size, @is_taken.size == tried.is_taken.size
     invariant every at, found in @partners {
       found == if paired[..undone].any(pair => pair.0 == at) { none } else { tried.partners[at] }
     }
@@ -305,14 +300,6 @@ fn Pairing.pair_neighbors<Label: Equal + Copy + Owned, Type: Equal + Copy + Owne
     invariant is_pairing(nodes, @theirs.nodes, @partners), marks_partners(@is_taken, @partners)
     invariant (old paired).is_prefix_of(paired),
       adds_pairs(before, paired[old paired.size..], @partners)
-    invariant every new in old paired.size..paired.size {
-      are_neighbors(nodes, pair.0, paired[new].0)
-    }
-
-    invariant @unpaired() + paired.size == (old self).unpaired() + old paired.size
-    invariant every done, link in nodes[pair.0].links[..slot] {
-      @partners[link.node] == their_links[done].node and link.slot == their_links[done].slot
-    }
 
     invariant every solution: List<Size> {
       if (old self).is_finished_by(solution) { @is_finished_by(solution) }
@@ -348,23 +335,8 @@ fn graph_of<Label: Equal + Copy + Owned, Type: Equal + Copy + Owned>(
   // Each wire overwrites the links at both of its ends.
   var links = List.filled(starts[border + 1], Link { node: 0, slot: 0 })
   for node in 0..border + 1 {
-    invariant links.size == starts[border + 1]
-    invariant every at in 0..node {
-      is_linked(nodes_of(diagram, classes, starts, links), diagram, at, diagram.sources_at(at).size)
-    }
-
     sources = if node == border { diagram.sources()[..] } else { diagram.boxes()[node].sources[..] }
     for slot, source in sources {
-      invariant links.size == starts[border + 1]
-      invariant every at in 0..node {
-        is_linked(
-          nodes_of(diagram, classes, starts, links),
-          diagram,
-          at,
-          diagram.sources_at(at).size,
-        )
-      }
-
       invariant is_linked(nodes_of(diagram, classes, starts, links), diagram, node, slot)
 
       spec before = nodes_of(diagram, classes, starts, links)
@@ -465,12 +437,7 @@ fn Graph.hash_of_neighbors(self, node: Size, hashes: [u64]) -> u64 {
   }
 
   var hash = hashes[node]
-  for slot, link in @links_of(node) {
-    invariant if is_forward { hash == forward_hash(@nodes, node, slot) }
-    invariant if is_backward { hash == backward_hash(@nodes, node, slot) }
-
-    hash = mixed(hash, link.slot, hashes[link.node])
-  }
+  for link in @links_of(node) { hash = mixed(hash, link.slot, hashes[link.node]) }
 
   hash
 }

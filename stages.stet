@@ -13,7 +13,6 @@ pub fn Diagram.stages(self) -> List<List<Size>> {
   box_stages = @box_stages()
   for at, stage in box_stages {
     invariant lists_by_stage(stages, box_stages[..at])
-    invariant every list in stages { not list.is_empty() }
 
     stages.grow_to(stage + 1, [])
     stages[stage].push(at)

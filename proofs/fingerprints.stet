@@ -76,7 +76,6 @@ proof fn same_forward_hash(ours: [Node], theirs: [Node], partners: [Size], at: I
   if count > 0 {
     same_forward_hash(ours, theirs, partners, at, count - 1)
     link = ours[at].links[count - 1]
-    prove (link.node < at) == (partners[link.node] < partners[at])
     if link.node < at {
       same_forward_hash(ours, theirs, partners, link.node, ours[link.node].links.size)
     }
@@ -95,9 +94,7 @@ proof fn same_backward_hash(ours: [Node], theirs: [Node], partners: [Size], at: 
   } else {
     same_backward_hash(ours, theirs, partners, at, count - 1)
     link = ours[at].links[count - 1]
-    prove (link.node > at) == (partners[link.node] > partners[at])
     if link.node < ours.size - 1 {
-      same_forward_hash(ours, theirs, partners, link.node, ours[link.node].links.size)
       if link.node > at {
         same_backward_hash(ours, theirs, partners, link.node, ours[link.node].links.size)
       }

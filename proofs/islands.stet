@@ -69,7 +69,6 @@ proof fn Step.rivals_follow_wires(self, node: Int, slot: Int) {
   }
 
   if @rival(link.node) is some(rival) {
-    prove is_followed(nodes, @after.theirs.nodes, @after.partners, rival)
     prove @after.partners[nodes[rival].links[link.slot].node] == @solution[node]
   }
 }
@@ -124,8 +123,6 @@ proof fn Step.rival_has_no_rival(self, node: Int, rival: Int) {
     @rival(node) == rival
   claim @rival(rival) is none
 
-  prove @before.partners[rival] is none, @displaces(rival)
-
   if @rival(rival) is some(third) {
     prove @before.partners[third] is none, not @displaces(third)
     if @paired.find_where(pair => pair.0 == rival) is some(at) { @group_displaces_alike(at) }
@@ -154,8 +151,6 @@ proof fn Step.new_partner_fits(self, node: Int) {
   } by {
     @rivals_follow_wires(node, slot)
   }
-
-  prove is_followed(ours, theirs, @after.partners, node)
 }
 
 proof fn Step.keeps_a_solution(self) {
@@ -179,8 +174,6 @@ proof fn Step.keeps_a_solution(self) {
   } by {
     @new_partner_fits(node)
   }
-
-  prove @after.is_finished_by(swapped)
 }
 
 // Each of their nodes that's still free is listed under its fingerprint.

@@ -96,9 +96,4 @@ spec fn Pairing.compares<Label: Equal + Copy + Owned, Type: Equal + Copy + Owned
 proof fn taken_before(before: Pairing, paired: [(Size, Size)], after: Pairing, node: Size) {
   require adds_pairs(before.partners, paired, after.partners), node < before.is_taken.size
   claim before.is_taken[node] == (after.is_taken[node] and not paired.any(pair => pair.1 == node))
-
-  if after.partners.find(node) is some(owner) {
-    prove paired.any(pair => pair.1 == node) == paired.any(pair => pair.0 == owner)
-    prove before.partners.has(node) == (before.partners[owner] is not none)
-  }
 }

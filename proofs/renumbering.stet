@@ -40,11 +40,6 @@ proof fn Drawings.arriving_wire_agrees(self, partners: [Size], node: Int, slot: 
   require @is_valid(), @ours.renumbers_to(@theirs, partners)
   require 0 <= node < @our_nodes.size, 0 <= slot < @our_nodes[node].arriving
   claim @agree_at(with_border(partners), node, slot)
-
-  partner = with_border(partners)[node]
-  prove same_ends(@ours.sources_at(node), @theirs.sources_at(partner), partners)
-  prove is_slot_of(@ours, @ours.sources_at(node)[slot], @our_nodes[node].links[slot])
-  prove is_slot_of(@theirs, @theirs.sources_at(partner)[slot], @their_nodes[partner].links[slot])
 }
 
 proof fn Drawings.wire_agrees(self, partners: [Size], node: Int, slot: Int) {
@@ -52,15 +47,11 @@ proof fn Drawings.wire_agrees(self, partners: [Size], node: Int, slot: Int) {
   require 0 <= node < @our_nodes.size, 0 <= slot < @our_nodes[node].links.size
   claim @agree_at(with_border(partners), node, slot)
 
-  if slot < @our_nodes[node].arriving {
-    @arriving_wire_agrees(partners, node, slot)
-  } else {
+  // A leaving wire is an arriving one, seen from its other end.
+  if slot >= @our_nodes[node].arriving {
     slot_is_filled(@our_nodes, @ours, node, slot)
-    drawing_is_a_graph(@their_nodes, @theirs)
     link = @our_nodes[node].links[slot]
     @arriving_wire_agrees(partners, link.node, link.slot)
-    far = with_border(partners)[link.node]
-    prove leads_to(@their_nodes, @their_nodes[far].links[link.slot], far, link.slot)
   }
 }
 
@@ -68,11 +59,7 @@ proof fn Drawings.renumbering_solves(self, partners: [Size]) {
   require @is_valid(), @ours.renumbers_to(@theirs, partners)
   claim is_solution(@our_nodes, @their_nodes, with_border(partners))
 
-  classes_are_right(@ours, @theirs, @our_nodes, @their_nodes)
   solution = with_border(partners)
-  prove every node, partner in solution {
-    partner < solution.size and @our_nodes[node].is_like(@their_nodes[partner])
-  }
 
   prove every node, ours in @our_nodes {
     every slot in 0..ours.links.size { @agree_at(solution, node, slot) }
@@ -103,28 +90,5 @@ proof fn Drawings.solution_renumbers(self, partners: [Size]) {
     is_solution(@our_nodes, @their_nodes, with_border(partners))
   claim @ours.renumbers_to(@theirs, partners)
 
-  classes_are_right(@ours, @theirs, @our_nodes, @their_nodes)
-  prove every at, partner in partners {
-    with_border(partners)[at] == partner and partner < partners.size
-  }
-
   @solved_node_has_same_ends(partners, partners.size)
-  prove every at, box in @ours.boxes() {
-    same_ends(box.sources, @theirs.boxes()[partners[at]].sources, partners)
-  } by {
-    @solved_node_has_same_ends(partners, at)
-  }
-}
-
-// Once every node has a partner, the pairs are a solution.
-proof fn Pairing.is_solved_by(self, partners: [Size]) {
-  require @has_whole_groups(),
-    @has_border(),
-    partners.size == @border(),
-    every at, partner in partners { @partners[at] == partner }
-  claim is_solution(@ours.nodes, @theirs.nodes, with_border(partners))
-
-  prove every at, partner in with_border(partners) {
-    @partners[at] == partner and is_followed(@ours.nodes, @theirs.nodes, @partners, at)
-  }
 }

@@ -35,7 +35,6 @@ proof fn Join.first_reroutes(self, source: Source, after: Source) {
   claim @whole.reroutes(source, after)
   decreases rank(source)
 
-  @positions_add_up()
   if source is :output(from)
       and @first.chooses(from.box)
       and @first.part.sources[from.port] is :input(port) {
@@ -60,7 +59,6 @@ proof fn Join.next_reroutes(
   claim @whole.reroutes(attached, after)
   decreases rank(source)
 
-  @positions_add_up()
   if source is :output(from)
       and @next.chooses(from.box)
       and @next.part.sources[from.port] is :input(port) {
@@ -87,7 +85,6 @@ proof fn Join.first_is_placed(
     every i, box in before { identical(after[i], box) }
   claim @whole.has_placed(at, after)
 
-  @positions_add_up()
   start = @first.position(at)
   if @first.chooses(at) {
     prove every inner, box in @first.part.boxes {
@@ -98,12 +95,6 @@ proof fn Join.first_is_placed(
       if source is :input(outer) {
         @first_reroutes(@first.boxes[at].sources[outer], before[start + inner].sources[port])
       }
-    }
-  } else {
-    prove every port, source in @first.boxes[at].sources {
-      @whole.reroutes(source, before[start].sources[port])
-    } by {
-      @first_reroutes(source, before[start].sources[port])
     }
   }
 }

@@ -206,8 +206,6 @@ internal proof fn Slide.commutes(self) {
   }
 
   above = @b.sources.size
-  prove @crossed_last.sources[..above] == @ab.sources[@a.sources.size..],
-    @crossed_last.sources[above..] == @a.sources
   prove same_ends(@crossed_last.sources[..above], @crossed_first.sources[..above], partners)
   prove every port, source in @a.sources {
     becomes(
