@@ -115,6 +115,22 @@ pub fn comparing_never_panics(a: Flow, b: Flow) -> Bool {
   a == b
 }
 
+pub fn building_never_panics(a: Flow, b: Flow, label: Text, top: [Int], bottom: [Int]) -> Flow {
+  claim never panics
+  claim terminates
+
+  box = Flow.box(label, top, bottom)
+  a.then(b).beside(box).beside(Flow.cross(top, bottom)).beside(Flow.wires(top))
+}
+
+pub fn replacing_never_panics(a: Flow, at: Size, label: Text, part: Flow) -> (Flow, Flow) {
+  require at < a.boxes().size
+  claim never panics
+  claim terminates
+
+  (replace_label(a, label, part), a.replace(at, part))
+}
+
 // Stands for any function that runs boxes, since a proof knows nothing about a port's answers.
 pub port Machine {
   run(label: Str, values: [Int]) -> List<Int>
