@@ -41,10 +41,12 @@ pub fn Diagram.evaluate<Label: Equal + Copy + Owned, Type: Equal + Copy + Owned,
       and bring<Label, Type, Value>(box.sources, given, values)
   }
 
+  // They run stage by stage.
   claim before run_box<Label, Type, Value>(at, _, _, _) {
     @running_order().get(run_box.calls.size) == at
   }
 
+  // No box is left out, and the outputs get what their wires bring.
   claim if succeeds {
     every at in 0..@boxes.size { run_box<Label, Type, Value>(at: at) returned _ }
   }
@@ -95,6 +97,8 @@ pub fn Diagram.evaluate<Label: Equal + Copy + Owned, Type: Equal + Copy + Owned,
   waiting.take_all(@sources)
 }
 
+// A claim can't name the calls of `run`, so those of `evaluate` name this function's. Call `run`
+// nowhere else.
 fn run_box<Label: Equal + Copy + Owned, Type: Equal + Copy + Owned, Value: Copy + Owned, E>(
   at: Size,
   box: PlacedBox<Label, Type>,

@@ -4,6 +4,10 @@
 // so of every box that's connected to them. The diagram's own ports act as one more box, the
 // border, whose partner is known. Only an island, a group with no path to the border, needs any
 // guessing.
+//
+// The claims show that the search finds a renumbering whenever there is one. A renumbering is a
+// *solution* of the two graphs (proofs/renumbering.stet), and if there's any solution, then after
+// each group there's still one that has all the pairs so far (proofs/islands.stet).
 
 import splitmix
 import ./wiring { BoxPort, Diagram, PlacedBox, Source, same_ends }
@@ -14,7 +18,8 @@ part proofs/graphs, proofs/fingerprints, proofs/pairing, proofs/islands, proofs/
 // and then its leaving ones.
 data Link { node: Size, slot: Size }
 
-// The links of every node, one node after another. The border comes after the boxes.
+// The links of every node, one node after another. The border comes after the boxes. `nodes` has
+// the same links as a list for each node, which is easier for the proofs.
 type Graph { starts: List<Size>, links: List<Link>, nodes: ProofOnly<List<Node>> }
   claim @starts.size == @nodes.size + 1, is_graph(@nodes), is_ordered(@nodes)
   claim every at, node in @nodes {
@@ -72,7 +77,6 @@ pub fn find_partners<Label: Equal + Copy + Owned, Type: Equal + Copy + Owned>(
   }
 
   if not pairing.pair_group(border, border, boxes) { return none }
-
   if not pairing.pair_islands(boxes) { return none }
   found = pairing.partners[..border].map(partner => partner else panic("every box has been paired"))
   proof { drawings.solution_renumbers(found) }
@@ -157,8 +161,9 @@ fn Pairing.pair_island<Label: Equal + Copy + Owned, Type: Equal + Copy + Owned>(
   claim @has_whole_groups(), keeps_pairs(old @partners, @partners)
   claim if result { @partners[root] is not none }
   claim if (old self).can_finish() { @can_finish() }
-  claim every node in old similar { @is_taken[node] or similar.has(node) }
 
+  // No free node leaves the list, and it only gives up if no solution has a partner there.
+  claim every node in old similar { @is_taken[node] or similar.has(node) }
   claim every solution: List<Size> {
     if (old self).is_finished_by(solution) and (old similar).has(solution[root]) { result }
   }
@@ -206,6 +211,7 @@ fn Pairing.pair_group<Label: Equal + Copy + Owned, Type: Equal + Copy + Owned>(
     @partners == old @partners and @is_taken == old @is_taken
   }
 
+  // Taking an island's first fit never rules out finishing.
   claim if (old self).has_border() and (old self).can_finish() { @can_finish() }
 
   // It only gives up if no solution has this pair.

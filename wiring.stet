@@ -44,6 +44,7 @@ pub type Diagram<Label: Equal + Copy + Owned, Type: Equal + Copy + Owned> {
   // Each destination has one source, which has its type and comes before it.
   claim are_fed(@inputs, @boxes)
   claim are_sources_of(@inputs, @boxes, @boxes.size, @sources, @outputs)
+  // A box that copies or discards has the ports for that.
   claim every box in @boxes { has_its_ports(box.kind, box.inputs, box.outputs) }
   // Each source has one destination.
   claim every source: Source {

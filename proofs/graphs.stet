@@ -216,7 +216,8 @@ proof fn connecting_keeps_links<Label: Equal + Copy + Owned, Type: Equal + Copy 
 }
 
 // A box's class is the position of the first box of `ours` that's like it, or else `unknown`. The
-// border's is -1.
+// border's is -1. Each diagram has its own `unknown`, so a box that's like none of ours matches
+// nothing.
 spec fn classes_of<Label: Equal + Copy + Owned, Type: Equal + Copy + Owned>(
   diagram: Diagram<Label, Type>,
   ours: Diagram<Label, Type>,
