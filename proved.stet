@@ -115,12 +115,19 @@ pub fn comparing_never_panics(a: Flow, b: Flow) -> Bool {
   a == b
 }
 
-pub fn building_never_panics(a: Flow, b: Flow, label: Text, top: [Int], bottom: [Int]) -> Flow {
+pub fn building_never_panics(
+  a: Flow,
+  b: Flow,
+  label: Text,
+  wire: Int,
+  top: [Int],
+  bottom: [Int],
+) -> Flow {
   claim never panics
   claim terminates
 
-  box = Flow.box(label, top, bottom)
-  a.then(b).beside(box).beside(Flow.cross(top, bottom)).beside(Flow.wires(top))
+  boxes = Flow.box(label, top, bottom).beside(Flow.duplicate(wire)).beside(Flow.discard(wire))
+  a.then(b).beside(boxes).beside(Flow.cross(top, bottom)).beside(Flow.wires(top))
 }
 
 pub fn replacing_never_panics(a: Flow, at: Size, label: Text, part: Flow) -> (Flow, Flow) {
