@@ -57,31 +57,59 @@ does a Map's.
 
 ## Speed
 `flow = flow.then(step)` and `flow = flow.beside(step)` take time for the step alone, so build a
-large diagram from the left. Replacing, staging and evaluating take time in proportion to the
-diagram. So does comparing, unless there are *islands*: groups of boxes with no path to the
-diagram's inputs or outputs. Labels have only `==` and can't be sorted, so if many islands, or many
-parts of one, are wired alike, comparing can be quadratic. 10,000 islands that differ only in their
-labels, in opposite orders, took 0.2 s, and 50,000 took 7 s.
+large diagram from the left. If the old `flow` may be used again, as it is by `catch _ { flow }`,
+each call copies it, so compare `flow.outputs()` with `step.inputs()` first instead.
+
+Replacing, staging and evaluating take time in proportion to the diagram. So does comparing, unless
+there are *islands*: groups of boxes with no path to the diagram's inputs or outputs. Labels have
+only `==` and can't be sorted, so if many islands, or many parts of one, are wired alike, comparing
+can be quadratic. 10,000 islands that differ only in their labels, in opposite orders, took 0.2 s,
+and 50,000 took 7 s.
 
 ## What's proved
-- Every wire has exactly one source and one destination, both have the same type, and no box depends
-  on itself, however the diagram was built.
-- `then` fails exactly when the types differ, and names the first bad port and what's on each side.
-- Regrouping a chain, regrouping a stack, adding straight wires at both ends, and crossing two
-  bundles and crossing them back all give an equal diagram (proved.stet).
-- Each box is in exactly one stage, after all the boxes that feed it, and no such arrangement has any
-  box earlier.
-- `replace` fails exactly when the replacement doesn't have the box's ports.
+- **Wires.** Every wire has exactly one source and one destination, both have the same type, and no
+  box depends on itself, however the diagram was built.
+- **Building.** `box`, `duplicate`, `discard`, `wires`, `cross`, `then` and `beside` give just the
+  boxes, ports and wires that the table says. `then` fails exactly when the types differ, and names
+  the first bad port and what's on each side.
+- **Comparing.** Two diagrams are equal exactly when they have the same ports and some renumbering
+  of the boxes turns one into the other. `matching` returns such a renumbering.
+- **Laws** (proved.stet). Each of these gives an equal diagram: regrouping a chain or a stack, adding
+  straight wires at both ends, crossing two bundles and crossing them back (among other wires too),
+  sliding diagrams through a crossing, and writing `a.then(c).beside(b.then(d))` for
+  `a.beside(b).then(c.beside(d))`.
+- **Stages.** Each box is in exactly one stage, after all the boxes that feed it, and no such
+  arrangement has any box earlier. No stage is empty.
+- **Replacing** gives the diagram that writing the replacement in each chosen box's place would
+  have. It fails exactly when the replacement doesn't have a chosen box's ports, and names the first
+  such box and its first bad port.
+- **Evaluating** takes each box once, stage by stage, and gives it the values that its wires bring.
+  It returns those that reach the outputs. It fails exactly when it's given the wrong number of
+  inputs or a box fails, and no box runs after that.
+- **Each of those calls ends, and doesn't panic,** unless it runs out of memory, a function of yours
+  panics or never ends, or `replace` is given a position that no box has.
 
-The proofs are checked for a few types of label and wire, such as Int and Text, and `replace_where`
-only for the demo's test of a box. The laws need an `==` by which each label and type equals itself,
-which a NaN doesn't.
+### Where the proofs stop
+- They're checked for a few types of label and wire, such as Int and Text, and for a few functions
+  that choose or run boxes. For `replace_where`, those choose by a label, or choose every box. A
+  program whose own claims rest on them proves them again for its types.
+- They need an `==` by which each label and type equals itself, which a NaN doesn't. So claims of
+  yours can rest on float labels, but not on floats as the wires' types.
+- The claims on `evaluate` stop at the helper that runs one box. That helper is proved to copy, to
+  discard, and to return what `run` does or a `WrongCount`, if `run` has no effects. It's only
+  tested that it calls `run` just once, passes on its failure, and works for a `run` with effects.
+- They take Stet's standard library as right, and leave out diagrams with more than 2^56 ports.
 
-**Checked on every call:** diagrams are only equal if a renumbering of the boxes turns one into the
-other. A search proposes it, and a proved check has the last word.
+### Only tested
+- The promises of speed. test/large.stet has seven shapes of 200,000 wires or more. Each takes under
+  a second, and fails at 10 s of CPU time. That catches a call that has become quadratic, but not
+  one that's a few times slower.
+- The wording of failures.
 
-**Only tested,** against a model that keeps the expression and tries every renumbering: that the
-search finds a renumbering whenever there is one, which is what makes `a.beside(b).then(c.beside(d))`
-equal to `a.then(c).beside(b.then(d))` and lets a box slide through a crossing; that composing and
-replacing connect the very ports that you meant; and all of evaluation. Which port a `Misfit` names
-is tested by examples.
+In case a claim says the wrong thing, the tests also check building, comparing, staging, replacing
+and evaluating against a model that keeps the expression and tries every renumbering.
+
+### Checked on every call
+`replace` panics if no box has the position. A renumbering that the search finds is checked again
+before two diagrams count as equal, though that check is proved to pass. Nothing checks that the
+values in an evaluation have their wires' types.
