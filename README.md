@@ -74,9 +74,9 @@ and 50,000 took 7 s.
   the first bad port and what's on each side.
 - **Comparing.** Two diagrams are equal exactly when they have the same ports and some renumbering
   of the boxes turns one into the other. `matching` returns such a renumbering.
-- **Laws** (proved.stet). Each of these gives an equal diagram: regrouping a chain or a stack, adding
-  straight wires at both ends, crossing two bundles and crossing them back (among other wires too),
-  sliding diagrams through a crossing, and writing `a.then(c).beside(b.then(d))` for
+- **Laws** (proved.stet). Each of these gives an equal diagram: regrouping a chain or a stack,
+  adding straight wires at both ends, crossing two bundles and crossing them back (among other wires
+  too), sliding diagrams through a crossing, and writing `a.then(c).beside(b.then(d))` for
   `a.beside(b).then(c.beside(d))`.
 - **Stages.** Each box is in exactly one stage, after all the boxes that feed it, and no such
   arrangement has any box earlier. No stage is empty.
