@@ -1,8 +1,8 @@
 // A slow and plain model of a diagram. It keeps the expression that the user wrote, and finds the
-// connections by sending a named token down each wire. Only `build` calls the package.
+// connections by sending a named token down each wire. Only building calls the package.
 
 import random { Rng }
-import wiring { Kind, Source }
+import wiring { Diagram, Kind, Source }
 import ./helpers { Flow, Wire }
 
 pub type Term =
@@ -14,17 +14,24 @@ pub type Term =
 
 pub data Box { kind: Kind<Text>, inputs: List<Wire>, outputs: List<Wire> }
 
-pub fn build(term: Term) -> Flow {
+pub fn build(term: Term) -> Flow { build_with<Text>(term, label => label) }
+
+pub fn build_with<Label: Equal + Copy + Owned>(
+  term: Term,
+  label_of: fn(Str) -> Label,
+) -> Diagram<Label, Wire> {
   match term {
     :box(box) => match box.kind {
-      :labeled(label) => Flow.box(label, box.inputs, box.outputs)
-      :duplicate => Flow.duplicate(box.inputs[0])
-      :discard => Flow.discard(box.inputs[0])
+      :labeled(label) => Diagram.box(label_of(label), box.inputs, box.outputs)
+      :duplicate => Diagram.duplicate(box.inputs[0])
+      :discard => Diagram.discard(box.inputs[0])
     }
-    :wires(types) => Flow.wires(types)
-    :cross(top, bottom) => Flow.cross(top, bottom)
-    :then(first, next) => build(first).then(build(next)) catch e { panic("refused: {e}") }
-    :beside(above, below) => build(above).beside(build(below))
+    :wires(types) => Diagram.wires(types)
+    :cross(top, bottom) => Diagram.cross(top, bottom)
+    :then(first, next) => build_with(first, label_of).then(build_with(next, label_of)) catch e {
+      panic("refused: {e}")
+    }
+    :beside(above, below) => build_with(above, label_of).beside(build_with(below, label_of))
   }
 }
 
@@ -122,6 +129,19 @@ pub fn random_term(edit rng: Rng, inputs: [Wire], depth: Size) -> Term {
 pub fn any_term(edit rng: Rng, depth: Size) -> Term {
   inputs = random_types(edit rng)
   random_term(edit rng, inputs, depth)
+}
+
+// A term with some islands, of which two are twins.
+pub fn with_islands(edit rng: Rng, depth: Size) -> Term {
+  twin = random_island(edit rng)
+  other = random_island(edit rng)
+  :beside(:beside(twin, any_term(edit rng, depth)), :beside(other, twin))
+}
+
+fn random_island(edit rng: Rng) -> Term {
+  start = random_term(edit rng, [], 2)
+  end = Box { kind: random_label(edit rng), inputs: outputs_of(start), outputs: [] }
+  :then(start, :box(end))
 }
 
 // Whether some renumbering of the boxes turns one term's connections into the other's.

@@ -5,22 +5,9 @@ import wiring { Source }
 import ./helpers { numbers, output }
 import ./model { Box, Connections, Term }
 
-// A term with some islands, of which two are twins.
-fn with_islands(edit rng: Rng, depth: Size) -> Term {
-  twin = random_island(edit rng)
-  other = random_island(edit rng)
-  :beside(:beside(twin, model.any_term(edit rng, depth)), :beside(other, twin))
-}
-
-fn random_island(edit rng: Rng) -> Term {
-  start = model.random_term(edit rng, [], 2)
-  end = Box { kind: model.random_label(edit rng), inputs: model.outputs_of(start), outputs: [] }
-  :then(start, :box(end))
-}
-
 test "any order of assembly gives an equal diagram" (seed: u64) {
   var rng = random.new(seed)
-  term = with_islands(edit rng, 5)
+  term = model.with_islands(edit rng, 5)
   again = try model.assemble(edit rng, model.inputs_of(term), model.connections(term))
   expect model.build(term) == model.build(again) and model.build(again) == model.build(term)
 }
@@ -56,7 +43,7 @@ fn swapped(tokens: [Source], a: Source, b: Source) -> List<Source> {
 
 test "after one small change, equality agrees with the model" (seed: u64) {
   var rng = random.new(seed)
-  term = with_islands(edit rng, 3)
+  term = model.with_islands(edit rng, 3)
   wanted = altered(edit rng, term)
   other = model.assemble(edit rng, model.inputs_of(term), wanted) else return
   are_equal = model.are_equal(term, other)
