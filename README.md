@@ -64,7 +64,8 @@ Replacing, staging and evaluating take time in proportion to the diagram. So doe
 there are *islands*: groups of boxes with no path to the diagram's inputs or outputs. Labels have
 only `==` and can't be sorted, so if many islands, or many parts of one, are wired alike, comparing
 can be quadratic. 10,000 islands that differ only in their labels, in opposite orders, took 0.2 s,
-and 50,000 took 7 s.
+and 50,000 took 7 s. A comparison never compares the same two boxes twice, so labels can hold
+diagrams, nested to any depth that fits on the stack.
 
 ## What's proved
 - **Wires.** Every wire has exactly one source and one destination, both have the same type, and no
@@ -101,15 +102,14 @@ and 50,000 took 7 s.
 - They take Stet's standard library as right, and leave out diagrams with more than 2^56 ports.
 
 ### Only tested
-- The promises of speed. test/large.stet has seven shapes of 200,000 wires or more. Each takes under
+- The promises of speed. test/large.stet has eight shapes of 200,000 wires or more. Each takes under
   a second, and fails at 10 s of CPU time. That catches a call that has become quadratic, but not
-  one that's a few times slower.
+  one that's a few times slower. tests/nested.tests compares diagrams that are nested 64 deep.
 - The wording of failures.
 
 In case a claim says the wrong thing, the tests also check building, comparing, staging, replacing
 and evaluating against a model that keeps the expression and tries every renumbering.
 
 ### Checked on every call
-`replace` panics if no box has the position. A renumbering that the search finds is checked again
-before two diagrams count as equal, though that check is proved to pass. Nothing checks that the
-values in an evaluation have their wires' types.
+`replace` panics if no box has the position. Nothing checks that the values in an evaluation have
+their wires' types.

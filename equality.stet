@@ -1,4 +1,4 @@
-// Comparing diagrams. search.stet proposes which box is which, and `is_matching` has the last word.
+// Comparing diagrams. This says what it means for them to be equal, and search.stet finds out.
 
 part of wiring
 
@@ -27,66 +27,18 @@ pub fn Diagram.matching(self, other: Diagram<Label, Type>) -> List<Size>? {
   if @inputs != other.inputs or @outputs != other.outputs { return none }
   if @boxes.size != other.boxes.size { return none }
 
-  // Regrouping keeps the boxes in order, so it needs no search.
-  in_order = List.filled_by(@boxes.size, at => Size(at))
-  if @is_matching(other, in_order) { return in_order }
+  // Diagrams that are written alike are renumbered by leaving each box where it is.
+  spec in_order = range_list(0, @boxes.size).map(at => Size(at))
+  prove if @is_written_as(other) { @renumbers_to(other, in_order) }
 
-  partners = try search.find_partners(self, other)
-  if not @is_matching(other, partners) { panic("the search pairs only boxes that match") }
-  partners
-}
-
-// Whether renumbering the boxes by `partners` gives the boxes and wires of `other`.
-fn Diagram.is_matching(self, other: Diagram<Label, Type>, partners: [Size]) -> Bool {
-  claim result == @renumbers_to(other, partners)
-
-  if partners.size != @boxes.size or not is_reordering(partners, other.boxes.size) { return false }
-
-  for at, box in @boxes {
-    partner = other.boxes[partners[at]]
-    if not box.is_like(partner) or not are_renumbered(box.sources, partner.sources, partners) {
-      return false
-    }
-  }
-
-  are_renumbered(@sources, other.sources, partners)
-}
-
-// Whether `positions` has each number below `count` exactly once.
-fn is_reordering(positions: [Size], count: Size) -> Bool {
-  claim result == has_each_once(positions, count)
-
-  if positions.size != count { return false }
-
-  var is_seen = List.filled(count, false)
-  for position in positions {
-    if position >= count or is_seen[position] { return false }
-    is_seen[position] = true
-  }
-
-  true
+  // A label may hold a diagram, so comparing a pair of boxes here as well as in the search would
+  // double the time for each level of nesting.
+  search.find_partners(self, other)
 }
 
 // Whether two boxes were declared in the same way, however they're wired.
 internal fn PlacedBox.is_like(self, other: PlacedBox<Label, Type>) -> Bool {
   @kind == other.kind and @inputs == other.inputs and @outputs == other.outputs
-}
-
-fn are_renumbered(ours: [Source], theirs: [Source], partners: [Size]) -> Bool {
-  claim result == same_ends(ours, theirs, partners)
-
-  if ours.size != theirs.size { return false }
-
-  for port, source in ours {
-    renumbered: Source = match source {
-      :input(_) => source
-      :output(from) => :output(BoxPort { ..from, box: partners[from.box] })
-    }
-
-    if renumbered != theirs[port] { return false }
-  }
-
-  true
 }
 
 // The diagrams have the same ports, and make the same connections between the same boxes.

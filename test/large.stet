@@ -93,6 +93,18 @@ fn fence(first: Size) -> Flow {
 
 fn one_large_island() -> Bool { fence(size / 2) == fence(0) }
 
+// An island in which sources and sinks take turns around a ring, so its neighborhoods look alike.
+fn ring(length: Size) -> Flow {
+  turn = Flow.cross(numbers(1), numbers(2 * length - 1))
+  stack(length, _ => op(0, 0, 2)).then(turn).then(stack(length, _ => op(1, 2, 0)))
+}
+
+// However alike islands are, they're quick to compare if they're in the same order.
+fn rings_in_order() -> Bool {
+  rings = stack(size / 2, at => ring(2 + at % 2))
+  rings == stack(size / 4, _ => ring(2).beside(ring(3)))
+}
+
 fn many_replacements() -> Bool {
   doubled = chain(size).replace_where(_ => true, chain(2))
   doubled.stages().size == 2 * size and doubled.replace(0, straight(1)).boxes().size == 2 * size - 1
@@ -119,5 +131,6 @@ fn main() {
   timed("many islands", many_islands)
   timed("unlike islands", unlike_islands)
   timed("one large island", one_large_island)
+  timed("rings in order", rings_in_order)
   timed("many replacements", many_replacements)
 }
