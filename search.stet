@@ -12,7 +12,8 @@
 import splitmix
 import ./wiring { BoxPort, Diagram, PlacedBox, Source, same_ends }
 
-part proofs/graphs, proofs/fingerprints, proofs/pairing, proofs/islands, proofs/renumbering
+part proofs/graphs, proofs/classes, proofs/fingerprints
+part proofs/pairing, proofs/islands, proofs/renumbering
 
 // The far end of a wire. A node is a box or the border, and `slot` counts the node's arriving wires
 // and then its leaving ones.
@@ -27,7 +28,14 @@ type Graph { starts: List<Size>, links: List<Link>, nodes: ProofOnly<List<Node>>
       and node.links == @links[@starts[at]..@starts[at + 1]]
   }
 
-type Pairing { ours: Graph, theirs: Graph, partners: List<Size?>, is_taken: List<Bool> }
+// `has_classes` says whether the nodes' classes tell just which boxes are alike.
+type Pairing {
+  ours: Graph,
+  theirs: Graph,
+  partners: List<Size?>,
+  is_taken: List<Bool>,
+  has_classes: ProofOnly<Bool>,
+}
   claim is_pairing(@ours.nodes, @theirs.nodes, @partners), marks_partners(@is_taken, @partners)
 
 // The graphs have only the wires, and these say what's at each node.
@@ -48,18 +56,25 @@ pub fn find_partners<Label: Equal + Copy + Owned, Type: Equal + Copy + Owned>(
     and ours.outputs().size == theirs.outputs().size
   claim never panics except [starts_of]
   claim terminates
-  claim if result is some(partners) { ours.renumbers_to(theirs, partners) }
+  claim if result is some(partners) { ours.renumbers_to(theirs, partners) } by {
+    alike_boxes_form_classes(ours, theirs)
+  }
+
   claim every partners: List<Size> {
     if ours.renumbers_to(theirs, partners) { result is not none }
+  } by {
+    alike_boxes_form_classes(ours, theirs)
   }
 
   border = ours.boxes().size
   boxes = Boxes { ours: ours.boxes(), theirs: theirs.boxes() }
+  spec has_classes = form_classes(ours, theirs)
   var pairing = Pairing {
-    ours: graph_of(ours, proof_only(classes_of(ours, ours, -2))),
-    theirs: graph_of(theirs, proof_only(classes_of(theirs, ours, -3))),
+    ours: graph_of(ours, proof_only(node_classes(ours, ours, -2, has_classes))),
+    theirs: graph_of(theirs, proof_only(node_classes(theirs, ours, -3, has_classes))),
     partners: List.filled(border + 1, none),
     is_taken: List.filled(border + 1, false),
+    has_classes: proof_only(has_classes),
   }
 
   spec drawings = Drawings {
@@ -71,7 +86,9 @@ pub fn find_partners<Label: Equal + Copy + Owned, Type: Equal + Copy + Owned>(
 
   proof classes_are_right(ours, theirs, pairing.ours.nodes, pairing.theirs.nodes)
   prove every partners: List<Size> {
-    if ours.renumbers_to(theirs, partners) { pairing.is_finished_by(with_border(partners)) }
+    if has_classes and ours.renumbers_to(theirs, partners) {
+      pairing.is_finished_by(with_border(partners))
+    }
   } by {
     drawings.renumbering_solves(partners)
   }
@@ -79,7 +96,9 @@ pub fn find_partners<Label: Equal + Copy + Owned, Type: Equal + Copy + Owned>(
   if not pairing.pair_group(border, border, boxes) { return none }
   if not pairing.pair_islands(boxes) { return none }
   found = pairing.partners[..border].map(partner => partner else panic("every box has been paired"))
-  proof { drawings.solution_renumbers(found) }
+  proof {
+    if has_classes { drawings.solution_renumbers(found) }
+  }
 
   found
 }

@@ -215,18 +215,6 @@ proof fn connecting_keeps_links<Label: Equal + Copy + Owned, Type: Equal + Copy 
   diagram.has_no_shared_sources()
 }
 
-// A box's class is the position of the first box of `ours` that's like it, or else `unknown`. The
-// border's is -1. Each diagram has its own `unknown`, so a box that's like none of ours matches
-// nothing.
-spec fn classes_of<Label: Equal + Copy + Owned, Type: Equal + Copy + Owned>(
-  diagram: Diagram<Label, Type>,
-  ours: Diagram<Label, Type>,
-  unknown: Int,
-) -> [Int] {
-  diagram.boxes().map(box => ours.boxes().find_where(other => other.is_like(box)) else unknown)
-    + [-1]
-}
-
 spec fn Node.is_like(self, other: Node) -> Bool {
   @class == other.class and @arriving == other.arriving and @links.size == other.links.size
 }
@@ -245,34 +233,4 @@ spec fn is_solution(ours: [Node], theirs: [Node], partners: [Size]) -> Bool {
             and link.slot == theirs[partner].links[slot].slot
         }
     }
-}
-
-// The nodes draw the two diagrams, and have the classes that `classes_of` gives.
-spec fn draw_both<Label: Equal + Copy + Owned, Type: Equal + Copy + Owned>(
-  ours: Diagram<Label, Type>,
-  theirs: Diagram<Label, Type>,
-  our_nodes: [Node],
-  their_nodes: [Node],
-) -> Bool {
-  draws(our_nodes, ours)
-    and draws(their_nodes, theirs)
-    and (every at, node in our_nodes { node.class == classes_of(ours, ours, -2)[at] })
-    and every at, node in their_nodes { node.class == classes_of(theirs, ours, -3)[at] }
-}
-
-proof fn classes_are_right<Label: Equal + Copy + Owned, Type: Equal + Copy + Owned>(
-  ours: Diagram<Label, Type>,
-  theirs: Diagram<Label, Type>,
-  our_nodes: [Node],
-  their_nodes: [Node],
-) {
-  require draw_both(ours, theirs, our_nodes, their_nodes)
-  claim every a, box in ours.boxes() {
-    every b, other in theirs.boxes() { box.is_like(other) == our_nodes[a].is_like(their_nodes[b]) }
-  }
-
-  claim if ours.inputs().size == theirs.inputs().size
-      and ours.outputs().size == theirs.outputs().size {
-    our_nodes[ours.boxes().size].is_like(their_nodes[theirs.boxes().size])
-  }
 }

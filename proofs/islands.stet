@@ -15,6 +15,7 @@ spec data Step { before: Pairing, paired: List<(Size, Size)>, after: Pairing, so
 spec fn Step.is_valid(self) -> Bool {
   identical(@before.ours, @after.ours)
     and identical(@before.theirs, @after.theirs)
+    and @before.has_classes == @after.has_classes
     and @before.has_whole_groups()
     and @after.has_whole_groups()
     and @before.has_border()

@@ -72,7 +72,7 @@ spec fn finishes(ours: [Node], theirs: [Node], partners: [Size?], solution: [Siz
 }
 
 spec fn Pairing.is_finished_by(self, solution: [Size]) -> Bool {
-  finishes(@ours.nodes, @theirs.nodes, @partners, solution)
+  @has_classes and finishes(@ours.nodes, @theirs.nodes, @partners, solution)
 }
 
 spec fn Pairing.has_whole_groups(self) -> Bool { is_closed(@ours.nodes, @theirs.nodes, @partners) }
@@ -80,16 +80,13 @@ spec fn Pairing.border(self) -> Int { @partners.size - 1 }
 spec fn Pairing.has_border(self) -> Bool { @partners[@border()] == @border() }
 spec fn Pairing.unpaired(self) -> Int { @partners.count(partner => partner is none) }
 
-// Two boxes are alike exactly when their nodes are.
 spec fn Pairing.compares<Label: Equal + Copy + Owned, Type: Equal + Copy + Owned>(
   self,
   boxes: Boxes<Label, Type>,
 ) -> Bool {
-  boxes.ours.size == @border() and boxes.theirs.size == @border() and every a, box in boxes.ours {
-    every b, other in boxes.theirs {
-      box.is_like(other) == @ours.nodes[a].is_like(@theirs.nodes[b])
-    }
-  }
+  boxes.ours.size == @border()
+    and boxes.theirs.size == @border()
+    and stand_for(@ours.nodes, @theirs.nodes, boxes.ours, boxes.theirs, @has_classes)
 }
 
 // The nodes that were taken before are those that are taken now, less the new partners.

@@ -11,7 +11,10 @@ spec data Drawings<Label: Equal + Copy + Owned, Type: Equal + Copy + Owned> {
 }
 
 spec fn Drawings.is_valid(self) -> Bool {
-  draw_both(@ours, @theirs, @our_nodes, @their_nodes)
+  draws(@our_nodes, @ours)
+    and draws(@their_nodes, @theirs)
+    and stand_for(@our_nodes, @their_nodes, @ours.boxes(), @theirs.boxes(), true)
+    and @our_nodes[@ours.boxes().size].is_like(@their_nodes[@theirs.boxes().size])
     and @ours.boxes().size == @theirs.boxes().size
     and @ours.inputs().size == @theirs.inputs().size
     and @ours.outputs().size == @theirs.outputs().size

@@ -22,6 +22,12 @@ fn doubled(flow: Flow) -> Flow {
   flow.beside(flow)
 }
 
+fn are_equal(a: Flow, b: Flow) -> Bool {
+  claim if result { a.boxes().size == b.boxes().size }
+
+  a == b
+}
+
 fn main() {
   gain = Flow.box(0.5, ["volts"], ["volts"])
   both = doubled(gain)
@@ -30,7 +36,7 @@ fn main() {
     [values[0] * box.label]
   })
 
-  Console.print("{outputs}, and {both.replace(1, gain) == both}")
+  Console.print("{outputs}, and {are_equal(both.replace(1, gain), both)}")
 }
 END
 
