@@ -94,8 +94,11 @@ diagrams, nested to any depth that fits on the stack.
 - They're checked for a few types of label and wire, such as Int and Text, and for a few functions
   that choose or run boxes. For `replace_where`, those choose by a label, or choose every box. A
   program whose own claims rest on them proves them again for its types.
-- They need an `==` by which each label and type equals itself, which a NaN doesn't. So claims of
-  yours can rest on float labels, but not on floats as the wires' types.
+- Comparing needs an `==` that's symmetric and transitive, so a test for "near enough" can miss a
+  match. A claim of yours can only rest on comparing if Stet can prove that of your labels and
+  types, which it can't if they hold a Map or a Set.
+- A program with any claim at all proves some of the package's again. That fails if it uses a label
+  or a type whose `==` Stet can't show to be free of panics, such as one that holds a diagram.
 - The claims on `evaluate` stop at the helper that runs one box. That helper is proved to copy, to
   discard, and to return what `run` does or a `WrongCount`, if `run` has no effects. It's only
   tested that it calls `run` just once, passes on its failure, and works for a `run` with effects.

@@ -24,6 +24,7 @@ pub fn Diagram.then(take self, next: Diagram<Label, Type>) -> Diagram<Label, Typ
 
   if first_mismatch(@outputs, next.inputs) is some(mismatch) { fail mismatch }
 
+  prove every port, wire in @outputs { is_same_type(wire, next.inputs[port]) }
   @sources = attach(edit @boxes, next, @sources)
   @outputs = next.outputs
   self
@@ -101,6 +102,6 @@ spec fn is_first_mismatch<Type: Equal + Copy + Owned>(
     and port <= wanted.size
     and (every i in 0..port { given[i] == wanted[i] })
     and mismatch.given != mismatch.wanted
-    and mismatch.given == given.get(port)
-    and mismatch.wanted == wanted.get(port)
+    and identical(mismatch.given, given.get(port))
+    and identical(mismatch.wanted, wanted.get(port))
 }

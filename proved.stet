@@ -1,9 +1,32 @@
 // Laws about several calls, each stated by a function that makes them. Users can't import this.
 
 import ./search
-import ./wiring { Diagram, Replaced, Slide, Square }
+import ./wiring { Diagram, Replaced, Slide, Source, Square, same_types_are_equal }
 
 pub type Flow = Diagram<Text, Int>
+
+// Where `==` is an equivalence, `is_same_type` in a Diagram's claims allows nothing more.
+pub fn each_wire_has_one_type(flow: Flow) -> Bool {
+  claim result
+
+  prove every a: Int {
+    every b: Int {
+      if wiring.is_same_type(a, b) { a == b }
+    }
+  } by {
+    same_types_are_equal(a, b)
+  }
+
+  flow.boxes().all(box => types_at(flow, box.sources) == box.inputs)
+    and types_at(flow, flow.sources()) == flow.outputs()
+}
+
+fn types_at(flow: Flow, sources: [Source]) -> List<Int> {
+  sources.map(source => match source {
+    :input(port) => flow.inputs()[port]
+    :output(from) => flow.boxes()[from.box].outputs[from.port]
+  })
+}
 
 pub fn chains_regroup(a: Flow, b: Flow, c: Flow) -> Bool {
   require a.outputs() == b.inputs(), b.outputs() == c.inputs()

@@ -85,6 +85,8 @@ fn Diagram.replace_chosen(
     spec fed += [feeds]
     prove are_sources_of(@inputs, boxes, boxes.size, feeds, box.inputs)
     if is_chosen[at] {
+      prove every port, wire in box.inputs { is_same_type(wire, part.inputs[port]) }
+      prove every port, wire in box.outputs { is_same_type(part.outputs[port], wire) }
       made.push(attach(edit boxes, part, feeds))
     } else {
       made.push(attach(edit boxes, Diagram.single(box.kind, box.inputs, box.outputs), feeds))

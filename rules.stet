@@ -11,12 +11,30 @@ spec fn carries<Label: Equal + Copy + Owned, Type: Equal + Copy + Owned>(
   wire: Type,
 ) -> Bool {
   match source {
-    :input(port) => port < inputs.size and inputs[port] == wire
+    :input(port) => port < inputs.size and is_same_type(inputs[port], wire)
     :output(from) => from.box < before
       and from.box < boxes.size
       and from.port < boxes[from.box].outputs.size
-      and boxes[from.box].outputs[from.port] == wire
+      and is_same_type(boxes[from.box].outputs[from.port], wire)
   }
+}
+
+// The types are one value, or `==` leads from one to the other. That's just `==` for an Int or a
+// Text. But importers prove this for their own types, where a NaN doesn't equal itself, and the
+// prover can't show that a Map's `==` is transitive.
+internal spec fn is_same_type<Type: Equal + Copy + Owned>(a: Type, b: Type) -> Bool {
+  opaque
+
+  any trail: Trail<Type> { trail.leads(a, b) }
+}
+
+spec data Trail<Type: Equal + Copy + Owned> { steps: List<Type> }
+
+spec fn Trail.leads(self, from: Type, to: Type) -> Bool {
+  @steps.size > 0
+    and identical(@steps[0], from)
+    and identical(@steps[@steps.size - 1], to)
+    and every at in 1..@steps.size { @steps[at - 1] == @steps[at] or @steps[at] == @steps[at - 1] }
 }
 
 // There's one source for each of `types`, which carries it.

@@ -15,6 +15,7 @@ part replace
 part rules
 part substitution
 part lemmas
+part proofs/types
 part proofs/replacing
 part proofs/sliding
 

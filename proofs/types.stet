@@ -1,0 +1,40 @@
+// What the proofs need to know of `is_same_type`. None of this is compiled.
+
+part of wiring
+
+proof fn Trail.shows_same(self, a: Type, b: Type) {
+  require @leads(a, b)
+  claim is_same_type(a, b)
+}
+
+proof fn equal_types_are_the_same<Type: Equal + Copy + Owned>(a: Type, b: Type) {
+  about is_same_type(a, b)
+  claim if identical(a, b) or a == b or b == a { is_same_type(a, b) }
+
+  if identical(a, b) { Trail<Type> { steps: [a] }.shows_same(a, b) }
+  if a == b or b == a { Trail<Type> { steps: [a, b] }.shows_same(a, b) }
+}
+
+proof fn same_types_chain<Type: Equal + Copy + Owned>(a: Type, b: Type, c: Type) {
+  about is_same_type(a, b), is_same_type(b, c)
+  claim if is_same_type(a, b) and is_same_type(b, c) { is_same_type(a, c) }
+
+  prove every first: Trail<Type> {
+    every second: Trail<Type> {
+      if first.leads(a, b) and second.leads(b, c) { is_same_type(a, c) }
+    }
+  } by {
+    Trail<Type> { steps: first.steps + second.steps[1..] }.shows_same(a, c)
+  }
+}
+
+// This needs an `==` that's an equivalence, so only proved.stet may use it.
+internal proof fn same_types_are_equal<Type: Equal + Copy + Owned>(a: Type, b: Type) {
+  claim if is_same_type(a, b) { a == b }
+
+  prove every trail: Trail<Type> {
+    if trail.leads(a, b) {
+      every step in trail.steps { a == step }
+    }
+  }
+}
