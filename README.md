@@ -105,8 +105,8 @@ diagrams, nested to any depth that fits on the stack.
 - They take Stet's standard library as right, and leave out diagrams with more than 2^56 ports.
 
 ### Only tested
-- The promises of speed. test/large.stet has eight shapes of 200,000 wires or more. Each takes under
-  a second, and fails at 10 s of CPU time. That catches a call that has become quadratic, but not
+- The promises of speed. test/large.stet has ten shapes of 200,000 wires or more. None takes much
+  over a second, and each fails at 10 s of CPU time. That catches a call that has become quadratic, but not
   one that's a few times slower. tests/nested.tests compares diagrams that are nested 64 deep.
 - The wording of failures.
 

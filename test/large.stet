@@ -1,7 +1,7 @@
 // Holds each call to README.md's promises of speed, on large diagrams of awkward shapes.
 //
-// Each shape takes well under a second. A call that became quadratic would take tens of billions of
-// steps, so a limit on CPU time tells the two apart, even on a slow or busy machine.
+// Each shape takes about a second at most. A call that became quadratic would take tens of billions
+// of steps, so a limit on CPU time tells the two apart, even on a slow or busy machine.
 
 import tasks
 import wiring { Diagram }
@@ -9,6 +9,7 @@ import wiring { Diagram }
 type Flow = Diagram<Int, Text>
 
 const size = 200_000
+const teeth = 14
 const cpu_limit = 10s
 
 fn op(label: Int, inputs: Size, outputs: Size) -> Flow {
@@ -82,6 +83,27 @@ fn unlike_islands() -> Bool {
   stack(braids.size, at => braids[at]) == stack(braids.size, at => braids[braids.size - 1 - at])
 }
 
+// Two boxes, whose two wires are crossed for an odd number.
+fn twist(number: Int, inputs: Size, outputs: Size) -> Flow {
+  turn = Flow.cross(numbers(number % 2), numbers(2 - number % 2))
+  op(1, inputs, 2).then(turn).then(op(2, 2, outputs))
+}
+
+// An island with a twist for each bit of a number. They all leave one box, or all arrive at one, so
+// only the wiring after that box tells the islands apart, or only the wiring before it.
+fn comb(number: Int, is_leaving: Bool) -> Flow {
+  if is_leaving {
+    return op(0, 0, teeth).then(stack(teeth, bit => twist(number >> bit, 1, 0)))
+  }
+
+  stack(teeth, bit => twist(number >> bit, 0, 1)).then(op(0, teeth, 0))
+}
+
+fn unlike_combs(is_leaving: Bool) -> Bool {
+  combs = List.filled_by(1 << teeth, number => comb(number, is_leaving))
+  stack(combs.size, at => combs[at]) == stack(combs.size, at => combs[combs.size - 1 - at])
+}
+
 // One island, in which a row of identical sources feeds a row of identical sinks, each of which is
 // shared between two neighbors. The sources are written starting from the one at `first`.
 fn fence(first: Size) -> Flow {
@@ -101,8 +123,8 @@ fn ring(length: Size) -> Flow {
 
 // However alike islands are, they're quick to compare if they're in the same order.
 fn rings_in_order() -> Bool {
-  rings = stack(size / 2, at => ring(2 + at % 2))
-  rings == stack(size / 4, _ => ring(2).beside(ring(3)))
+  rings = stack(size, at => ring(2 + at % 2))
+  rings == stack(size / 2, _ => ring(2).beside(ring(3)))
 }
 
 fn many_replacements() -> Bool {
@@ -130,6 +152,8 @@ fn main() {
   timed("wide boxes", wide_boxes)
   timed("many islands", many_islands)
   timed("unlike islands", unlike_islands)
+  timed("leaving combs", () => unlike_combs(true))
+  timed("arriving combs", () => unlike_combs(false))
   timed("one large island", one_large_island)
   timed("rings in order", rings_in_order)
   timed("many replacements", many_replacements)
