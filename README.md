@@ -69,7 +69,8 @@ diagrams, nested to any depth that fits on the stack.
 
 ## What's proved
 - **Wires.** Every wire has exactly one source and one destination, both have the same type, and no
-  box depends on itself, however the diagram was built.
+  box depends on itself, however the diagram was built. If the types have an `==` of their own, the
+  same type means one that a trail of `==` leads to.
 - **Building.** `box`, `duplicate`, `discard`, `wires`, `cross`, `then` and `beside` give just the
   boxes, ports and wires that the table says. `then` fails exactly when the types differ, and names
   the first bad port and what's on each side.
@@ -96,9 +97,10 @@ diagrams, nested to any depth that fits on the stack.
   program whose own claims rest on them proves them again for its types.
 - Comparing needs an `==` that's symmetric and transitive, so a test for "near enough" can miss a
   match. A claim of yours can only rest on comparing if Stet can prove that of your labels and
-  types, which it can't if they hold a Map or a Set.
-- A program with any claim at all proves some of the package's again. That fails if it uses a label
-  or a type whose `==` Stet can't show to be free of panics, such as one that holds a diagram.
+  types, which it can't always if they hold a Map or a Set.
+- A program with any claim at all proves some of the package's again. That can stop its release if
+  Stet can't show that the `==` of its labels or types never panics. It does if the program compares
+  diagrams whose labels hold diagrams.
 - The claims on `evaluate` stop at the helper that runs one box. That helper is proved to copy, to
   discard, and to return what `run` does or a `WrongCount`, if `run` has no effects. It's only
   tested that it calls `run` just once, passes on its failure, and works for a `run` with effects.

@@ -21,7 +21,7 @@ spec fn carries<Label: Equal + Copy + Owned, Type: Equal + Copy + Owned>(
 
 // The types are one value, or `==` leads from one to the other. That's just `==` for an Int or a
 // Text. But importers prove this for their own types, where a NaN doesn't equal itself, and the
-// prover can't show that a Map's `==` is transitive.
+// prover can't always show that a Map's `==` is transitive.
 internal spec fn is_same_type<Type: Equal + Copy + Owned>(a: Type, b: Type) -> Bool {
   opaque
 

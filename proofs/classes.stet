@@ -1,7 +1,7 @@
 // How a node's class stands for the way that its box was declared. None of this is compiled.
 //
 // Alike boxes only form classes if the `==` of labels and types is symmetric and transitive, which
-// the prover can't show of a Map. An importer that has any claim proves the search's steps for its
+// the prover can't always show. An importer that has any claim proves the search's steps for its
 // own types, so only the claims of `find_partners` may need there to be classes.
 
 part of search

@@ -23,7 +23,9 @@ fn doubled(flow: Flow) -> Flow {
 }
 
 fn are_equal(a: Flow, b: Flow) -> Bool {
-  claim if result { a.boxes().size == b.boxes().size }
+  claim if result {
+    every box in a.boxes() { any other in b.boxes() { box.kind == other.kind } }
+  }
 
   a == b
 }

@@ -14,7 +14,7 @@ stet add "$package" local/wiring
 cat > src/main.stet <<'END'
 import local/wiring { Diagram }
 
-// The prover can't show that `==` is transitive for these.
+// The prover has trouble showing that `==` is transitive for these.
 data Step { name: Text, options: Map<Text, Text> }
 type Schema = number | tags(Set<Text>) | row(Map<Text, Schema>)
 
