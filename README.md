@@ -57,8 +57,9 @@ does a Map's.
 
 ## Speed
 `flow = flow.then(step)` and `flow = flow.beside(step)` take time for the step alone, so build a
-large diagram from the left. If the old `flow` may be used again, as it is by `catch _ { flow }`,
-each call copies it, so compare `flow.outputs()` with `step.inputs()` first instead.
+large diagram from the left. If the old `flow` has to outlast a refusal, each call copies it. It has
+to with `catch _ { flow }`, and if it's a field or an `edit` parameter. In that case, compare
+`flow.outputs()` with `step.inputs()` first, and write `flow.then(step) catch _ { panic("…") }`.
 
 Replacing, staging and evaluating take time in proportion to the diagram. So does comparing, unless
 there are *islands*: groups of boxes with no path to the diagram's inputs or outputs. Labels have
@@ -107,7 +108,7 @@ diagrams, nested to any depth that fits on the stack.
 - They take Stet's standard library as right, and leave out diagrams with more than 2^56 ports.
 
 ### Only tested
-- The promises of speed. test/large.stet has ten shapes of 200,000 wires or more. None takes much
+- The promises of speed. test/large.stet has eleven shapes of 200,000 wires or more. None takes much
   over a second, and each fails at 10 s of CPU time. That catches a call that has become quadratic, but not
   one that's a few times slower. tests/nested.tests compares diagrams that are nested 64 deep.
 - The wording of failures.

@@ -40,6 +40,19 @@ fn long_chains() -> Bool {
     and lower_first.evaluate([0, 1], (_, values) => [values[0] + 1]) == [size, size + 1]
 }
 
+// README.md's way to keep a diagram after a refusal, without copying it at each step.
+fn try_to_add(edit flow: Flow, step: Flow) -> Bool {
+  if flow.outputs() != step.inputs() { return false }
+  flow = flow.then(step) catch _ { panic("the ports fit") }
+  true
+}
+
+fn refused_steps() -> Bool {
+  var flow = straight(1)
+  for at in 0..2 * size { _ = try_to_add(edit flow, op(at, at % 2, 1)) }
+  flow.boxes().size == size
+}
+
 fn wide_stacks() -> Bool {
   wide = stack(size, at => op(at, 1, 1))
   half = numbers(size / 2)
@@ -148,6 +161,7 @@ fn timed<E: Copy>(shape: Str, is_right: concurrent fn() -> Bool fails E) {
 
 fn main() {
   timed("long chains", long_chains)
+  timed("refused steps", refused_steps)
   timed("wide stacks", wide_stacks)
   timed("wide boxes", wide_boxes)
   timed("many islands", many_islands)
