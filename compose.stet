@@ -24,6 +24,7 @@ pub fn Diagram.then(take self, next: Diagram<Label, Type>) -> Diagram<Label, Typ
 
   if first_mismatch(@outputs, next.inputs) is some(mismatch) { fail mismatch }
 
+  // The types match across the join. Int and Text don't need this step, but an importer's may.
   prove every port, wire in @outputs { is_same_type(wire, next.inputs[port]) }
   @sources = attach(edit @boxes, next, @sources)
   @outputs = next.outputs

@@ -1,7 +1,7 @@
 // Laws about several calls, each stated by a function that makes them. Users can't import this.
 
 import ./search
-import ./wiring { Diagram, Replaced, Slide, Source, Square, same_types_are_equal }
+import ./wiring { Diagram, Replaced, Slide, Source, Square }
 
 pub type Flow = Diagram<Text, Int>
 
@@ -13,8 +13,6 @@ pub fn each_wire_has_one_type(flow: Flow) -> Bool {
     every b: Int {
       if wiring.is_same_type(a, b) { a == b }
     }
-  } by {
-    same_types_are_equal(a, b)
   }
 
   flow.boxes().all(box => types_at(flow, box.sources) == box.inputs)
@@ -68,7 +66,9 @@ pub fn crossing_twice_among_others_changes_nothing(
 
   there = crossing_among(above, top, bottom, below)
   back = crossing_among(above, bottom, top, below)
-  a.then(there).then(back).then(b) == a.then(b)
+  crossed = a.then(there).then(back)
+  prove crossed.sources() == a.sources(), crossed.boxes() == a.boxes()
+  crossed.then(b) == a.then(b)
 }
 
 fn crossing_among(above: [Int], top: [Int], bottom: [Int], below: [Int]) -> Flow {

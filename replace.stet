@@ -85,6 +85,7 @@ fn Diagram.replace_chosen(
     spec fed += [feeds]
     prove are_sources_of(@inputs, boxes, boxes.size, feeds, box.inputs)
     if is_chosen[at] {
+      // The types match on both sides of the part, which an importer's types may need to be told.
       prove every port, wire in box.inputs { is_same_type(wire, part.inputs[port]) }
       prove every port, wire in box.outputs { is_same_type(part.outputs[port], wire) }
       made.push(attach(edit boxes, part, feeds))

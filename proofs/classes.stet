@@ -28,6 +28,7 @@ spec fn form_classes<Label: Equal + Copy + Owned, Type: Equal + Copy + Owned>(
   }
 }
 
+// This is the one place where the search needs any law of `==`.
 proof fn alike_boxes_form_classes<Label: Equal + Copy + Owned, Type: Equal + Copy + Owned>(
   ours: Diagram<Label, Type>,
   theirs: Diagram<Label, Type>,

@@ -19,22 +19,12 @@ proof fn same_types_chain<Type: Equal + Copy + Owned>(a: Type, b: Type, c: Type)
   about is_same_type(a, b), is_same_type(b, c)
   claim if is_same_type(a, b) and is_same_type(b, c) { is_same_type(a, c) }
 
+  // Int and Text don't need this step, but an importer's types may.
   prove every first: Trail<Type> {
     every second: Trail<Type> {
       if first.leads(a, b) and second.leads(b, c) { is_same_type(a, c) }
     }
   } by {
     Trail<Type> { steps: first.steps + second.steps[1..] }.shows_same(a, c)
-  }
-}
-
-// This needs an `==` that's an equivalence, so only proved.stet may use it.
-internal proof fn same_types_are_equal<Type: Equal + Copy + Owned>(a: Type, b: Type) {
-  claim if is_same_type(a, b) { a == b }
-
-  prove every trail: Trail<Type> {
-    if trail.leads(a, b) {
-      every step in trail.steps { a == step }
-    }
   }
 }
