@@ -6,6 +6,12 @@
   wire, crossing the two copies makes a different diagram, and each of them takes up a stage.
 - **Does a group of boxes count if no wire ties it to the diagram's inputs or outputs?** Here it
   does, since its boxes may have effects. It's compared, staged and evaluated like any other.
+- **Should a label or a type that doesn't equal itself be refused?** Here a NaN is accepted, and
+  acts as it does in a List. A diagram that holds one equals nothing, not even itself, and a wire of
+  such a type can't be joined. Refusing it would make `box`, `wires` and the rest able to fail.
+- **May comparing ask more of a label than `==`?** The spec says any label, so it doesn't, and many
+  islands that differ only in their labels take quadratic time. A hash from the caller would end
+  that.
 
 ## Rules that must always hold
 1. Every wire has exactly one source and one destination. Both have the same type, and no box
@@ -16,6 +22,7 @@
 5. Each box lands in the earliest stage that its inputs allow.
 6. Replacing a box gives the diagram that I'd have got by writing the replacement in its place.
 7. Evaluating runs each box once, on the values that its wires bring it.
+8. A comparison never compares the same two boxes twice, since a label may hold a diagram.
 
 ## Other rules
 - Ports are ordered, on a box and on a diagram, and boxes are the same only if their labels and all
