@@ -57,8 +57,8 @@ does a Map's.
 
 ## Speed
 `flow = flow.then(step)` and `flow = flow.beside(step)` take time for the step alone, so build a
-large diagram from the left. If the old `flow` has to outlast a refusal, each call copies it. It has
-to with `catch _ { flow }`, and if it's a field or an `edit` parameter. In that case, compare
+large diagram from the left. If the old `flow` has to outlast a refusal, each call copies it. That
+happens with `catch _ { flow }`, and if it's a field or an `edit` parameter. In that case, compare
 `flow.outputs()` with `step.inputs()` first, and write `flow.then(step) catch _ { panic("…") }`.
 
 Replacing, staging and evaluating take time in proportion to the diagram. So does comparing, unless
@@ -100,8 +100,8 @@ diagrams, nested to any depth that fits on the stack.
   match. A claim of yours can only rest on comparing if Stet can prove that of your labels and
   types, which it can't always if they hold a Map or a Set.
 - A program with any claim at all proves some of the package's again. That can stop its release if
-  Stet can't show that the `==` of its labels or types never panics. It does if the program compares
-  diagrams whose labels hold diagrams.
+  Stet can't show that the `==` of its labels or types never panics. For one, a program that has
+  claims can't yet compare diagrams whose labels hold diagrams.
 - The claims on `evaluate` stop at the helper that runs one box. That helper is proved to copy, to
   discard, and to return what `run` does or a `WrongCount`, if `run` has no effects. It's only
   tested that it calls `run` just once, passes on its failure, and works for a `run` with effects.
@@ -109,8 +109,8 @@ diagrams, nested to any depth that fits on the stack.
 
 ### Only tested
 - The promises of speed. test/large.stet has eleven shapes of 200,000 wires or more. None takes much
-  over a second, and each fails at 10 s of CPU time. That catches a call that has become quadratic, but not
-  one that's a few times slower. tests/nested.tests compares diagrams that are nested 64 deep.
+  over a second, and each fails at 10 s of CPU time. That catches a call that has become quadratic,
+  but not one that's a few times slower. tests/nested.tests compares diagrams that are 64 deep.
 - The wording of failures.
 
 In case a claim says the wrong thing, the tests also check building, comparing, staging, replacing
