@@ -1,17 +1,7 @@
 # Notes
 
 ## Open questions
-- **Do copying and discarding obey any laws?** The spec calls them explicit boxes, and has equality
-  go by connections alone. So they obey none: copying a wire and discarding one copy isn't a plain
-  wire, crossing the two copies makes a different diagram, and each of them takes up a stage.
-- **Does a group of boxes count if no wire ties it to the diagram's inputs or outputs?** Here it
-  does, since its boxes may have effects. It's compared, staged and evaluated like any other.
-- **Should a label or a type that doesn't equal itself be refused?** Here a NaN is accepted, and
-  acts as it does in a List. A diagram that holds one equals nothing, not even itself, and a wire of
-  such a type can't be joined. Refusing it would make `box`, `wires` and the rest able to fail.
-- **May comparing ask more of a label than `==`?** The spec says any label, so it doesn't, and many
-  islands that differ only in their labels take quadratic time. A hash from the caller would end
-  that.
+None.
 
 ## Rules that must always hold
 1. Every wire has exactly one source and one destination. Both have the same type, and no box
@@ -25,6 +15,14 @@
 8. A comparison never compares the same two boxes twice, since a label may hold a diagram.
 
 ## Other rules
+- Under `==`, copying and discarding obey no laws, and are boxes like any other. Copying a wire and
+  discarding one copy isn't a plain wire, crossing the two copies makes a different diagram, and
+  each of them takes up a stage.
+- A group of boxes with no path to the diagram's ports counts. It's compared, staged and evaluated.
+- A label or a type that doesn't equal itself, such as a NaN, is accepted, and acts as it does in a
+  List. A diagram that holds one equals nothing, not even itself, and a wire of such a type can't be
+  joined.
+- Comparing asks nothing of a label or a type but `==`, so many lookalike islands can be slow.
 - Ports are ordered, on a box and on a diagram, and boxes are the same only if their labels and all
   their ports' types are.
 - If one side of a join has more ports than the other and the rest fit, the first spare port is the

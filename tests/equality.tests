@@ -75,6 +75,12 @@ test "a label can be a diagram, and is compared as one" {
   expect plain != Diagram<Flow, Int>.box(crossing(), [], [])
 }
 
+test "a float in a label acts as it does in a list" {
+  nan = Diagram<F64, Text>.box(0.0 / 0.0, ["n"], ["n"])
+  expect nan.stages() == [[0]] and nan != copy nan
+  expect Diagram<F64, Text>.box(0.0, ["n"], ["n"]) == Diagram.box(-0.0, ["n"], ["n"])
+}
+
 test "the laws of composition hold for any diagrams" (seed: u64) {
   var rng = random.new(seed)
   a = model.build(model.any_term(edit rng, 4))
