@@ -2,16 +2,9 @@
 # A program whose own claims rest on the package's proves those again, for its own types and without
 # proofs/found. So a proof that only just passes here can stop a user's release.
 set -eu
+. test/support/importer.sh
 
-package=$PWD
-program=$(mktemp -d)
-trap 'rm -rf "$program"' EXIT
-stet new "$program/user" tool empty
-cd "$program/user"
-rm -f src/*.tests
-stet add "$package" local/wiring
-
-cat > src/main.stet <<'END'
+new_program <<'END'
 import local/wiring { Diagram }
 
 type Flow = Diagram<F64, Text>

@@ -2,16 +2,9 @@
 # A program that has any claim at all has to prove the package's `proved require`s and its types'
 # claims, for the program's own labels and wire types. So those mustn't ask anything of their `==`.
 set -eu
+. test/support/importer.sh
 
-package=$PWD
-program=$(mktemp -d)
-trap 'rm -rf "$program"' EXIT
-stet new "$program/user" tool empty
-cd "$program/user"
-rm -f src/*.tests
-stet add "$package" local/wiring
-
-cat > src/main.stet <<'END'
+new_program <<'END'
 import local/wiring { Diagram }
 
 // The prover has trouble showing that `==` is transitive for these.
