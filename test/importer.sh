@@ -8,6 +8,7 @@ new_program <<'END'
 import local/wiring { Diagram }
 
 type Flow = Diagram<F64, Text>
+data Step { name: Text, options: Map<Text, Text> }
 
 fn doubled(flow: Flow) -> Flow {
   claim result.boxes().size == 2 * flow.boxes().size
@@ -21,6 +22,13 @@ fn are_equal(a: Flow, b: Flow) -> Bool {
   }
 
   a == b
+}
+
+// This one needs the search never to miss a match, and so needs the laws of the labels' `==`.
+fn stacks_regroup(a: Diagram<Step, Text>, b: Diagram<Step, Text>) -> Bool {
+  claim result
+
+  a.beside(b).beside(a) == a.beside(b.beside(a))
 }
 
 fn main() {
