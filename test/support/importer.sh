@@ -33,3 +33,41 @@ END
     exit 1
   fi
 }
+
+# The same, for a program that's given `make_every_call` too.
+makes_every_call_and_prints() {
+  releases_and_prints "$1" <<END
+import local/wiring { Diagram }
+
+$(cat)
+
+fn make_every_call<Label: Equal + Copy + Owned, Type: Equal + Copy + Owned>(
+  label: Label,
+  wire: Type,
+) {
+  step = Diagram<Label, Type>.box(label, [wire], [wire])
+  flow = Diagram<Label, Type>.duplicate(wire)
+    .then(Diagram.cross([wire], [wire]))
+    .then(step.beside(Diagram.discard(wire)))
+    .then(Diagram.wires([wire]))
+  replaced = flow.replace(1, step).replace_where(box => box.has_label(label), step)
+  outputs = replaced.evaluate([next(1)], (_, values) => values)
+  Console.print("{replaced == flow} {count_equal(step, [step, flow])} {replaced.stages()} {outputs}")
+}
+
+// This claim doesn't rest on comparing, though its function compares.
+fn count_equal<Label: Equal + Copy + Owned, Type: Equal + Copy + Owned>(
+  wanted: Diagram<Label, Type>,
+  flows: [Diagram<Label, Type>],
+) -> Int {
+  claim 0 <= result <= flows.size
+
+  var count = 0
+  for flow in flows {
+    if flow == wanted { count += 1 }
+  }
+
+  count
+}
+END
+}
