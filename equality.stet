@@ -79,10 +79,12 @@ internal spec fn same_ends(ours: [Source], theirs: [Source], partners: [Size]) -
   }
 }
 
-// The diagrams have the same boxes and wires in the same order.
+// The diagrams have the same boxes and wires in the same order. With `@boxes == other.boxes` here,
+// Stet can't prove any claim of a function that compares diagrams whose labels hold diagrams.
 spec fn Diagram.is_written_as(self, other: Diagram<Label, Type>) -> Bool {
   @inputs == other.inputs
     and @outputs == other.outputs
-    and @boxes == other.boxes
     and @sources == other.sources
+    and @boxes.size == other.boxes.size
+    and every at, box in @boxes { box == other.boxes[at] }
 }

@@ -8,11 +8,16 @@
 // The claims show that the search finds a renumbering whenever there is one. A renumbering is a
 // *solution* of the two graphs (proofs/renumbering.stet), and if there's any solution, then after
 // each group there's still one that has all the pairs so far (proofs/islands.stet).
+//
+// An importer that has any claim proves each `proved require` and type's claim again, with all the
+// steps of the functions that have to meet them. That would fail if its labels' `==` might give no
+// answer. So a function that compares boxes owes neither, and no `ProofOnly` depends on `==`. Each
+// is safe on its plain `require`s, and claims the rest only if the pairing `is_ready` for it.
 
 import splitmix
 import ./wiring { BoxPort, Diagram, PlacedBox, Source, same_ends }
 
-part proofs/graphs, proofs/classes, proofs/fingerprints
+part proofs/graphs, proofs/likeness, proofs/fingerprints
 part proofs/pairing, proofs/islands, proofs/renumbering
 
 // The far end of a wire. A node is a box or the border, and `slot` counts the node's arriving wires
@@ -28,15 +33,8 @@ type Graph { starts: List<Size>, links: List<Link>, nodes: ProofOnly<List<Node>>
       and node.links == @links[@starts[at]..@starts[at + 1]]
   }
 
-// `has_classes` says whether the nodes' classes tell just which boxes are alike.
-type Pairing {
-  ours: Graph,
-  theirs: Graph,
-  partners: List<Size?>,
-  is_taken: List<Bool>,
-  has_classes: ProofOnly<Bool>,
-}
-  claim is_pairing(@ours.nodes, @theirs.nodes, @partners), marks_partners(@is_taken, @partners)
+type Pairing { ours: Graph, theirs: Graph, partners: List<Size?>, is_taken: List<Bool> }
+  where ours.starts.size == theirs.starts.size == partners.size + 1, is_taken.size == partners.size
 
 // The graphs have only the wires, and these say what's at each node.
 data Boxes<Label: Equal + Copy + Owned, Type: Equal + Copy + Owned> {
@@ -44,7 +42,10 @@ data Boxes<Label: Equal + Copy + Owned, Type: Equal + Copy + Owned> {
   theirs: [PlacedBox<Label, Type>],
 }
 
-fn Boxes.are_alike(self, a: Size, b: Size) -> Bool { @ours[a].is_like(@theirs[b]) }
+// The border isn't a box, and is like none. This is the inner loop for islands that look alike.
+inline fn Boxes.are_alike(self, a: Size, b: Size) -> Bool {
+  a < @ours.size and b < @theirs.size and @ours[a].is_like(@theirs[b])
+}
 
 // The partner in `theirs` of each box in `ours`, or none if they can't all be paired.
 pub fn find_partners<Label: Equal + Copy + Owned, Type: Equal + Copy + Owned>(
@@ -56,50 +57,32 @@ pub fn find_partners<Label: Equal + Copy + Owned, Type: Equal + Copy + Owned>(
     and ours.outputs().size == theirs.outputs().size
   claim never panics except [starts_of]
   claim terminates
-  claim if result is some(partners) { ours.renumbers_to(theirs, partners) } by {
-    alike_boxes_form_classes(ours, theirs)
-  }
-
+  claim if result is some(partners) { ours.renumbers_to(theirs, partners) }
   claim every partners: List<Size> {
     if ours.renumbers_to(theirs, partners) { result is not none }
   } by {
-    alike_boxes_form_classes(ours, theirs)
+    Boxes { ours: ours.boxes(), theirs: theirs.boxes() }.always_form_classes()
   }
 
   border = ours.boxes().size
   boxes = Boxes { ours: ours.boxes(), theirs: theirs.boxes() }
-  spec has_classes = form_classes(ours, theirs)
   var pairing = Pairing {
-    ours: graph_of(ours, proof_only(node_classes(ours, ours, -2, has_classes))),
-    theirs: graph_of(theirs, proof_only(node_classes(theirs, ours, -3, has_classes))),
+    ours: graph_of(ours),
+    theirs: graph_of(theirs),
     partners: List.filled(border + 1, none),
     is_taken: List.filled(border + 1, false),
-    has_classes: proof_only(has_classes),
   }
 
-  spec drawings = Drawings {
-    ours,
-    theirs,
-    our_nodes: pairing.ours.nodes,
-    their_nodes: pairing.theirs.nodes,
-  }
-
-  proof classes_are_right(ours, theirs, pairing.ours.nodes, pairing.theirs.nodes)
   prove every partners: List<Size> {
-    if has_classes and ours.renumbers_to(theirs, partners) {
-      pairing.is_finished_by(with_border(partners))
-    }
+    if ours.renumbers_to(theirs, partners) { pairing.is_finished_by(with_border(partners), boxes) }
   } by {
-    drawings.renumbering_solves(partners)
+    renumberings_are_solutions(ours, theirs, pairing.ours.nodes, pairing.theirs.nodes, partners)
   }
 
   if not pairing.pair_group(border, border, boxes) { return none }
   if not pairing.pair_islands(boxes) { return none }
   found = pairing.partners[..border].map(partner => partner else panic("every box has been paired"))
-  proof {
-    if has_classes { drawings.solution_renumbers(found) }
-  }
-
+  proof renumberings_are_solutions(ours, theirs, pairing.ours.nodes, pairing.theirs.nodes, found)
   found
 }
 
@@ -109,14 +92,17 @@ fn Pairing.pair_islands<Label: Equal + Copy + Owned, Type: Equal + Copy + Owned>
   edit self,
   boxes: Boxes<Label, Type>,
 ) -> Bool {
-  proved require @has_whole_groups(), @has_border(), @compares(boxes)
+  spec is_ready = (old self).is_ready_for_islands(boxes)
+
+  require @partners.size == boxes.ours.size + 1, @partners[boxes.ours.size] is not none
   claim never panics
   claim terminates
   claim if result {
-    @has_whole_groups() and @has_border() and every partner in @partners { partner is not none }
+    every partner in @partners { partner is not none }
   }
 
-  claim if (old self).can_finish() { result }
+  claim if is_ready and result { @has_whole_groups(boxes) and @has_border() }
+  claim if is_ready and (old self).can_finish(boxes) { result }
 
   var roots = List<Size>()
   for node, partner in @partners {
@@ -131,6 +117,7 @@ fn Pairing.pair_islands<Label: Equal + Copy + Owned, Type: Equal + Copy + Owned>
   var candidates = Map<u64, List<Size>>()
   their_fingerprints = @theirs.fingerprints()
   for node, fingerprint in reverse their_fingerprints {
+    invariant lists_nodes(candidates, @partners.size)
     invariant lists_free_nodes(candidates, their_fingerprints, @is_taken, node)
 
     if not @is_taken[node] { candidates.get_or_insert(fingerprint, []).push(node) }
@@ -140,16 +127,20 @@ fn Pairing.pair_islands<Label: Equal + Copy + Owned, Type: Equal + Copy + Owned>
   roots.sort_by_int(root => candidates.get(fingerprints[root])?.size else 0)
   prove every node, partner in @partners { partner is not none or roots.has(node) }
   for turn, root in roots {
-    invariant @has_whole_groups(), keeps_pairs(old @partners, @partners)
-    invariant every done in roots[..turn] { @partners[done] is not none }
-    invariant lists_free_nodes(candidates, their_fingerprints, @is_taken, 0)
+    invariant keeps_pairs(old @partners, @partners), lists_nodes(candidates, @partners.size)
     invariant every node in roots { node < @partners.size }
-    invariant if (old self).can_finish() { @can_finish() }
+    invariant every done in roots[..turn] { @partners[done] is not none }
+    invariant if is_ready { @has_whole_groups(boxes) }
+    invariant if is_ready {
+      lists_free_nodes(candidates, their_fingerprints, @is_taken, 0)
+    }
+
+    invariant if is_ready and (old self).can_finish(boxes) { @can_finish(boxes) }
 
     if @partners[root] is not none { continue }
 
     prove every solution: List<Size> {
-      if @is_finished_by(solution) {
+      if is_ready and @is_finished_by(solution, boxes) {
         candidates.get(fingerprints[root]) is some(listed) and listed.has(solution[root])
       }
     } by {
@@ -170,25 +161,29 @@ fn Pairing.pair_island<Label: Equal + Copy + Owned, Type: Equal + Copy + Owned>(
   edit similar: List<Size>,
   boxes: Boxes<Label, Type>,
 ) -> Bool {
-  proved require @has_whole_groups(), @has_border(), @compares(boxes)
-  proved require root < @partners.size,
-    @partners[root] is none,
-    every node in similar { node < @partners.size }
-  claim never panics
+  spec is_ready = (old self).is_ready_for_islands(boxes)
+
+  require root < boxes.ours.size, @partners[root] is none
   claim terminates
-  claim every node in similar { node < @partners.size }
-  claim @has_whole_groups(), keeps_pairs(old @partners, @partners)
+  claim every node in similar { (old similar).has(node) }
+  claim keeps_pairs(old @partners, @partners)
   claim if result { @partners[root] is not none }
-  claim if (old self).can_finish() { @can_finish() }
+  claim if is_ready { @has_whole_groups(boxes) }
+  claim if is_ready and (old self).can_finish(boxes) { @can_finish(boxes) }
 
   // No free node leaves the list, and it only gives up if no solution has a partner there.
-  claim every node in old similar { @is_taken[node] or similar.has(node) }
+  claim every node in old similar { @is_taken.get(node) == true or similar.has(node) }
   claim every solution: List<Size> {
-    if (old self).is_finished_by(solution) and (old similar).has(solution[root]) { result }
+    if is_ready
+        and (old self).is_finished_by(solution, boxes)
+        and (old similar).has(solution[root]) {
+      result
+    }
   }
 
   while similar.last() is some(node) and @is_taken[node] {
-    invariant every listed in old similar { @is_taken[listed] or similar.has(listed) }
+    invariant similar.is_prefix_of(old similar)
+    invariant every listed in old similar { @is_taken.get(listed) == true or similar.has(listed) }
 
     _ = similar.pop()
   }
@@ -196,7 +191,9 @@ fn Pairing.pair_island<Label: Equal + Copy + Owned, Type: Equal + Copy + Owned>(
   for at, node in reverse similar {
     invariant @partners == old @partners, @is_taken == old @is_taken
     invariant every solution: List<Size> {
-      if (old self).is_finished_by(solution) { not similar[at..].has(solution[root]) }
+      if is_ready and (old self).is_finished_by(solution, boxes) {
+        not similar[at..].has(solution[root])
+      }
     }
 
     if not @is_taken[node] and boxes.are_alike(root, node) and @pair_group(root, node, boxes) {
@@ -216,27 +213,31 @@ fn Pairing.pair_group<Label: Equal + Copy + Owned, Type: Equal + Copy + Owned>(
   candidate: Size,
   boxes: Boxes<Label, Type>,
 ) -> Bool {
+  spec is_ready = (old self).is_ready_for_group(root, candidate, boxes)
+
   // Backing out would free a node that another group holds.
   require @partners[root] is none, not @is_taken[candidate]
-  proved require @has_whole_groups(), @compares(boxes)
-  proved require @ours.nodes[root].is_like(@theirs.nodes[candidate])
-  proved require @has_border() or (root == @border() and candidate == @border())
   claim never panics
   claim terminates
-  claim @has_whole_groups()
+  claim if is_ready { @has_whole_groups(boxes) }
   claim if result {
-    keeps_pairs(old @partners, @partners) and @partners[root] == candidate
+    keeps_pairs(old @partners, @partners)
+      and @partners[root] == candidate
+      and @is_taken[candidate]
+      and every node, taken in old @is_taken { @is_taken[node] or not taken }
   } else {
     @partners == old @partners and @is_taken == old @is_taken
   }
 
   // Taking an island's first fit never rules out finishing.
-  claim if (old self).has_border() and (old self).can_finish() { @can_finish() }
+  claim if is_ready and (old self).has_border() and (old self).can_finish(boxes) {
+    @can_finish(boxes)
+  }
 
   // It only gives up if no solution has this pair.
   claim every solution: List<Size> {
-    if (old self).is_finished_by(solution) and solution[root] == candidate {
-      result and @is_finished_by(solution)
+    if is_ready and (old self).is_finished_by(solution, boxes) and solution[root] == candidate {
+      result and @is_finished_by(solution, boxes)
     }
   }
 
@@ -245,17 +246,18 @@ fn Pairing.pair_group<Label: Equal + Copy + Owned, Type: Equal + Copy + Owned>(
   @is_taken[candidate] = true
 
   while done < paired.size {
-    invariant is_pairing(@ours.nodes, @theirs.nodes, @partners),
-      marks_partners(@is_taken, @partners)
     invariant adds_pairs(old @partners, paired, @partners), is_one_group(@ours.nodes, paired)
-    invariant every pair in paired[..done] {
-      is_followed(@ours.nodes, @theirs.nodes, @partners, pair.0)
+    invariant takes_partners(old @is_taken, paired, @is_taken)
+    invariant if is_ready {
+      @is_valid(boxes) and every pair in paired[..done] {
+        is_followed(@ours.nodes, @theirs.nodes, @partners, pair.0)
+      }
     }
 
     // A port has one wire, so each new pair is forced by the first.
     invariant every solution: List<Size> {
-      if (old self).is_finished_by(solution) and solution[root] == candidate {
-        @is_finished_by(solution)
+      if is_ready and (old self).is_finished_by(solution, boxes) and solution[root] == candidate {
+        @is_finished_by(solution, boxes)
       }
     }
 
@@ -267,11 +269,16 @@ fn Pairing.pair_group<Label: Equal + Copy + Owned, Type: Equal + Copy + Owned>(
 
   prove adds_pairs(old @partners, paired, @partners)
   if done == paired.size {
-    prove @has_whole_groups()
+    prove if is_ready { @has_whole_groups(boxes) }
     prove every solution: List<Size> {
-      if (old self).has_border() and (old self).is_finished_by(solution) { @can_finish() }
+      if is_ready
+          and boxes.form_classes()
+          and (old self).has_border()
+          and (old self).is_finished_by(solution, boxes) {
+        @can_finish(boxes)
+      }
     } by {
-      Step { before: old self, paired, after: self, solution }.keeps_a_solution()
+      Step { before: old self, paired, after: self, solution }.keeps_a_solution(boxes)
     }
 
     return true
@@ -292,10 +299,7 @@ fn Pairing.pair_group<Label: Equal + Copy + Owned, Type: Equal + Copy + Owned>(
   }
 
   prove @partners == old @partners
-  prove every node, taken in @is_taken { taken == (old @is_taken)[node] } by {
-    taken_before(old self, paired, tried, node)
-  }
-
+  prove @is_taken == old @is_taken
   false
 }
 
@@ -308,26 +312,36 @@ fn Pairing.pair_neighbors<Label: Equal + Copy + Owned, Type: Equal + Copy + Owne
 ) -> Bool {
   spec nodes = old @ours.nodes
   spec before = old @partners
+  spec is_ready = (old self).is_valid(boxes) and (old self).has_border()
 
-  proved require @has_border(), @compares(boxes)
-  proved require @partners.get(pair.0) == some(some(pair.1))
+  require @partners[pair.0] == pair.1, pair.1 < @partners.size
   claim never panics
   claim (old paired).is_prefix_of(paired), adds_pairs(before, paired[old paired.size..], @partners)
+  claim takes_partners(old @is_taken, paired[old paired.size..], @is_taken)
   claim every new in old paired.size..paired.size { are_neighbors(nodes, pair.0, paired[new].0) }
   claim @unpaired() + paired.size == (old self).unpaired() + old paired.size
-  claim if result { is_followed(nodes, @theirs.nodes, @partners, pair.0) }
+  claim if is_ready { @is_valid(boxes) }
+  claim if is_ready and result { is_followed(nodes, @theirs.nodes, @partners, pair.0) }
   claim every solution: List<Size> {
-    if (old self).is_finished_by(solution) { result and @is_finished_by(solution) }
+    if is_ready and (old self).is_finished_by(solution, boxes) {
+      result and @is_finished_by(solution, boxes)
+    }
   }
 
+  our_links = @ours.links_of(pair.0)
   their_links = @theirs.links_of(pair.1)
-  for slot, ours in @ours.links_of(pair.0) {
-    invariant is_pairing(nodes, @theirs.nodes, @partners), marks_partners(@is_taken, @partners)
+  if our_links.size != their_links.size { return false }
+
+  for slot, ours in our_links {
+    invariant takes_partners(old @is_taken, paired[old paired.size..], @is_taken)
+    invariant if is_ready { @is_valid(boxes) }
     invariant (old paired).is_prefix_of(paired),
       adds_pairs(before, paired[old paired.size..], @partners)
 
     invariant every solution: List<Size> {
-      if (old self).is_finished_by(solution) { @is_finished_by(solution) }
+      if is_ready and (old self).is_finished_by(solution, boxes) {
+        @is_finished_by(solution, boxes)
+      }
     }
 
     theirs = their_links[slot]
@@ -348,11 +362,9 @@ fn Pairing.pair_neighbors<Label: Equal + Copy + Owned, Type: Equal + Copy + Owne
 
 fn graph_of<Label: Equal + Copy + Owned, Type: Equal + Copy + Owned>(
   diagram: Diagram<Label, Type>,
-  classes: ProofOnly<List<Int>>,
 ) -> Graph {
-  proved require classes.size == diagram.boxes().size + 1
   claim never panics except [starts_of]
-  claim draws(result.nodes, diagram), every at, node in result.nodes { node.class == classes[at] }
+  claim draws(result.nodes, diagram)
 
   starts = starts_of(diagram)
   border = diagram.boxes().size
@@ -362,25 +374,19 @@ fn graph_of<Label: Equal + Copy + Owned, Type: Equal + Copy + Owned>(
   for node in 0..border + 1 {
     sources = if node == border { diagram.sources()[..] } else { diagram.boxes()[node].sources[..] }
     for slot, source in sources {
-      invariant is_linked(nodes_of(diagram, classes, starts, links), diagram, node, slot)
+      invariant is_linked(nodes_of(diagram, starts, links), diagram, node, slot)
 
-      spec before = nodes_of(diagram, classes, starts, links)
+      spec before = nodes_of(diagram, starts, links)
       from = link_to(diagram, source)
       to = Link { node, slot }
       prove is_slot_of(diagram, source, from)
       links[starts[from.node] + from.slot] = to
       links[starts[node] + slot] = from
-      proof connecting_keeps_links(
-        diagram,
-        before,
-        from,
-        to,
-        nodes_of(diagram, classes, starts, links),
-      )
+      proof connecting_keeps_links(diagram, before, from, to, nodes_of(diagram, starts, links))
     }
   }
 
-  spec nodes = nodes_of(diagram, classes, starts, links)
+  spec nodes = nodes_of(diagram, starts, links)
   proof drawing_is_a_graph(nodes, diagram)
   Graph { starts, links, nodes: proof_only(nodes) }
 }

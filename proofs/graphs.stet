@@ -2,9 +2,8 @@
 
 part of search
 
-// A box or the border. Two boxes have the same `class` if they were declared in the same way. The
-// first `arriving` of the links are the wires that arrive.
-spec data Node { class: Int, arriving: Int, links: List<Link> }
+// A box or the border. The first `arriving` of the links are the wires that arrive.
+spec data Node { arriving: Int, links: List<Link> }
 
 // Each link leads to a slot that leads back.
 spec fn is_graph(nodes: [Node]) -> Bool {
@@ -138,24 +137,18 @@ spec fn lays_out<Label: Equal + Copy + Owned, Type: Equal + Copy + Owned>(
 
 spec fn nodes_of<Label: Equal + Copy + Owned, Type: Equal + Copy + Owned>(
   diagram: Diagram<Label, Type>,
-  classes: [Int],
   starts: [Size],
   links: [Link],
 ) -> [Node] {
   opaque
 
-  require starts.size == classes.size + 1,
-    lays_out(starts, diagram),
-    starts[classes.size] == links.size
-  claim result.size == classes.size
+  require starts.size > 0, lays_out(starts, diagram), starts[starts.size - 1] == links.size
+  claim result.size == starts.size - 1
   claim every at, node in result {
-    node.class == classes[at]
-      and node.arriving == diagram.sources_at(at).size
-      and node.links == links[starts[at]..starts[at + 1]]
+    node.arriving == diagram.sources_at(at).size and node.links == links[starts[at]..starts[at + 1]]
   }
 
-  range_list(0, classes.size).map(at => Node {
-    class: classes[at],
+  range_list(0, starts.size - 1).map(at => Node {
     arriving: diagram.sources_at(at).size,
     links: links[starts[at]..starts[at + 1]],
   })
@@ -215,8 +208,9 @@ proof fn connecting_keeps_links<Label: Equal + Copy + Owned, Type: Equal + Copy 
   diagram.has_no_shared_sources()
 }
 
+// The nodes have as many wires on each side. What their boxes are is in proofs/likeness.stet.
 spec fn Node.is_like(self, other: Node) -> Bool {
-  @class == other.class and @arriving == other.arriving and @links.size == other.links.size
+  @arriving == other.arriving and @links.size == other.links.size
 }
 
 // Renumbering our nodes by `partners` gives theirs, and the border stays the border.

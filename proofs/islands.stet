@@ -5,8 +5,12 @@
 
 part of search
 
-spec fn Pairing.can_finish(self) -> Bool {
-  any solution: List<Size> { @is_finished_by(solution) }
+// The swap only works if alike boxes form classes.
+spec fn Pairing.can_finish<Label: Equal + Copy + Owned, Type: Equal + Copy + Owned>(
+  self,
+  boxes: Boxes<Label, Type>,
+) -> Bool {
+  boxes.form_classes() and any solution: List<Size> { @is_finished_by(solution, boxes) }
 }
 
 // One more whole group has been paired, and `solution` had all the pairs before that.
@@ -15,13 +19,12 @@ spec data Step { before: Pairing, paired: List<(Size, Size)>, after: Pairing, so
 spec fn Step.is_valid(self) -> Bool {
   identical(@before.ours, @after.ours)
     and identical(@before.theirs, @after.theirs)
-    and @before.has_classes == @after.has_classes
-    and @before.has_whole_groups()
-    and @after.has_whole_groups()
+    and is_closed(@before.ours.nodes, @before.theirs.nodes, @before.partners)
+    and is_closed(@after.ours.nodes, @after.theirs.nodes, @after.partners)
     and @before.has_border()
     and adds_pairs(@before.partners, @paired, @after.partners)
     and is_one_group(@after.ours.nodes, @paired)
-    and @before.is_finished_by(@solution)
+    and finishes(@before.ours.nodes, @before.theirs.nodes, @before.partners, @solution)
 }
 
 // The node that's now paired with the partner that the solution has for `node`.
@@ -154,9 +157,24 @@ proof fn Step.new_partner_fits(self, node: Int) {
   }
 }
 
-proof fn Step.keeps_a_solution(self) {
+// A displaced box is like its old partner, and so is its rival, whose old partner it takes.
+proof fn Step.new_partner_is_alike<Label: Equal + Copy + Owned, Type: Equal + Copy + Owned>(
+  self,
+  node: Size,
+  boxes: Boxes<Label, Type>,
+) {
+  require @is_valid(), @after.is_valid(boxes), boxes.form_classes(), boxes.are_alike_in(@solution)
+  require node < @after.border()
+  claim boxes.are_alike(node, @new_partner(node))
+}
+
+proof fn Step.keeps_a_solution<Label: Equal + Copy + Owned, Type: Equal + Copy + Owned>(
+  self,
+  boxes: Boxes<Label, Type>,
+) {
   require @is_valid(), @solution.size <= Size.max_items()
-  claim @after.can_finish()
+  require @after.is_valid(boxes), boxes.form_classes(), boxes.are_alike_in(@solution)
+  claim @after.can_finish(boxes)
 
   swapped = range_list(0, @solution.size).map(node => @new_partner(node))
   prove every a, partner in swapped {
@@ -175,6 +193,17 @@ proof fn Step.keeps_a_solution(self) {
   } by {
     @new_partner_fits(node)
   }
+
+  prove every node in 0..@after.border() { boxes.are_alike(node, swapped[node]) } by {
+    @new_partner_is_alike(node, boxes)
+  }
+}
+
+// Only nodes are listed.
+spec fn lists_nodes(candidates: Map<u64, List<Size>>, count: Int) -> Bool {
+  every _, similar in candidates {
+    every node in similar { node < count }
+  }
 }
 
 // Each of their nodes that's still free is listed under its fingerprint.
@@ -186,10 +215,7 @@ spec fn lists_free_nodes(
 ) -> Bool {
   require 0 <= from, fingerprints.size == is_taken.size, is_taken.size <= Size.max_items()
 
-  (every _, similar in candidates {
-    every node in similar { node < is_taken.size }
-  })
-    and every node in from..is_taken.size {
-      is_taken[node] or (candidates.get(fingerprints[node]) is some(similar) and similar.has(node))
-    }
+  every node in from..is_taken.size {
+    is_taken[node] or (candidates.get(fingerprints[node]) is some(similar) and similar.has(node))
+  }
 }

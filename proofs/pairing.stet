@@ -2,7 +2,7 @@
 
 part of search
 
-// Each node that has a partner is like it, and shares it with no other.
+// Each node that has a partner has as many wires, and shares it with no other.
 spec fn is_pairing(ours: [Node], theirs: [Node], partners: [Size?]) -> Bool {
   theirs.size == ours.size and partners.size == ours.size and every at, found in partners {
     if found is some(partner) {
@@ -53,6 +53,17 @@ spec fn adds_pairs(before: [Size?], paired: [(Size, Size)], after: [Size?]) -> B
     }
 }
 
+// `after` is `before` with the partners in `paired` taken, all of which were free.
+spec fn takes_partners(before: [Bool], paired: [(Size, Size)], after: [Bool]) -> Bool {
+  after.size == before.size
+    and (every pair in paired {
+      pair.1 < before.size and not before[pair.1] and after[pair.1]
+    })
+    and every at, taken in after {
+      taken == before[at] or any pair in paired { pair.1 == at }
+    }
+}
+
 // Each pair after the first was reached by a wire from an earlier one.
 spec fn is_one_group(ours: [Node], paired: [(Size, Size)]) -> Bool {
   every later in 1..paired.size {
@@ -71,26 +82,59 @@ spec fn finishes(ours: [Node], theirs: [Node], partners: [Size?], solution: [Siz
     and every at, partner in partners { partner is none or partner == solution[at] }
 }
 
-spec fn Pairing.is_finished_by(self, solution: [Size]) -> Bool {
-  @has_classes and finishes(@ours.nodes, @theirs.nodes, @partners, solution)
+spec fn Pairing.is_finished_by<Label: Equal + Copy + Owned, Type: Equal + Copy + Owned>(
+  self,
+  solution: [Size],
+  boxes: Boxes<Label, Type>,
+) -> Bool {
+  finishes(@ours.nodes, @theirs.nodes, @partners, solution) and boxes.are_alike_in(solution)
 }
 
-spec fn Pairing.has_whole_groups(self) -> Bool { is_closed(@ours.nodes, @theirs.nodes, @partners) }
+// The nodes stand for these boxes, and each box that has a partner is like it.
+spec fn Pairing.is_valid<Label: Equal + Copy + Owned, Type: Equal + Copy + Owned>(
+  self,
+  boxes: Boxes<Label, Type>,
+) -> Bool {
+  has_ports_of(@ours.nodes, boxes.ours)
+    and has_ports_of(@theirs.nodes, boxes.theirs)
+    and is_pairing(@ours.nodes, @theirs.nodes, @partners)
+    and marks_partners(@is_taken, @partners)
+    and every at in 0..@border() {
+      if @partners[at] is some(partner) { boxes.are_alike(at, partner) }
+    }
+}
+
+spec fn Pairing.has_whole_groups<Label: Equal + Copy + Owned, Type: Equal + Copy + Owned>(
+  self,
+  boxes: Boxes<Label, Type>,
+) -> Bool {
+  @is_valid(boxes) and is_closed(@ours.nodes, @theirs.nodes, @partners)
+}
+
 spec fn Pairing.border(self) -> Int { @partners.size - 1 }
 spec fn Pairing.has_border(self) -> Bool { @partners[@border()] == @border() }
 spec fn Pairing.unpaired(self) -> Int { @partners.count(partner => partner is none) }
 
-spec fn Pairing.compares<Label: Equal + Copy + Owned, Type: Equal + Copy + Owned>(
+spec fn Pairing.is_ready_for_islands<Label: Equal + Copy + Owned, Type: Equal + Copy + Owned>(
   self,
   boxes: Boxes<Label, Type>,
 ) -> Bool {
-  boxes.ours.size == @border()
-    and boxes.theirs.size == @border()
-    and stand_for(@ours.nodes, @theirs.nodes, boxes.ours, boxes.theirs, @has_classes)
+  @has_whole_groups(boxes) and @has_border()
 }
 
-// The nodes that were taken before are those that are taken now, less the new partners.
-proof fn taken_before(before: Pairing, paired: [(Size, Size)], after: Pairing, node: Size) {
-  require adds_pairs(before.partners, paired, after.partners), node < before.is_taken.size
-  claim before.is_taken[node] == (after.is_taken[node] and not paired.any(pair => pair.1 == node))
+// The first group starts from the two borders, and each later one from two boxes that are alike.
+spec fn Pairing.is_ready_for_group<Label: Equal + Copy + Owned, Type: Equal + Copy + Owned>(
+  self,
+  root: Size,
+  candidate: Size,
+  boxes: Boxes<Label, Type>,
+) -> Bool {
+  @has_whole_groups(boxes)
+    and if @has_border() {
+      boxes.are_alike(root, candidate)
+    } else {
+      root == @border()
+        and candidate == @border()
+        and @ours.nodes[root].is_like(@theirs.nodes[root])
+    }
 }

@@ -13,11 +13,13 @@ spec data Drawings<Label: Equal + Copy + Owned, Type: Equal + Copy + Owned> {
 spec fn Drawings.is_valid(self) -> Bool {
   draws(@our_nodes, @ours)
     and draws(@their_nodes, @theirs)
-    and stand_for(@our_nodes, @their_nodes, @ours.boxes(), @theirs.boxes(), true)
-    and @our_nodes[@ours.boxes().size].is_like(@their_nodes[@theirs.boxes().size])
     and @ours.boxes().size == @theirs.boxes().size
     and @ours.inputs().size == @theirs.inputs().size
     and @ours.outputs().size == @theirs.outputs().size
+}
+
+spec fn Drawings.boxes(self) -> Boxes<Label, Type> {
+  Boxes { ours: @ours.boxes(), theirs: @theirs.boxes() }
 }
 
 // The border is its own partner.
@@ -91,7 +93,31 @@ proof fn Drawings.solution_renumbers(self, partners: [Size]) {
   require @is_valid(),
     partners.size == @ours.boxes().size,
     is_solution(@our_nodes, @their_nodes, with_border(partners))
+  require @boxes().are_alike_in(partners)
   claim @ours.renumbers_to(@theirs, partners)
 
   @solved_node_has_same_ends(partners, partners.size)
+}
+
+// `find_partners` calls this, since to make a Drawings itself it would owe the diagrams' claims.
+proof fn renumberings_are_solutions<Label: Equal + Copy + Owned, Type: Equal + Copy + Owned>(
+  ours: Diagram<Label, Type>,
+  theirs: Diagram<Label, Type>,
+  our_nodes: [Node],
+  their_nodes: [Node],
+  partners: [Size],
+) {
+  spec drawings = Drawings { ours, theirs, our_nodes, their_nodes }
+
+  require drawings.is_valid(), partners.size == ours.boxes().size
+
+  claim ours.renumbers_to(theirs, partners)
+    == (is_solution(our_nodes, their_nodes, with_border(partners))
+      and drawings.boxes().are_alike_in(partners))
+
+  if ours.renumbers_to(theirs, partners) { drawings.renumbering_solves(partners) }
+  if is_solution(our_nodes, their_nodes, with_border(partners))
+      and drawings.boxes().are_alike_in(partners) {
+    drawings.solution_renumbers(partners)
+  }
 }
