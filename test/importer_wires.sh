@@ -26,3 +26,21 @@ fn main() {
   }
 }
 END
+
+makes_every_call_and_prints 'true 1 [[0], [1, 2]] [2]
+true 1 [[0], [1, 2]] [2]' <<'END'
+// The prover reads an `==` this simple as arithmetic, which may overflow.
+type Product { a: Int, b: Int }
+
+Product is Equal {
+  fn equals(self, other: Self) -> Bool { @a * @b == other.a * other.b }
+}
+
+// It can't show that this one ends, or doesn't panic.
+type Function = number | computed_by(Diagram<Text, Int>)
+
+fn main() {
+  make_every_call("f", Product { a: 2, b: 3 }) catch _ {}
+  make_every_call("f", Function.computed_by(Diagram.wires([0]))) catch _ {}
+}
+END
