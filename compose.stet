@@ -43,17 +43,20 @@ pub fn Diagram.beside(take self, below: Diagram<Label, Type>) -> Diagram<Label, 
 }
 
 fn first_mismatch<Type: Equal + Copy + Owned>(given: [Type], wanted: [Type]) -> Mismatch<Type>? {
-  claim (result is none) == (given == wanted)
+  claim (result is none) == are_equal_types(given, wanted)
   claim if result is some(mismatch) { is_first_mismatch(mismatch, given, wanted) }
 
   for port in 0..max(given.size, wanted.size) {
-    if port >= given.size or port >= wanted.size or given[port] != wanted[port] {
+    if port >= given.size or port >= wanted.size or not types_match(given[port], wanted[port]) {
       return Mismatch { port, given: given.get(port), wanted: wanted.get(port) }
     }
   }
 
   none
 }
+
+// This is a function so that `is_equal_type` can ask whether it returns.
+fn types_match<Type: Equal + Copy + Owned>(a: Type, b: Type) -> Bool { a == b }
 
 // Adds the boxes of `part` after `boxes`, with `feeds` wired to its inputs, and returns where its
 // outputs then start. Every way of combining diagrams goes through here.
@@ -101,8 +104,12 @@ spec fn is_first_mismatch<Type: Equal + Copy + Owned>(
   port = mismatch.port
   port <= given.size
     and port <= wanted.size
-    and (every i in 0..port { given[i] == wanted[i] })
-    and mismatch.given != mismatch.wanted
+    and (every i in 0..port { is_equal_type(given[i], wanted[i]) })
+    and (if port < given.size and port < wanted.size {
+      not is_equal_type(given[port], wanted[port])
+    } else {
+      given.size != wanted.size
+    })
     and identical(mismatch.given, given.get(port))
     and identical(mismatch.wanted, wanted.get(port))
 }

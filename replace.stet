@@ -125,14 +125,15 @@ fn moved(source: Source, made: [List<Source>]) -> Source {
 }
 
 spec fn Diagram.fits(self, box: PlacedBox<Label, Type>) -> Bool {
-  @inputs == box.inputs and @outputs == box.outputs
+  are_equal_types(@inputs, box.inputs) and are_equal_types(@outputs, box.outputs)
 }
 
 // The Misfit names the first port at which this diagram differs from the box, inputs first.
 spec fn Diagram.is_misfit(self, misfit: Misfit<Type>, box: PlacedBox<Label, Type>) -> Bool {
   match misfit.side {
     :input => is_first_mismatch(misfit.mismatch, @inputs, box.inputs)
-    :output => @inputs == box.inputs and is_first_mismatch(misfit.mismatch, @outputs, box.outputs)
+    :output => are_equal_types(@inputs, box.inputs)
+      and is_first_mismatch(misfit.mismatch, @outputs, box.outputs)
   }
 }
 

@@ -34,7 +34,19 @@ spec fn Trail.leads(self, from: Type, to: Type) -> Bool {
   @steps.size > 0
     and identical(@steps[0], from)
     and identical(@steps[@steps.size - 1], to)
-    and every at in 1..@steps.size { @steps[at - 1] == @steps[at] or @steps[at] == @steps[at - 1] }
+    and every at in 1..@steps.size {
+      is_equal_type(@steps[at - 1], @steps[at]) or is_equal_type(@steps[at], @steps[at - 1])
+    }
+}
+
+// `a == b` returns true. An importer's `==` may panic or never end, and the prover can't use a fact
+// that might not have an answer, so whatever importers have to prove compares types by this.
+spec fn is_equal_type<Type: Equal + Copy + Owned>(a: Type, b: Type) -> Bool {
+  types_match(a, b) returns _ and types_match(a, b)
+}
+
+spec fn are_equal_types<Type: Equal + Copy + Owned>(a: [Type], b: [Type]) -> Bool {
+  a.size == b.size and every port, wire in a { is_equal_type(wire, b[port]) }
 }
 
 // There's one source for each of `types`, which carries it.

@@ -9,10 +9,10 @@ proof fn Trail.shows_same(self, a: Type, b: Type) {
 
 proof fn equal_types_are_the_same<Type: Equal + Copy + Owned>(a: Type, b: Type) {
   about is_same_type(a, b)
-  claim if identical(a, b) or a == b or b == a { is_same_type(a, b) }
+  claim if identical(a, b) or is_equal_type(a, b) or is_equal_type(b, a) { is_same_type(a, b) }
 
   if identical(a, b) { Trail<Type> { steps: [a] }.shows_same(a, b) }
-  if a == b or b == a { Trail<Type> { steps: [a, b] }.shows_same(a, b) }
+  if is_equal_type(a, b) or is_equal_type(b, a) { Trail<Type> { steps: [a, b] }.shows_same(a, b) }
 }
 
 proof fn same_types_chain<Type: Equal + Copy + Owned>(a: Type, b: Type, c: Type) {
