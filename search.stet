@@ -61,6 +61,7 @@ pub fn find_partners<Label: Equal + Copy + Owned, Type: Equal + Copy + Owned>(
   claim every partners: List<Size> {
     if ours.renumbers_to(theirs, partners) { result is not none }
   } by {
+    // Only never missing a match needs a law of `==`.
     Boxes { ours: ours.boxes(), theirs: theirs.boxes() }.always_form_classes()
   }
 
@@ -117,7 +118,6 @@ fn Pairing.pair_islands<Label: Equal + Copy + Owned, Type: Equal + Copy + Owned>
   var candidates = Map<u64, List<Size>>()
   their_fingerprints = @theirs.fingerprints()
   for node, fingerprint in reverse their_fingerprints {
-    invariant lists_nodes(candidates, @partners.size)
     invariant lists_free_nodes(candidates, their_fingerprints, @is_taken, node)
 
     if not @is_taken[node] { candidates.get_or_insert(fingerprint, []).push(node) }
@@ -182,7 +182,6 @@ fn Pairing.pair_island<Label: Equal + Copy + Owned, Type: Equal + Copy + Owned>(
   }
 
   while similar.last() is some(node) and @is_taken[node] {
-    invariant similar.is_prefix_of(old similar)
     invariant every listed in old similar { @is_taken.get(listed) == true or similar.has(listed) }
 
     _ = similar.pop()
@@ -333,6 +332,7 @@ fn Pairing.pair_neighbors<Label: Equal + Copy + Owned, Type: Equal + Copy + Owne
   if our_links.size != their_links.size { return false }
 
   for slot, ours in our_links {
+    // The pairs so far are what the claims say of them all.
     invariant takes_partners(old @is_taken, paired[old paired.size..], @is_taken)
     invariant if is_ready { @is_valid(boxes) }
     invariant (old paired).is_prefix_of(paired),

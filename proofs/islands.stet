@@ -195,6 +195,7 @@ proof fn Step.keeps_a_solution<Label: Equal + Copy + Owned, Type: Equal + Copy +
   }
 
   prove every node in 0..@after.border() { boxes.are_alike(node, swapped[node]) } by {
+    // This is where the classes come in.
     @new_partner_is_alike(node, boxes)
   }
 }

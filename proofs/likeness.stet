@@ -31,5 +31,5 @@ spec fn Boxes.form_classes(self) -> Bool {
   }
 }
 
-// This is the one place where the search needs any law of `==`.
+// This holds if the `==` of labels and types is symmetric and transitive.
 proof fn Boxes.always_form_classes(self) { claim @form_classes() }
