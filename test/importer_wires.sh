@@ -20,7 +20,8 @@ fn rate(samples: Int, seconds: Int) -> List<Rate> { [Rate { samples, seconds }] 
 
 fn main() {
   f = Flow.box("f", rate(1, 2), rate(1, 2))
-  Console.print("{next(1)} {f == f.then(Flow.wires(rate(2, 4)))}")
+  longer = f.then(Flow.wires(rate(2, 4))) catch _ { panic("the rates are equal") }
+  Console.print("{next(1)} {f == longer}")
   _ = f.then(Flow.wires(rate(2, 3))) catch mismatch {
     Console.print("refused at port {mismatch.port}")
   }
@@ -42,5 +43,25 @@ type Function = number | computed_by(Diagram<Text, Int>)
 fn main() {
   make_every_call("f", Product { a: 2, b: 3 }) catch _ {}
   make_every_call("f", Function.computed_by(Diagram.wires([0]))) catch _ {}
+}
+END
+
+# README.md's way round for a wire type that would hold a diagram with wires of its own type.
+releases_and_prints '2 true false' <<'END'
+import local/wiring { Diagram }
+
+type Wire = number | function(List<Wire>, List<Wire>)
+type Step = named(Text) | quoted(Frozen<Flow>)
+type Flow = Diagram<Step, Wire>
+
+fn op(name: Str) -> Flow { Flow.box(:named(name), [:number], [:number]) }
+
+fn quote(flow: Flow) -> Flow {
+  Flow.box(:quoted(Frozen.of(flow)), [], [:function(flow.inputs(), flow.outputs())])
+}
+
+fn main() {
+  longer = op("f").then(Flow.wires([:number])) catch _ { panic("the ports fit") }
+  Console.print("{next(1)} {quote(op("f")) == quote(longer)} {quote(op("f")) == quote(op("g"))}")
 }
 END

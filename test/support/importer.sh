@@ -52,7 +52,8 @@ fn make_every_call<Label: Equal + Copy + Owned, Type: Equal + Copy + Owned>(
     .then(Diagram.wires([wire]))
   replaced = flow.replace(1, step).replace_where(box => box.has_label(label), step)
   outputs = replaced.evaluate([next(1)], (_, values) => values)
-  Console.print("{replaced == flow} {count_equal(step, [step, flow])} {replaced.stages()} {outputs}")
+  count = count_equal(step, [step, flow])
+  Console.print("{replaced == flow} {count} {replaced.stages()} {outputs}")
 }
 
 // This claim doesn't rest on comparing, though its function compares.
