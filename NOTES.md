@@ -13,6 +13,9 @@ None.
 6. Replacing a box gives the diagram that I'd have got by writing the replacement in its place.
 7. Evaluating runs each box once, on the values that its wires bring it.
 8. A comparison never compares the same two boxes twice, since a label may hold a diagram.
+9. Adding a claim that has nothing to do with diagrams never stops a program's release, except where
+   README.md says that it does. So nothing that every importer proves again may need a law of `==`,
+   or need `==` to return.
 
 ## Other rules
 - Under `==`, copying and discarding obey no laws, and are boxes like any other. Copying a wire and

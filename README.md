@@ -68,6 +68,23 @@ can be quadratic. 10,000 islands that differ only in their labels, in opposite o
 and 50,000 took 7 s. A comparison never compares the same two boxes twice, so labels can hold
 diagrams, nested to any depth that fits on the stack.
 
+## If your program has claims
+A program with any claim proves some of the package's again, for its own labels and wire types. A
+claim that has nothing to do with diagrams doesn't stop its release. Labels and types can hold
+floats, Maps or themselves, or have an `==` of their own that might panic, and a label can hold a
+diagram of its own type.
+
+The one exception is a *wire type* that holds, at any depth, a diagram whose wires have that same
+type, as `type Wire = number | function(Diagram<Text, Wire>)` does. A program that builds such
+diagrams can't be released with any claim, even if it never compares them. Have the type hold just
+the inner diagram's ports, as in `function(List<Wire>, List<Wire>)`, and keep the diagram in a
+label.
+
+If a claim of yours needs two diagrams to be found equal, Stet has to prove that the `==` of your
+labels and types is symmetric and transitive. It may not manage that for a type that holds itself
+and also a float, a Map or a Set. Where labels hold diagrams of their own type, your proofs can't
+use the package's claims about comparing at all.
+
 ## What's proved
 - **Wires.** Every wire has exactly one source and one destination, both have the same type, and no
   box depends on itself, however the diagram was built. If the types have an `==` of their own, the
@@ -97,11 +114,7 @@ diagrams, nested to any depth that fits on the stack.
   that choose or run boxes. For `replace_where`, those choose by a label, or choose every box. A
   program whose own claims rest on them proves them again for its types.
 - Comparing needs an `==` that's symmetric and transitive, so a test for "near enough" can miss a
-  match. A claim of yours can only rest on comparing if Stet can prove that of your labels and
-  types, which it can't always if they hold a Map or a Set.
-- A program with any claim at all proves some of the package's again. That can stop its release if
-  Stet can't show that the `==` of its labels or types never panics. For one, a program that has
-  claims can't yet compare diagrams whose labels hold diagrams.
+  match.
 - The claims on `evaluate` stop at the helper that runs one box. That helper is proved to copy, to
   discard, and to return what `run` does or a `WrongCount`, if `run` has no effects. It's only
   tested that it calls `run` just once, passes on its failure, and works for a `run` with effects.
@@ -111,6 +124,8 @@ diagrams, nested to any depth that fits on the stack.
 - The promises of speed. test/large.stet has eleven shapes of 200,000 wires or more. None takes much
   over a second, and each fails at 10 s of CPU time. That catches a call that has become quadratic,
   but not one that's a few times slower. tests/nested.tests compares diagrams that are 64 deep.
+- That an unrelated claim doesn't stop a release. The scripts test/importer_*.sh release and run
+  programs with each kind of label and wire type that's named above.
 - The wording of failures.
 
 In case a claim says the wrong thing, the tests also check building, comparing, staging, replacing
