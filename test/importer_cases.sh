@@ -95,3 +95,28 @@ fn main() {
   Console.print("{next(1)} {left == right} {left == group(h.then(g).then(f))}")
 }
 END
+
+# Wire types are rates, whose own `==` could overflow.
+releases_and_prints '2 true
+refused at port 0' <<'END'
+import local/wiring { Diagram }
+
+type Rate { samples: Int, seconds: Int }
+
+Rate is Equal {
+  fn equals(self, other: Self) -> Bool { @samples * other.seconds == other.samples * @seconds }
+}
+
+type Flow = Diagram<Text, Rate>
+
+fn rate(samples: Int, seconds: Int) -> List<Rate> { [Rate { samples, seconds }] }
+
+fn main() {
+  f = Flow.box("f", rate(1, 2), rate(1, 2))
+  longer = f.then(Flow.wires(rate(2, 4))) catch _ { panic("the rates are equal") }
+  Console.print("{next(1)} {f == longer}")
+  _ = f.then(Flow.wires(rate(2, 3))) catch mismatch {
+    Console.print("refused at port {mismatch.port}")
+  }
+}
+END
