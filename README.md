@@ -125,7 +125,8 @@ use the package's claims about comparing at all.
   over a second, and each fails at 10 s of CPU time. That catches a call that has become quadratic,
   but not one that's a few times slower. tests/nested.tests compares diagrams that are 64 deep.
 - That an unrelated claim doesn't stop a release. The scripts test/importer_*.sh release and run
-  programs with each kind of label and wire type that's named above.
+  programs with each kind of label and wire type that's named above. slow/importer_wires.sh makes
+  every call on one more wire type, and is run by hand from this folder.
 - The wording of failures.
 
 In case a claim says the wrong thing, the tests also check building, comparing, staging, replacing
