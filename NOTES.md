@@ -12,10 +12,19 @@ None.
 5. Each box lands in the earliest stage that its inputs allow.
 6. Replacing a box gives the diagram that I'd have got by writing the replacement in its place.
 7. Evaluating runs each box once, on the values that its wires bring it.
-8. A comparison never compares the same two boxes twice, since a label may hold a diagram.
+8. A comparison of either kind never compares the same two boxes twice, since a label may hold a
+   diagram.
 9. Adding a claim that has nothing to do with diagrams never stops a program's release, except where
    README.md says that it does. So nothing that every importer proves again may need a law of `==`,
    or need `==` to return.
+10. Two diagrams are the same flow exactly when they have the same ports, and their steps can be
+    paired one for one so that partners have equal labels, port types and origins, and the diagrams'
+    outputs have the same origins. A pairing that I'm given is such a pairing. So equal diagrams are
+    always the same flow.
+11. Diagrams that are the same flow evaluate to the same outputs, if my function has no effects and
+    doesn't fail.
+12. Each step lands in the earliest flow stage that its origins allow, and so in the same one as its
+    partner.
 
 ## Other rules
 - Under `==`, copying and discarding obey no laws, and are boxes like any other. Copying a wire and
@@ -23,9 +32,12 @@ None.
   each of them takes up a stage.
 - A group of boxes with no path to the diagram's ports counts. It's compared, staged and evaluated.
 - A label or a type that doesn't equal itself, such as a NaN, is accepted, and acts as it does in a
-  List. A diagram that holds one equals nothing, not even itself, and a wire of such a type can't be
-  joined.
-- Comparing asks nothing of a label or a type but `==`, so many lookalike islands can be slow.
+  List. A diagram that holds one equals nothing and is the same flow as nothing, not even itself,
+  and a wire of such a type can't be joined.
+- Comparing asks nothing of a label or a type but `==`, so many lookalike islands can be slow, and
+  so can many steps that lead to no output.
+- Labels that are equal count as the same, as 0.0 and -0.0 do. So rule 11 is about a function that
+  treats equal labels and types alike.
 - Ports are ordered, on a box and on a diagram, and boxes are the same only if their labels and all
   their ports' types are.
 - If one side of a join has more ports than the other and the rest fit, the first spare port is the
