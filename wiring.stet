@@ -12,6 +12,7 @@ part stages
 part evaluate
 part equality
 part replace
+part origins
 part rules
 part substitution
 part lemmas

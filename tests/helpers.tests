@@ -12,3 +12,10 @@ pub fn numbers(count: Size) -> List<Wire> { List.filled(count, Wire.number) }
 pub fn straight(count: Size = 1) -> Flow { Flow.wires(numbers(count)) }
 pub fn crossing() -> Flow { Flow.cross([:number], [:number]) }
 pub fn output(box: Size, port: Size = 0) -> Source { :output(BoxPort { box, port }) }
+pub fn split() -> Flow { Flow.duplicate(:number) }
+pub fn drop() -> Flow { Flow.discard(:number) }
+
+// Divides a value's total by its count.
+pub fn mean() -> Flow {
+  split().then(op("total").beside(op("count"))).then(op("divide", 2, 1))
+}
