@@ -13,6 +13,7 @@ part evaluate
 part equality
 part replace
 part origins
+part flow_stages
 part rules
 part substitution
 part lemmas
