@@ -5,7 +5,9 @@
 
 pub module
 
+import ./net { Net }
 import ./search
+import ./steps { Steps }
 
 part compose
 part stages
@@ -14,6 +16,7 @@ part equality
 part replace
 part origins
 part flow_stages
+part same_flow
 part rules
 part substitution
 part lemmas

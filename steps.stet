@@ -1,0 +1,66 @@
+// Pairs the steps of two flows. This is the only part of comparing them that looks at labels.
+//
+// The search may try a pair many times, and a label may hold a diagram, so the steps are sorted
+// into classes first, and the search compares those. A class is named by the first of our steps in
+// it.
+
+import ./flow_search { Marked }
+import ./net { Net }
+import ./wiring { PlacedBox }
+
+pub data Steps<Label: Equal + Copy + Owned, Type: Equal + Copy + Owned> {
+  boxes: [PlacedBox<Label, Type>],
+  net: read Net,
+}
+
+fn Steps.count(self) -> Size { @net.positions.size }
+
+fn Steps.is_like(self, step: Size, other: Steps<Label, Type>, other_step: Size) -> Bool {
+  @boxes[@net.positions[step]].is_like(other.boxes[other.net.positions[other_step]])
+}
+
+// The partner of each of our nodes, or none if they can't all be paired.
+pub fn find_partners<Label: Equal + Copy + Owned, Type: Equal + Copy + Owned>(
+  ours: Steps<Label, Type>,
+  theirs: Steps<Label, Type>,
+) -> List<Size>? {
+  require ours.count() == theirs.count()
+
+  Classes { our_classes, their_classes } = try classes_of(ours, theirs)
+  partners =
+    try flow_search.find_partners(marked(ours.net, our_classes), marked(theirs.net, their_classes))
+
+  // If `==` isn't transitive, two steps of one class may differ. The first step of a class has
+  // already been compared with its partner, and no other has.
+  for step in 0..ours.count() {
+    if our_classes[step] != step and not ours.is_like(step, theirs, partners[step]) { return none }
+  }
+
+  partners
+}
+
+// The class of each node. The borders have one to themselves.
+data Classes { our_classes: List<Size>, their_classes: List<Size> }
+
+// This is none if one of their steps is like none of ours.
+fn classes_of<Label: Equal + Copy + Owned, Type: Equal + Copy + Owned>(
+  ours: Steps<Label, Type>,
+  theirs: Steps<Label, Type>,
+) -> Classes? {
+  var firsts = List<Size>(), our_classes = List<Size>(), their_classes = List<Size>()
+  for step in 0..ours.count() {
+    class = firsts.first_where(first => ours.is_like(first, ours, step)) else step
+    if class == step { firsts.push(step) }
+    our_classes.push(class)
+  }
+
+  for step in 0..theirs.count() {
+    their_classes.push(try firsts.first_where(first => ours.is_like(first, theirs, step)))
+  }
+
+  our_classes.push(ours.count())
+  their_classes.push(ours.count())
+  Classes { our_classes, their_classes }
+}
+
+fn marked(net: Net, classes: [Size]) -> Marked { Marked { net, marks: classes } }
