@@ -154,7 +154,7 @@ pub fn are_equal(a: Term, b: Term) -> Bool {
 }
 
 // Tries every way to go on from the new numbers that the first boxes have been given.
-fn can_renumber(ours: Connections, theirs: Connections, numbers: [Int]) -> Bool {
+pub fn can_renumber(ours: Connections, theirs: Connections, numbers: [Int]) -> Bool {
   if numbers.size == ours.boxes.size { return renumbered(ours.outputs, numbers) == theirs.outputs }
 
   (box, tokens) = ours.boxes[numbers.size]
@@ -170,7 +170,7 @@ fn can_renumber(ours: Connections, theirs: Connections, numbers: [Int]) -> Bool 
   false
 }
 
-fn renumbered(tokens: [Source], numbers: [Int]) -> List<Source> {
+pub fn renumbered(tokens: [Source], numbers: [Int]) -> List<Source> {
   tokens.map(token => if token is :output(from) {
     helpers.output(numbers[from.box], from.port)
   } else {
