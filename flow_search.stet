@@ -8,7 +8,7 @@ import ./net { Net }
 import ./wiring { Source }
 
 // Nodes can only be partners if they have the same mark.
-pub type Mark = Size
+pub data Mark { class: Size, fingerprint: u64 }
 
 pub data Marked { net: read Net, marks: List<Mark> } where marks.size == net.nodes.size
 

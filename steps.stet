@@ -4,7 +4,8 @@
 // into classes first, and the search compares those. A class is named by the first of our steps in
 // it.
 
-import ./flow_search { Marked }
+import ./fingerprints { fingerprints_of }
+import ./flow_search { Mark, Marked }
 import ./net { Net }
 import ./wiring { PlacedBox }
 
@@ -42,20 +43,28 @@ pub fn find_partners<Label: Equal + Copy + Owned, Type: Equal + Copy + Owned>(
 // The class of each node. The borders have one to themselves.
 data Classes { our_classes: List<Size>, their_classes: List<Size> }
 
-// This is none if one of their steps is like none of ours.
+// This is none if one of their steps is like none of ours. Labels can't be sorted or hashed, so a
+// step is compared with each class that's wired as it is. If every step leads to an output, no two
+// are wired alike.
 fn classes_of<Label: Equal + Copy + Owned, Type: Equal + Copy + Owned>(
   ours: Steps<Label, Type>,
   theirs: Steps<Label, Type>,
 ) -> Classes? {
-  var firsts = List<Size>(), our_classes = List<Size>(), their_classes = List<Size>()
+  no_seeds = List.filled(ours.net.nodes.size, Size(0))
+  our_wiring = fingerprints_of(ours.net, no_seeds)
+  their_wiring = fingerprints_of(theirs.net, no_seeds)
+
+  var firsts = Map<u64, List<Size>>(), our_classes = List<Size>(), their_classes = List<Size>()
   for step in 0..ours.count() {
-    class = firsts.first_where(first => ours.is_like(first, ours, step)) else step
-    if class == step { firsts.push(step) }
+    edit similar = firsts.get_or_insert(our_wiring[step], [])
+    class = similar.first_where(first => ours.is_like(first, ours, step)) else step
+    if class == step { similar.push(step) }
     our_classes.push(class)
   }
 
   for step in 0..theirs.count() {
-    their_classes.push(try firsts.first_where(first => ours.is_like(first, theirs, step)))
+    similar = try firsts.get(their_wiring[step])
+    their_classes.push(try similar.first_where(first => ours.is_like(first, theirs, step)))
   }
 
   our_classes.push(ours.count())
@@ -63,4 +72,13 @@ fn classes_of<Label: Equal + Copy + Owned, Type: Equal + Copy + Owned>(
   Classes { our_classes, their_classes }
 }
 
-fn marked(net: Net, classes: [Size]) -> Marked { Marked { net, marks: classes } }
+// These fingerprints cover the labels around each node too.
+fn marked(net: Net, classes: [Size]) -> Marked {
+  fingerprints = fingerprints_of(net, classes)
+  marks = List.filled_by(classes.size, node => Mark {
+    class: classes[node],
+    fingerprint: fingerprints[node],
+  })
+
+  Marked { net, marks }
+}

@@ -3,14 +3,13 @@
 // Each shape takes about a second at most. A call that became quadratic would take tens of billions
 // of steps, so a limit on CPU time tells the two apart, even on a slow or busy machine.
 
-import tasks
 import wiring { Diagram }
+import ./support/timing { timed }
 
 type Flow = Diagram<Int, Text>
 
 const size = 200_000
 const teeth = 14
-const cpu_limit = 10s
 
 fn op(label: Int, inputs: Size, outputs: Size) -> Flow {
   Flow.box(label, numbers(inputs), numbers(outputs))
@@ -143,20 +142,6 @@ fn rings_in_order() -> Bool {
 fn many_replacements() -> Bool {
   doubled = chain(size).replace_where(_ => true, chain(2))
   doubled.stages().size == 2 * size and doubled.replace(0, straight(1)).boxes().size == 2 * size - 1
-}
-
-data WrongAnswer { shape: Text }
-data Stopped { shape: Text, reason: tasks.StopReason }
-
-fn timed<E: Copy>(shape: Str, is_right: concurrent fn() -> Bool fails E) {
-  start = Clock.monotonic()
-  limits = tasks.Limits { cpu: :total(cpu_limit) }
-  was_right = tasks.isolated(limits: limits, is_right) catch tasks.StopReport(report) {
-    fail Stopped { shape, reason: report.reason }
-  }
-
-  if not was_right { fail WrongAnswer { shape } }
-  Console.print("{shape}: {(Clock.monotonic() - start).ms()} ms")
 }
 
 fn main() {

@@ -1,0 +1,95 @@
+// Holds the calls on flows to README.md's promises of speed, as large.stet does for the others.
+
+import wiring { BoxPort, Diagram }
+import ./support/timing { timed }
+
+type Flow = Diagram<Text, Text>
+
+// The calls take time in proportion to diagrams of the first size, and may not for the second.
+const size = 200_000
+const steps = 10_000
+
+fn op(label: Str, inputs: Size = 1, outputs: Size = 1) -> Flow {
+  Flow.box(label, numbers(inputs), numbers(outputs))
+}
+
+fn numbers(count: Size) -> List<Text> { List.filled(count, "n") }
+fn straight(count: Size = 1) -> Flow { Flow.wires(numbers(count)) }
+fn split() -> Flow { Flow.duplicate("n") }
+fn drop() -> Flow { Flow.discard("n") }
+fn save() -> Flow { op("save", 1, 0) }
+
+fn chain<E>(count: Size, part: fn(Int) -> Flow fails E) -> Flow {
+  var flow = straight()
+  for at in 0..count { flow = flow.then(part(at)) }
+  flow
+}
+
+fn stack<E>(count: Size, part: fn(Int) -> Flow fails E) -> Flow {
+  var flow = straight(0)
+  for at in 0..count { flow = flow.beside(part(at)) }
+  flow
+}
+
+// One value feeds each branch, through a balanced tree of copies.
+fn fan<E>(count: Size, branch: fn(Int) -> Flow fails E) -> Flow {
+  var flow = straight()
+  while flow.outputs().size < count {
+    width = flow.outputs().size
+    flow = flow.then(stack(width, at => if width + at < count { split() } else { straight() }))
+  }
+
+  flow.then(stack(count, branch))
+}
+
+// The same through a row of copies, for branches that have no outputs.
+fn comb<E>(count: Size, branch: fn(Int) -> Flow fails E) -> Flow {
+  chain(count, at => split().then(branch(at).beside(straight()))).then(drop())
+}
+
+fn are_same(a: Flow, b: Flow) -> Bool { a.is_same_flow(b) and b.is_same_flow(a) }
+
+fn copies_in_a_row() -> Bool {
+  flow = op("f").then(chain(size, _ => split().then(drop().beside(straight())))).then(op("g"))
+  last = flow.boxes().size - 1
+  flow.origins().boxes[last] == [:output(BoxPort { box: 0, port: 0 })]
+    and flow.flow_stages() == [[0], [last]]
+    and are_same(flow, op("f").then(op("g")))
+}
+
+fn long_chains() -> Bool {
+  long = chain(size, at => op("step {at}"))
+  long.flow_stages().size == size
+    and long.is_same_flow(split().then(long.beside(drop())))
+    and not long.then(op("f")).is_same_flow(long.then(op("g")))
+    and long.then(save()).is_same_flow(long.then(save()))
+}
+
+fn many_outputs(label_of: fn(Int) -> Text) -> Bool {
+  wide = fan(size, at => op(label_of(at)))
+  half = numbers(size / 2)
+  turned = fan(size, at => op(label_of((at + size / 2) % size))).then(Flow.cross(half, half))
+  wide.flow_stages().size == 1 and wide.is_same_flow(turned)
+}
+
+// The time for a step is in proportion to its ports too, even if they all read one value.
+fn wide_steps() -> Bool {
+  flow = op("f").then(fan(size, _ => straight())).then(op("sum", size, 0))
+  twice = split().then(flow.beside(flow))
+  twice.is_same_flow(twice)
+}
+
+fn unlike_labels() -> Bool {
+  forward = comb(steps, at => op("save {at}", 1, 0))
+  forward.is_same_flow(fan(steps, at => op("save {steps - 1 - at}", 1, 0)))
+    and not forward.is_same_flow(fan(steps, at => op("save {steps - at}", 1, 0)))
+}
+
+fn main() {
+  timed("copies in a row", copies_in_a_row)
+  timed("long chains", long_chains)
+  timed("many alike outputs", () => many_outputs(_ => "f"))
+  timed("many unlike outputs", () => many_outputs(at => "step {at}"))
+  timed("wide steps", wide_steps)
+  timed("unlike labels", unlike_labels)
+}
