@@ -4,6 +4,7 @@
 // But a result can have many readers, in no order, so their partners have to be guessed, and a
 // guess may have to be taken back.
 
+import ./guess_order { guess_order }
 import ./net { Net }
 import ./wiring { Source }
 
@@ -46,7 +47,7 @@ pub fn find_partners(take ours: Marked, take theirs: Marked) -> List<Size>? {
   var by_mark = Map<Mark, List<Size>>()
   for node, mark in theirs.marks { by_mark.get_or_insert(mark, []).push(node) }
 
-  order = List.filled_by(ours.marks.size, node => Size(node)).reversed()
+  order = guess_order(ours.net, ours.marks.map(mark => by_mark.get(mark)?.size else 0))
   Search { ours, theirs, by_mark }.run(order)
 }
 
@@ -75,9 +76,23 @@ fn Search.run(self, order: [Size]) -> List<Size>? {
 
 // The first of their nodes, from `untried` on, that's free and might be the partner of `node`.
 fn Search.next_candidate(self, pairs: Pairs, node: Size, untried: Size) -> Size? {
-  listed = try @by_mark.get(@ours.marks[node])
+  listed = @shortlist(pairs, node)
   rest = listed[listed.partition_point(other => other < untried)..]
-  rest[try rest.find_where(other => not pairs.is_taken[other])]
+  rest.first_where(other => not pairs.is_taken[other] and @theirs.marks[other] == @ours.marks[node])
+}
+
+// A node's partner has its mark, and reads the partner of each of its origins. This is the shortest
+// of those lists.
+fn Search.shortlist(self, pairs: Pairs, node: Size) -> [Size] {
+  var listed: [Size] = @by_mark.get(@ours.marks[node]) else return []
+  for origin in @ours.net.nodes[node].origins {
+    if origin is :output(from) and pairs.partners[from.box] is some(partner) {
+      readers = @theirs.net.nodes[partner].readers[..]
+      if readers.size < listed.size { listed = readers }
+    }
+  }
+
+  listed
 }
 
 // Adds a guess, and all the pairs that it forces. If they don't fit, it adds none and returns

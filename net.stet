@@ -6,8 +6,9 @@ import ./wiring { BoxPort, Diagram, Source }
 // `positions` has the position of each step's box.
 pub type Net { pub readonly nodes: List<Node>, pub readonly positions: List<Size> }
 
-// The `box` of an origin here is a node.
-pub data Node { origins: List<Source> }
+// The `box` of an origin here is a node. `readers` has the nodes that read any of this one's
+// results, in rising order.
+pub data Node { origins: List<Source>, readers: List<Size> }
 
 pub fn Net.of<Label: Equal + Copy + Owned, Type: Equal + Copy + Owned>(
   diagram: Diagram<Label, Type>,
@@ -19,13 +20,22 @@ pub fn Net.of<Label: Equal + Copy + Owned, Type: Equal + Copy + Owned>(
   }
 
   origins = diagram.origins()
-  var nodes = positions.map(at => node_of(origins.boxes[at], steps_before))
-  nodes.push(node_of(origins.outputs, steps_before))
+  var nodes = List<Node>()
+  for at in positions { add_node(edit nodes, origins.boxes[at], steps_before) }
+  add_node(edit nodes, origins.outputs, steps_before)
   Net { nodes, positions }
 }
 
-fn node_of(origins: [Source], steps_before: [Size]) -> Node {
-  Node { origins: origins.map(origin => renumbered(origin, steps_before)) }
+fn add_node(edit nodes: List<Node>, box_origins: [Source], steps_before: [Size]) {
+  reader = nodes.size
+  origins = box_origins.map(origin => renumbered(origin, steps_before))
+  for origin in origins {
+    if origin is :output(from) and nodes[from.box].readers.last() != reader {
+      nodes[from.box].readers.push(reader)
+    }
+  }
+
+  nodes.push(Node { origins, readers: [] })
 }
 
 fn renumbered(origin: Source, steps_before: [Size]) -> Source {

@@ -18,6 +18,7 @@ fn straight(count: Size = 1) -> Flow { Flow.wires(numbers(count)) }
 fn split() -> Flow { Flow.duplicate("n") }
 fn drop() -> Flow { Flow.discard("n") }
 fn save() -> Flow { op("save", 1, 0) }
+fn mail() -> Flow { op("mail", 1, 0) }
 
 fn chain<E>(count: Size, part: fn(Int) -> Flow fails E) -> Flow {
   var flow = straight()
@@ -48,6 +49,7 @@ fn comb<E>(count: Size, branch: fn(Int) -> Flow fails E) -> Flow {
 }
 
 fn are_same(a: Flow, b: Flow) -> Bool { a.is_same_flow(b) and b.is_same_flow(a) }
+fn differ(a: Flow, b: Flow) -> Bool { not a.is_same_flow(b) and not b.is_same_flow(a) }
 
 fn copies_in_a_row() -> Bool {
   flow = op("f").then(chain(size, _ => split().then(drop().beside(straight())))).then(op("g"))
@@ -79,10 +81,44 @@ fn wide_steps() -> Bool {
   twice.is_same_flow(twice)
 }
 
+// The branch at `mails` ends in "mail", and the one at `g` starts with "g".
+fn branch(at: Int, g: Int, mails: Int) -> Flow {
+  op(if at == g { "g" } else { "f" }).then(if at == mails { mail() } else { save() })
+}
+
+fn alike_branches() -> Bool {
+  p = comb(5000, at => branch(at, 0, 0))
+  q = fan(5000, at => branch(at, 4999, 4999))
+  r = comb(5000, at => branch(at, 4999, 4998))
+  are_same(p, q) and differ(p, r) and differ(q, r)
+}
+
 fn unlike_labels() -> Bool {
   forward = comb(steps, at => op("save {at}", 1, 0))
   forward.is_same_flow(fan(steps, at => op("save {steps - 1 - at}", 1, 0)))
     and not forward.is_same_flow(fan(steps, at => op("save {steps - at}", 1, 0)))
+}
+
+// Each label is there once on both sides, so only the wiring can differ.
+fn unlike_branches() -> Bool {
+  count = steps / 2
+  named = comb(count, at => named_branch(at, at))
+  named.is_same_flow(fan(count, at => named_branch(count - 1 - at, count - 1 - at)))
+    and not named.is_same_flow(fan(count, at => named_branch(at, if at < 2 { 1 - at } else { at })))
+}
+
+fn named_branch(first: Int, last: Int) -> Flow { op("f {first}").then(op("save {last}", 1, 0)) }
+
+// Links join the results of `count` alike steps in a ring, so no fingerprint tells them apart.
+fn ring(count: Size) -> Flow {
+  fan(count, _ => op("f").then(split()))
+    .then(Flow.cross(numbers(1), numbers(2 * count - 1)))
+    .then(stack(count, _ => op("link", 2, 0)))
+}
+
+fn long_rings() -> Bool {
+  whole = ring(steps / 2)
+  whole.is_same_flow(ring(steps / 2)) and not whole.is_same_flow(fan(2, _ => ring(steps / 4)))
 }
 
 fn main() {
@@ -91,5 +127,8 @@ fn main() {
   timed("many alike outputs", () => many_outputs(_ => "f"))
   timed("many unlike outputs", () => many_outputs(at => "step {at}"))
   timed("wide steps", wide_steps)
+  timed("alike branches", alike_branches)
   timed("unlike labels", unlike_labels)
+  timed("unlike branches", unlike_branches)
+  timed("long rings", long_rings)
 }
