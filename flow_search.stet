@@ -139,6 +139,17 @@ fn Search.pair_origin(self, edit pairs: Pairs, ours: Source, theirs: Source) -> 
 }
 
 // Where in the trail to go back to when a node can't be paired, or none if no guess is left.
+//
+// The pairs after the last open one are whole branches, which no free node is wired to. Any other
+// way to pair those would only swap branches that are just alike, and the node would be stuck
+// again. Without this, thousands of alike branches would be tried in every order.
 fn Search.guess_to_blame(self, pairs: Pairs) -> Size? {
-  Size(try pairs.trail.find_last_where(pair => pair.turn is not none))
+  open = try pairs.trail.find_last_where(pair => @is_open(pairs, pair))
+  Size(try pairs.trail[..=open].find_last_where(pair => pair.turn is not none))
+}
+
+// Either node of the pair has a reader that's still free.
+fn Search.is_open(self, pairs: Pairs, pair: Pair) -> Bool {
+  @ours.net.nodes[pair.ours].readers.any(reader => pairs.partners[reader] is none)
+    or @theirs.net.nodes[pair.theirs].readers.any(reader => not pairs.is_taken[reader])
 }

@@ -17,6 +17,7 @@ fn numbers(count: Size) -> List<Text> { List.filled(count, "n") }
 fn straight(count: Size = 1) -> Flow { Flow.wires(numbers(count)) }
 fn split() -> Flow { Flow.duplicate("n") }
 fn drop() -> Flow { Flow.discard("n") }
+fn crossing() -> Flow { Flow.cross(["n"], ["n"]) }
 fn save() -> Flow { op("save", 1, 0) }
 fn mail() -> Flow { op("mail", 1, 0) }
 
@@ -121,6 +122,51 @@ fn long_rings() -> Bool {
   whole.is_same_flow(ring(steps / 2)) and not whole.is_same_flow(fan(2, _ => ring(steps / 4)))
 }
 
+// Two branches, each of which splits and joins again. If they're tangled, each joins its "g" to the
+// other's "h", which no fingerprint shows.
+fn diamonds(are_tangled: Bool) -> Flow {
+  middle = if are_tangled {
+    Flow.cross(numbers(1), numbers(3)).then(crossing().beside(crossing()))
+  } else {
+    straight(4)
+  }
+
+  fan(2, _ => op("f").then(split()).then(op("g").beside(op("h"))))
+    .then(middle)
+    .then(stack(2, _ => op("join", 2).then(save())))
+}
+
+fn one_tangle() -> Bool {
+  count = steps / 10
+  first = comb(count, at => diamonds(at == 0))
+  are_same(first, fan(count, at => diamonds(at == count - 1)))
+    and differ(first, fan(count, _ => diamonds(false)))
+}
+
+fn many_tangles() -> Bool {
+  count = steps / 10
+  half = comb(count, at => diamonds(at < count / 2))
+  are_same(half, fan(count, at => diamonds(at >= count / 2)))
+    and differ(half, fan(count, at => diamonds(at > count / 2)))
+}
+
+// Alike branches of alike branches, of which only the leaf at `tangled` is.
+fn tree(depth: Size, tangled: Int) -> Flow {
+  if depth == 0 { return diamonds(tangled == 0) }
+  op("f").then(fan(2, side => tree(depth - 1, tangled - (side << (depth - 1)))))
+}
+
+fn deep_tangle() -> Bool {
+  are_same(tree(10, 0), tree(10, 1023)) and differ(tree(10, 500), tree(10, -1))
+}
+
+// Two alike branches that are too long to follow by recursion, and save twice at each step.
+fn long_branches() -> Bool {
+  tapped =
+    chain(size / 6, _ => op("f").then(fan(3, at => if at < 2 { save() } else { straight() })))
+  fan(2, _ => tapped).then(drop().beside(drop())).is_same_flow(comb(2, _ => tapped.then(drop())))
+}
+
 fn main() {
   timed("copies in a row", copies_in_a_row)
   timed("long chains", long_chains)
@@ -131,4 +177,8 @@ fn main() {
   timed("unlike labels", unlike_labels)
   timed("unlike branches", unlike_branches)
   timed("long rings", long_rings)
+  timed("one tangle", one_tangle)
+  timed("many tangles", many_tangles)
+  timed("deep tangle", deep_tangle)
+  timed("long branches", long_branches)
 }

@@ -110,3 +110,35 @@ test "cross-linked steps are compared as the model does" (seed: u64) {
   expect answers(a, b, flow_model.are_same_flow(a, b))
   expect answers(a, flow_model.write(edit rng, numbers(1), flow_model.steps(a)), true)
 }
+
+// Each group is a "load" whose result feeds rings of these lengths. No fingerprint shows a length.
+fn ring_groups(edit rng: Rng, groups: [List<Size>]) -> Term {
+  load = Box { kind: :labeled("load"), inputs: [], outputs: numbers(1) }
+  f = Box { kind: :labeled("f"), inputs: numbers(1), outputs: numbers(1) }
+  link = Box { kind: :labeled("link"), inputs: numbers(2), outputs: [] }
+  var boxes = List<(Box, List<Source>)>()
+  for lengths in groups {
+    loaded = output(boxes.size)
+    boxes.push((load, []))
+    for length in lengths {
+      first = boxes.size
+      boxes.grow_by(length, (f, [loaded]))
+      for at in 0..length {
+        boxes.push((link, [output(first + at), output(first + (at + 1) % length)]))
+      }
+    }
+  }
+
+  flow_model.write(edit rng, [], Connections { boxes, outputs: [] })
+}
+
+test "going back past finished branches never misses a pairing" (seed: u64) {
+  var rng = random.new(seed)
+  ways: List<List<Size>> = [[4], [1, 3], [2, 2], [1, 1, 2]]
+  ours = List.filled_by(3, _ => ways[rng.below(ways.size)])
+  var theirs = copy ours
+  theirs[0] = ways[rng.below(ways.size)]
+  a = ring_groups(edit rng, ours)
+  b = ring_groups(edit rng, theirs)
+  expect answers(a, b, ours[0] == theirs[0])
+}
