@@ -6,36 +6,13 @@
 
 import ./guess_order { guess_order }
 import ./net { Net }
+import ./pairs { Pairs }
 import ./wiring { Source }
 
 // Nodes can only be partners if they have the same mark.
 pub data Mark { class: Size, fingerprint: u64 }
 
 pub data Marked { net: read Net, marks: List<Mark> } where marks.size == net.nodes.size
-
-// `turn` is when the pair was guessed, or none if an earlier pair forced it.
-data Pair { ours: Size, theirs: Size, turn: Size? }
-
-// The pairs so far. `trail` has them in the order that they were made.
-type Pairs { trail: List<Pair>, partners: List<Size?>, is_taken: List<Bool> }
-
-fn Pairs.new(count: Size) -> Pairs {
-  Pairs { trail: [], partners: List.filled(count, none), is_taken: List.filled(count, false) }
-}
-
-fn Pairs.add(edit self, pair: Pair) {
-  @partners[pair.ours] = pair.theirs
-  @is_taken[pair.theirs] = true
-  @trail.push(pair)
-}
-
-// Takes back all but the first `count` pairs.
-fn Pairs.truncate(edit self, count: Size) {
-  while @trail.size > count and @trail.pop() is some(pair) {
-    @partners[pair.ours] = none
-    @is_taken[pair.theirs] = false
-  }
-}
 
 // `by_mark` lists their nodes, in rising order.
 type Search { ours: Marked, theirs: Marked, by_mark: Map<Mark, List<Size>> }
@@ -61,24 +38,23 @@ fn Search.run(self, order: [Size]) -> List<Size>? {
       turn += 1
       untried = 0
     } else if @next_candidate(pairs, node, untried) is some(candidate) {
-      _ = @try_pair(edit pairs, Pair { ours: node, theirs: candidate, turn })
+      if not @guess(edit pairs, node, candidate, turn) { pairs.take_back(turn) }
       untried = candidate + 1
     } else {
-      at = try @guess_to_blame(pairs)
-      turn = pairs.trail[at].turn else panic("only a guess is blamed")
-      untried = pairs.trail[at].theirs + 1
-      pairs.truncate(at)
+      turn = try @turn_to_blame(pairs)
+      untried = pairs.partner(order[turn]) + 1
+      pairs.take_back(turn)
     }
   }
 
-  pairs.partners.map(partner => partner else panic("every node has had its turn"))
+  List.filled_by(@ours.marks.size, node => pairs.partner(node))
 }
 
 // The first of their nodes, from `untried` on, that's free and might be the partner of `node`.
 fn Search.next_candidate(self, pairs: Pairs, node: Size, untried: Size) -> Size? {
   listed = @shortlist(pairs, node)
   rest = listed[listed.partition_point(other => other < untried)..]
-  rest.first_where(other => not pairs.is_taken[other] and @theirs.marks[other] == @ours.marks[node])
+  rest.first_where(other => @can_take(pairs, node, other))
 }
 
 // A node's partner has its mark, and reads the partner of each of its origins. This is the shortest
@@ -95,61 +71,56 @@ fn Search.shortlist(self, pairs: Pairs, node: Size) -> [Size] {
   listed
 }
 
-// Adds a guess, and all the pairs that it forces. If they don't fit, it adds none and returns
-// false.
-fn Search.try_pair(self, edit pairs: Pairs, guess: Pair) -> Bool {
-  before = pairs.trail.size
-  pairs.add(guess)
-
-  var done = before
+// Pairs two nodes, and then all that lead to them. It stops and returns false if those don't fit.
+fn Search.guess(self, edit pairs: Pairs, node: Size, candidate: Size, turn: Size) -> Bool {
+  var done = pairs.trail.size
+  pairs.add(node, candidate, turn)
   while done < pairs.trail.size {
-    pair = pairs.trail[done]
-    if not @pair_origins(edit pairs, pair) {
-      pairs.truncate(before)
-      return false
-    }
-
+    if not @pair_origins(edit pairs, pairs.trail[done], turn) { return false }
     done += 1
   }
 
   true
 }
 
-fn Search.pair_origins(self, edit pairs: Pairs, pair: Pair) -> Bool {
-  ours = @ours.net.nodes[pair.ours].origins
-  theirs = @theirs.net.nodes[pair.theirs].origins
+fn Search.pair_origins(self, edit pairs: Pairs, node: Size, turn: Size) -> Bool {
+  ours = @ours.net.nodes[node].origins
+  theirs = @theirs.net.nodes[pairs.partner(node)].origins
   if ours.size != theirs.size { return false }
 
   for port, origin in ours {
-    if not @pair_origin(edit pairs, origin, theirs[port]) { return false }
+    if not @pair_origin(edit pairs, origin, theirs[port], turn) { return false }
   }
 
   true
 }
 
-fn Search.pair_origin(self, edit pairs: Pairs, ours: Source, theirs: Source) -> Bool {
+fn Search.pair_origin(self, edit pairs: Pairs, ours: Source, theirs: Source, turn: Size) -> Bool {
   :output(from) = ours else return ours == theirs
   :output(to) = theirs else return false
   if from.port != to.port { return false }
   if pairs.partners[from.box] is some(partner) { return partner == to.box }
-  if pairs.is_taken[to.box] or @ours.marks[from.box] != @theirs.marks[to.box] { return false }
+  if not @can_take(pairs, from.box, to.box) { return false }
 
-  pairs.add(Pair { ours: from.box, theirs: to.box, turn: none })
+  pairs.add(from.box, to.box, turn)
   true
 }
 
-// Where in the trail to go back to when a node can't be paired, or none if no guess is left.
+fn Search.can_take(self, pairs: Pairs, node: Size, other: Size) -> Bool {
+  pairs.owners[other] is none and @ours.marks[node] == @theirs.marks[other]
+}
+
+// The turn to go back to when a node can't be paired, or none if no other guess could help.
 //
 // The pairs after the last open one are whole branches, which no free node is wired to. Any other
 // way to pair those would only swap branches that are just alike, and the node would be stuck
 // again. Without this, thousands of alike branches would be tried in every order.
-fn Search.guess_to_blame(self, pairs: Pairs) -> Size? {
-  open = try pairs.trail.find_last_where(pair => @is_open(pairs, pair))
-  Size(try pairs.trail[..=open].find_last_where(pair => pair.turn is not none))
+fn Search.turn_to_blame(self, pairs: Pairs) -> Size? {
+  pairs.turns[try pairs.trail.last_where(node => @is_open(pairs, node))]
 }
 
-// Either node of the pair has a reader that's still free.
-fn Search.is_open(self, pairs: Pairs, pair: Pair) -> Bool {
-  @ours.net.nodes[pair.ours].readers.any(reader => pairs.partners[reader] is none)
-    or @theirs.net.nodes[pair.theirs].readers.any(reader => not pairs.is_taken[reader])
+// The node or its partner has a reader that's still free.
+fn Search.is_open(self, pairs: Pairs, node: Size) -> Bool {
+  @ours.net.nodes[node].readers.any(reader => pairs.partners[reader] is none)
+    or @theirs.net.nodes[pairs.partner(node)].readers.any(reader => pairs.owners[reader] is none)
 }
