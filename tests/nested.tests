@@ -3,6 +3,7 @@
 
 import random
 import wiring { Diagram }
+import ./flow_model
 import ./helpers { Wire }
 import ./model { Term }
 
@@ -49,4 +50,42 @@ test "nested diagrams of any shape are equal just when their cores are" (seed: u
   for other in [written, reordered] {
     expect flow == nested(other, "a") and flow != nested(other, "b")
   }
+}
+
+// A label whose own `==` compares the diagrams in it as flows.
+type Loose { name: Text, inner: Frozen<Diagram<Loose, Wire>>? }
+
+Loose is Equal {
+  fn equals(self, other: Self) -> Bool {
+    @name == other.name
+      and (@inner is none) == (other.inner is none)
+      and if @inner is some(ours) and other.inner is some(theirs) {
+        ours.is_same_flow(theirs)
+      } else {
+        true
+      }
+  }
+}
+
+fn loosely_nested(term: Term, core: Str) -> Diagram<Loose, Wire> {
+  var flow = Diagram<Loose, Wire>.box(Loose { name: core, inner: none }, [], [])
+  for _ in 0..depth {
+    group = Loose { name: "group", inner: Frozen.of(flow) }
+    flow = model.build_with<Loose>(term, name => if name == "group" {
+      group
+    } else {
+      Loose { name, inner: none }
+    })
+  }
+
+  flow
+}
+
+test "comparing flows never compares two labels twice either" (seed: u64) {
+  var rng = random.new(seed), steps = flow_model.random_steps(edit rng, 0, 5)
+  steps.boxes[rng.below(5)].0.kind = :labeled("group")
+  flow = loosely_nested(flow_model.write(edit rng, [], steps), "a")
+  other = flow_model.write(edit rng, [], steps)
+  expect flow.is_same_flow(loosely_nested(other, "a"))
+  expect not flow.is_same_flow(loosely_nested(other, "b"))
 }
