@@ -31,19 +31,19 @@ pub fn find_partners(take ours: Marked, take theirs: Marked) -> List<Size>? {
 // Each node in turn takes the first partner that fits, unless an earlier guess has given it one.
 fn Search.run(self, order: [Size]) -> List<Size>? {
   // Their nodes before `untried` have been ruled out for the node whose turn it is.
-  var pairs = Pairs.new(@ours.marks.size), turn: Size = 0, untried: Size = 0
-  while turn < order.size {
-    node = order[turn]
+  var pairs = Pairs.new(@ours.marks.size), untried: Size = 0
+  while pairs.turn < order.size {
+    node = order[pairs.turn]
     if pairs.partners[node] is not none {
-      turn += 1
+      pairs.start_turn(pairs.turn + 1)
       untried = 0
     } else if @next_candidate(pairs, node, untried) is some(candidate) {
-      if not @guess(edit pairs, node, candidate, turn) { pairs.take_back(turn) }
+      if not @guess(edit pairs, node, candidate) { pairs.start_turn(pairs.turn) }
       untried = candidate + 1
     } else {
       turn = try @turn_to_blame(pairs)
       untried = pairs.partner(order[turn]) + 1
-      pairs.take_back(turn)
+      pairs.start_turn(turn)
     }
   }
 
@@ -72,37 +72,37 @@ fn Search.shortlist(self, pairs: Pairs, node: Size) -> [Size] {
 }
 
 // Pairs two nodes, and then all that lead to them. It stops and returns false if those don't fit.
-fn Search.guess(self, edit pairs: Pairs, node: Size, candidate: Size, turn: Size) -> Bool {
+fn Search.guess(self, edit pairs: Pairs, node: Size, candidate: Size) -> Bool {
   var done = pairs.trail.size
-  pairs.add(node, candidate, turn)
+  pairs.add(node, candidate)
   while done < pairs.trail.size {
-    if not @pair_origins(edit pairs, pairs.trail[done], turn) { return false }
+    if not @pair_origins(edit pairs, pairs.trail[done]) { return false }
     done += 1
   }
 
   true
 }
 
-fn Search.pair_origins(self, edit pairs: Pairs, node: Size, turn: Size) -> Bool {
+fn Search.pair_origins(self, edit pairs: Pairs, node: Size) -> Bool {
   ours = @ours.net.nodes[node].origins
   theirs = @theirs.net.nodes[pairs.partner(node)].origins
   if ours.size != theirs.size { return false }
 
   for port, origin in ours {
-    if not @pair_origin(edit pairs, origin, theirs[port], turn) { return false }
+    if not @pair_origin(edit pairs, origin, theirs[port]) { return false }
   }
 
   true
 }
 
-fn Search.pair_origin(self, edit pairs: Pairs, ours: Source, theirs: Source, turn: Size) -> Bool {
+fn Search.pair_origin(self, edit pairs: Pairs, ours: Source, theirs: Source) -> Bool {
   :output(from) = ours else return ours == theirs
   :output(to) = theirs else return false
   if from.port != to.port { return false }
   if pairs.partners[from.box] is some(partner) { return partner == to.box }
   if not @can_take(pairs, from.box, to.box) { return false }
 
-  pairs.add(from.box, to.box, turn)
+  pairs.add(from.box, to.box)
   true
 }
 

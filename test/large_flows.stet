@@ -152,8 +152,10 @@ fn many_tangles() -> Bool {
 
 // Alike branches of alike branches, of which only the leaf at `tangled` is.
 fn tree(depth: Size, tangled: Int) -> Flow {
-  if depth == 0 { return diamonds(tangled == 0) }
-  op("f").then(fan(2, side => tree(depth - 1, tangled - (side << (depth - 1)))))
+  if depth <= 0 { return diamonds(tangled == 0) }
+  upper = tree(depth - 1, tangled)
+  lower = tree(depth - 1, tangled - (1 << (depth - 1)))
+  op("f").then(split()).then(upper.beside(lower))
 }
 
 fn deep_tangle() -> Bool {
