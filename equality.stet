@@ -63,7 +63,7 @@ internal spec fn Diagram.renumbers_to(self, other: Diagram<Label, Type>, partner
     }
 }
 
-spec fn has_each_once(positions: [Size], count: Int) -> Bool {
+internal spec fn has_each_once(positions: [Size], count: Int) -> Bool {
   positions.size == count and every j, position in positions {
     position < count and every i in 0..j { positions[i] != position }
   }

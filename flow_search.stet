@@ -5,34 +5,64 @@
 // guess may have to be taken back.
 
 import ./guess_order { guess_order }
-import ./net { Net }
+import ./net { Net, is_rising }
 import ./pairs { Pairs }
 import ./wiring { Source }
+
+part proofs/guessing
 
 // Nodes can only be partners if they have the same mark.
 pub data Mark { class: Size, fingerprint: u64 }
 
 pub data Marked { net: read Net, marks: List<Mark> } where marks.size == net.nodes.size
 
-// `by_mark` lists their nodes, in rising order.
-type Search { ours: Marked, theirs: Marked, by_mark: Map<Mark, List<Size>> }
+// The partners have the same marks and origins.
+pub spec fn Marked.renumbers_to(self, other: Marked, partners: [Size]) -> Bool {
+  @net.renumbers_to(other.net, partners)
+    and every node, mark in @marks { mark == other.marks[partners[node]] }
+}
 
 // The partner in `theirs` of each node in `ours`, or none if they can't all be paired.
-pub fn find_partners(take ours: Marked, take theirs: Marked) -> List<Size>? {
+pub fn find_partners(ours: Marked, theirs: Marked) -> List<Size>? {
+  require ours.marks.size == theirs.marks.size
+  claim never panics
+  claim if result is some(partners) { ours.renumbers_to(theirs, partners) }
+
+  Search.new(ours, theirs).run()
+}
+
+// `by_mark` lists their nodes, in rising order.
+type Search { ours: read Marked, theirs: read Marked, by_mark: Map<Mark, List<Size>> }
+  where ours.marks.size == theirs.marks.size
+  claim lists_by_mark(@by_mark, @theirs.marks, @theirs.marks.size)
+
+fn Search.new(ours: Marked, theirs: Marked) -> Search {
   require ours.marks.size == theirs.marks.size
 
   var by_mark = Map<Mark, List<Size>>()
-  for node, mark in theirs.marks { by_mark.get_or_insert(mark, []).push(node) }
+  for node, mark in theirs.marks {
+    invariant lists_by_mark(by_mark, theirs.marks, node)
 
-  order = guess_order(ours.net, ours.marks.map(mark => by_mark.get(mark)?.size else 0))
-  Search { ours, theirs, by_mark }.run(order)
+    by_mark.get_or_insert(mark, []).push(node)
+  }
+
+  Search { ours, theirs, by_mark }
 }
 
+fn Search.count(self) -> Size { @ours.marks.size }
+
 // Each node in turn takes the first partner that fits, unless an earlier guess has given it one.
-fn Search.run(self, order: [Size]) -> List<Size>? {
+fn Search.run(self) -> List<Size>? {
+  claim never panics
+  claim if result is some(partners) { @is_solution(partners) }
+
+  order = guess_order(@ours.net, @ours.marks.map(mark => @by_mark.get(mark)?.size else 0))
+
   // Their nodes before `untried` have been ruled out for the node whose turn it is.
-  var pairs = Pairs.new(@ours.marks.size), untried: Size = 0
+  var pairs = Pairs.new(@count()), untried: Size = 0
   while pairs.turn < order.size {
+    invariant @is_sound(pairs), takes_turns(pairs, order)
+
     node = order[pairs.turn]
     if pairs.partners[node] is not none {
       pairs.start_turn(pairs.turn + 1)
@@ -42,16 +72,24 @@ fn Search.run(self, order: [Size]) -> List<Size>? {
       untried = candidate + 1
     } else {
       turn = try @turn_to_blame(pairs)
+      prove turn < order.size, pairs.is_before(order[turn], turn + 1)
       untried = pairs.partner(order[turn]) + 1
       pairs.start_turn(turn)
     }
   }
 
-  List.filled_by(@ours.marks.size, node => pairs.partner(node))
+  prove every node in 0..@count() { order.has(node) and pairs.partners[node] is not none }
+  List.filled_by(@count(), node => pairs.partner(node))
 }
 
 // The first of their nodes, from `untried` on, that's free and might be the partner of `node`.
 fn Search.next_candidate(self, pairs: Pairs, node: Size, untried: Size) -> Size? {
+  require pairs.partners.size == @count(), node < @count()
+  claim never panics
+  claim if result is some(candidate) {
+    untried <= candidate < @count() and @can_take(pairs, node, candidate)
+  }
+
   listed = @shortlist(pairs, node)
   rest = listed[listed.partition_point(other => other < untried)..]
   rest.first_where(other => @can_take(pairs, node, other))
@@ -60,6 +98,10 @@ fn Search.next_candidate(self, pairs: Pairs, node: Size, untried: Size) -> Size?
 // A node's partner has its mark, and reads the partner of each of its origins. This is the shortest
 // of those lists.
 fn Search.shortlist(self, pairs: Pairs, node: Size) -> [Size] {
+  require pairs.partners.size == @count(), node < @count()
+  claim never panics
+  claim is_rising(result, @count())
+
   var listed: [Size] = @by_mark.get(@ours.marks[node]) else return []
   for origin in @ours.net.nodes[node].origins {
     if origin is :output(from) and pairs.partners[from.box] is some(partner) {
@@ -73,9 +115,24 @@ fn Search.shortlist(self, pairs: Pairs, node: Size) -> [Size] {
 
 // Pairs two nodes, and then all that lead to them. It stops and returns false if those don't fit.
 fn Search.guess(self, edit pairs: Pairs, node: Size, candidate: Size) -> Bool {
+  require pairs.partners.size == @count(),
+    pairs.partners[node] is none,
+    @can_take(pairs, node, candidate)
+  claim never panics
+  claim terminates
+  claim @extends(old pairs, pairs), pairs.partners[node] == candidate
+  claim if result and @is_sound(old pairs) { @is_sound(pairs) }
+
   var done = pairs.trail.size
   pairs.add(node, candidate)
   while done < pairs.trail.size {
+    invariant @extends(old pairs, pairs), pairs.partners[node] == candidate
+    invariant if @is_sound(old pairs) {
+      every followed in pairs.trail[..done] { @is_followed(pairs, followed) }
+    }
+
+    decreases @count() - done
+
     if not @pair_origins(edit pairs, pairs.trail[done]) { return false }
     done += 1
   }
@@ -84,11 +141,19 @@ fn Search.guess(self, edit pairs: Pairs, node: Size, candidate: Size) -> Bool {
 }
 
 fn Search.pair_origins(self, edit pairs: Pairs, node: Size) -> Bool {
+  require pairs.partners.size == @count(), pairs.partners[node] is not none
+  claim never panics
+  claim @extends(old pairs, pairs)
+  claim if result and pairs.turns[node] == pairs.turn { @is_followed(pairs, node) }
+
   ours = @ours.net.nodes[node].origins
   theirs = @theirs.net.nodes[pairs.partner(node)].origins
   if ours.size != theirs.size { return false }
 
   for port, origin in ours {
+    invariant @extends(old pairs, pairs)
+    invariant every done in 0..port { are_paired(pairs, ours[done], theirs[done], pairs.turn) }
+
     if not @pair_origin(edit pairs, origin, theirs[port]) { return false }
   }
 
@@ -116,6 +181,12 @@ fn Search.can_take(self, pairs: Pairs, node: Size, other: Size) -> Bool {
 // way to pair those would only swap branches that are just alike, and the node would be stuck
 // again. Without this, thousands of alike branches would be tried in every order.
 fn Search.turn_to_blame(self, pairs: Pairs) -> Size? {
+  require pairs.partners.size == @count()
+  claim never panics
+  claim if result is some(turn) {
+    any node in pairs.trail { pairs.turns[node] == turn }
+  }
+
   pairs.turns[try pairs.trail.last_where(node => @is_open(pairs, node))]
 }
 

@@ -1,6 +1,6 @@
 // The wiring of a flow: which step reads which, with no labels, copies or discards.
 
-import ./wiring { BoxPort, Diagram, Source }
+import ./wiring { BoxPort, Diagram, Source, has_each_once, same_ends }
 
 // The nodes are the steps in order, and then the border, which reads the diagram's outputs.
 // `positions` has the position of each step's box.
@@ -89,6 +89,16 @@ pub spec fn is_net(nodes: [Node]) -> Bool {
       if origin is :output(from) { from.box < at and nodes[from.box].readers.has(at) }
     }
   }
+}
+
+// Each of our nodes has a partner of its own, with the same origins, and none of theirs is left
+// over.
+pub spec fn Net.renumbers_to(self, other: Net, partners: [Size]) -> Bool {
+  partners.size == @nodes.size
+    and has_each_once(partners, other.nodes.size)
+    and every at, node in @nodes {
+      same_ends(node.origins, other.nodes[partners[at]].origins, partners)
+    }
 }
 
 pub spec fn is_rising(numbers: [Size], limit: Int) -> Bool {

@@ -16,6 +16,7 @@ pub type Pairs {
     node < @partners.size and @partners[node] is not none and @turns[node] <= @turn
   }
   claim every node, partner in @partners { partner is none or @trail.has(node) }
+  claim @trail.size == @partners.count(partner => partner is not none)
   claim every j, later in @trail {
     every i in 0..j { @trail[i] != later and @turns[@trail[i]] <= @turns[later] }
   }
@@ -58,7 +59,7 @@ pub fn Pairs.start_turn(edit self, turn: Size) {
   while @trail.last() is some(node) and @turns[node] >= turn {
     invariant @owners.size == @partners.size, @turns.size == @partners.size
     invariant are_undone_by(@partners, @owners), are_undone_by(@owners, @partners)
-    invariant @trail.is_prefix_of(old @trail)
+    invariant @trail.is_prefix_of(old @trail), @trail.size == @partners.count(it => it is not none)
     invariant every listed in @trail { listed < @partners.size and @partners[listed] is not none }
     invariant every at, found in @partners {
       if found is none {
