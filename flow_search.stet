@@ -7,9 +7,9 @@
 import ./guess_order { guess_order }
 import ./net { Net, is_rising }
 import ./pairs { Pairs }
-import ./wiring { Source }
+import ./wiring { Source, same_ends }
 
-part proofs/guessing
+part proofs/guessing, proofs/branches
 
 // Nodes can only be partners if they have the same mark.
 pub data Mark { class: Size, fingerprint: u64 }
@@ -27,6 +27,9 @@ pub fn find_partners(ours: Marked, theirs: Marked) -> List<Size>? {
   require ours.marks.size == theirs.marks.size
   claim never panics
   claim if result is some(partners) { ours.renumbers_to(theirs, partners) }
+  claim every partners: List<Size> {
+    if ours.renumbers_to(theirs, partners) { result is not none }
+  }
 
   Search.new(ours, theirs).run()
 }
@@ -55,6 +58,9 @@ fn Search.count(self) -> Size { @ours.marks.size }
 fn Search.run(self) -> List<Size>? {
   claim never panics
   claim if result is some(partners) { @is_solution(partners) }
+  claim every solution: List<Size> {
+    if @is_solution(solution) { result is not none }
+  }
 
   order = guess_order(@ours.net, @ours.marks.map(mark => @by_mark.get(mark)?.size else 0))
 
@@ -62,6 +68,9 @@ fn Search.run(self) -> List<Size>? {
   var pairs = Pairs.new(@count()), untried: Size = 0
   while pairs.turn < order.size {
     invariant @is_sound(pairs), takes_turns(pairs, order)
+    invariant every solution: List<Size> {
+      if @is_solution(solution) { is_ahead(solution, pairs, order, untried) }
+    }
 
     node = order[pairs.turn]
     if pairs.partners[node] is not none {
@@ -71,7 +80,16 @@ fn Search.run(self) -> List<Size>? {
       if not @guess(edit pairs, node, candidate) { pairs.start_turn(pairs.turn) }
       untried = candidate + 1
     } else {
-      turn = try @turn_to_blame(pairs)
+      prove @is_stuck(pairs)
+      blamed = @turn_to_blame(pairs)
+      prove every solution: List<Size> {
+        if @is_solution(solution) { not agrees_before(pairs, (blamed else -1) + 1, solution) }
+      } by {
+        swap = Swap { search: self, pairs, turn: (blamed else -1) + 1, solution }
+        if swap.is_valid() { swap.keeps_a_solution() }
+      }
+
+      turn = try blamed
       prove turn < order.size, pairs.is_before(order[turn], turn + 1)
       untried = pairs.partner(order[turn]) + 1
       pairs.start_turn(turn)
@@ -90,6 +108,15 @@ fn Search.next_candidate(self, pairs: Pairs, node: Size, untried: Size) -> Size?
     untried <= candidate < @count() and @can_take(pairs, node, candidate)
   }
 
+  // It passes over no solution's partner.
+  claim every solution: List<Size> {
+    if @is_finished_by(pairs, solution)
+        and pairs.partners[node] is none
+        and solution[node] >= untried {
+      result is some(candidate) and candidate <= solution[node]
+    }
+  }
+
   listed = @shortlist(pairs, node)
   rest = listed[listed.partition_point(other => other < untried)..]
   rest.first_where(other => @can_take(pairs, node, other))
@@ -101,6 +128,9 @@ fn Search.shortlist(self, pairs: Pairs, node: Size) -> [Size] {
   require pairs.partners.size == @count(), node < @count()
   claim never panics
   claim is_rising(result, @count())
+  claim every solution: List<Size> {
+    if @is_finished_by(pairs, solution) { result.has(solution[node]) }
+  }
 
   var listed: [Size] = @by_mark.get(@ours.marks[node]) else return []
   for origin in @ours.net.nodes[node].origins {
@@ -123,12 +153,25 @@ fn Search.guess(self, edit pairs: Pairs, node: Size, candidate: Size) -> Bool {
   claim @extends(old pairs, pairs), pairs.partners[node] == candidate
   claim if result and @is_sound(old pairs) { @is_sound(pairs) }
 
+  // An input has one origin, so each new pair is forced by the first.
+  claim every solution: List<Size> {
+    if @is_finished_by(old pairs, solution) and solution[node] == candidate {
+      result and agrees(pairs, solution)
+    }
+  }
+
   var done = pairs.trail.size
   pairs.add(node, candidate)
   while done < pairs.trail.size {
     invariant @extends(old pairs, pairs), pairs.partners[node] == candidate
     invariant if @is_sound(old pairs) {
       every followed in pairs.trail[..done] { @is_followed(pairs, followed) }
+    }
+
+    invariant every solution: List<Size> {
+      if @is_finished_by(old pairs, solution) and solution[node] == candidate {
+        agrees(pairs, solution)
+      }
     }
 
     decreases @count() - done
@@ -145,6 +188,9 @@ fn Search.pair_origins(self, edit pairs: Pairs, node: Size) -> Bool {
   claim never panics
   claim @extends(old pairs, pairs)
   claim if result and pairs.turns[node] == pairs.turn { @is_followed(pairs, node) }
+  claim every solution: List<Size> {
+    if @is_finished_by(old pairs, solution) { result and agrees(pairs, solution) }
+  }
 
   ours = @ours.net.nodes[node].origins
   theirs = @theirs.net.nodes[pairs.partner(node)].origins
@@ -152,6 +198,10 @@ fn Search.pair_origins(self, edit pairs: Pairs, node: Size) -> Bool {
 
   for port, origin in ours {
     invariant @extends(old pairs, pairs)
+    invariant every solution: List<Size> {
+      if @is_finished_by(old pairs, solution) { agrees(pairs, solution) }
+    }
+
     invariant every done in 0..port { are_paired(pairs, ours[done], theirs[done], pairs.turn) }
 
     if not @pair_origin(edit pairs, origin, theirs[port]) { return false }
@@ -186,6 +236,8 @@ fn Search.turn_to_blame(self, pairs: Pairs) -> Size? {
   claim if result is some(turn) {
     any node in pairs.trail { pairs.turns[node] == turn }
   }
+
+  claim @is_closed_from(pairs, (result else -1) + 1)
 
   pairs.turns[try pairs.trail.last_where(node => @is_open(pairs, node))]
 }

@@ -61,3 +61,56 @@ spec fn takes_turns(pairs: Pairs, order: [Size]) -> Bool {
       }
     }
 }
+
+// The solution has all the pairs.
+spec fn agrees(pairs: Pairs, solution: [Size]) -> Bool {
+  solution.size == pairs.partners.size
+    and every node, partner in pairs.partners { partner is none or partner == solution[node] }
+}
+
+spec fn agrees_before(pairs: Pairs, turn: Int, solution: [Size]) -> Bool {
+  solution.size == pairs.partners.size and every node, partner in pairs.partners {
+    if pairs.is_before(node, turn) { partner == solution[node] }
+  }
+}
+
+// Neither the node nor its partner has a free reader.
+spec fn Search.is_closed(self, pairs: Pairs, node: Int) -> Bool {
+  require pairs.partners.size == @count(), 0 <= node < @count()
+
+  partner = pairs.partners[node] else return true
+  (every reader in @ours.net.nodes[node].readers { pairs.partners[reader] is not none })
+    and every reader in @theirs.net.nodes[partner].readers { pairs.owners[reader] is not none }
+}
+
+spec fn Search.is_closed_from(self, pairs: Pairs, turn: Int) -> Bool {
+  pairs.partners.size == @count()
+    and every node in 0..@count() { pairs.is_before(node, turn) or @is_closed(pairs, node) }
+}
+
+spec fn Search.is_finished_by(self, pairs: Pairs, solution: [Size]) -> Bool {
+  @is_solution(solution) and agrees(pairs, solution)
+}
+
+spec fn Search.is_stuck(self, pairs: Pairs) -> Bool {
+  every solution: List<Size> { not @is_finished_by(pairs, solution) }
+}
+
+// The search hasn't gone past the solution. Either it has all the pairs and an untried partner for
+// the next node, or where it first differs from them, it has a later partner than the guess.
+spec fn is_ahead(solution: [Size], pairs: Pairs, order: [Size], untried: Int) -> Bool {
+  require every node in order { node < pairs.partners.size }
+
+  (agrees(pairs, solution)
+      and if order.get(pairs.turn) is some(node) and pairs.partners[node] is none {
+        solution[node] >= untried
+      } else {
+        true
+      })
+    or any turn, node in order {
+      turn <= pairs.turn
+        and agrees_before(pairs, turn, solution)
+        and pairs.partners[node] is some(guess)
+        and solution[node] > guess
+    }
+}
