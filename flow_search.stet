@@ -9,7 +9,7 @@ import ./net { Net, is_rising }
 import ./pairs { Pairs }
 import ./wiring { Source, same_ends }
 
-part proofs/guessing, proofs/branches
+part proofs/guessing, proofs/branches, proofs/progress
 
 // Nodes can only be partners if they have the same mark.
 pub data Mark { class: Size, fingerprint: u64 }
@@ -26,6 +26,7 @@ pub spec fn Marked.renumbers_to(self, other: Marked, partners: [Size]) -> Bool {
 pub fn find_partners(ours: Marked, theirs: Marked) -> List<Size>? {
   require ours.marks.size == theirs.marks.size
   claim never panics
+  claim terminates
   claim if result is some(partners) { ours.renumbers_to(theirs, partners) }
   claim every partners: List<Size> {
     if ours.renumbers_to(theirs, partners) { result is not none }
@@ -57,6 +58,7 @@ fn Search.count(self) -> Size { @ours.marks.size }
 // Each node in turn takes the first partner that fits, unless an earlier guess has given it one.
 fn Search.run(self) -> List<Size>? {
   claim never panics
+  claim terminates
   claim if result is some(partners) { @is_solution(partners) }
   claim every solution: List<Size> {
     if @is_solution(solution) { result is not none }
@@ -67,18 +69,23 @@ fn Search.run(self) -> List<Size>? {
   // Their nodes before `untried` have been ruled out for the node whose turn it is.
   var pairs = Pairs.new(@count()), untried: Size = 0
   while pairs.turn < order.size {
-    invariant @is_sound(pairs), takes_turns(pairs, order)
+    invariant @is_sound(pairs), takes_turns(pairs, order), untried <= @count()
     invariant every solution: List<Size> {
       if @is_solution(solution) { is_ahead(solution, pairs, order, untried) }
     }
 
+    decreases (Progress { pairs, order, untried }.room(order.size), order.size - pairs.turn)
+
+    spec before = Progress { pairs, order, untried }
     node = order[pairs.turn]
     if pairs.partners[node] is not none {
       pairs.start_turn(pairs.turn + 1)
       untried = 0
+      proof before.takes_room(Progress { pairs, order, untried }, order.size, order.size)
     } else if @next_candidate(pairs, node, untried) is some(candidate) {
       if not @guess(edit pairs, node, candidate) { pairs.start_turn(pairs.turn) }
       untried = candidate + 1
+      proof before.takes_room(Progress { pairs, order, untried }, pairs.turn, order.size)
     } else {
       prove @is_stuck(pairs)
       blamed = @turn_to_blame(pairs)
@@ -93,6 +100,7 @@ fn Search.run(self) -> List<Size>? {
       prove turn < order.size, pairs.is_before(order[turn], turn + 1)
       untried = pairs.partner(order[turn]) + 1
       pairs.start_turn(turn)
+      proof before.takes_room(Progress { pairs, order, untried }, turn, order.size)
     }
   }
 
