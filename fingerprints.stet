@@ -3,29 +3,90 @@
 // Partners always have the same fingerprint. Other nodes may too, which only costs time.
 
 import splitmix
-import ./net { Net, Node }
-import ./wiring { Source }
+import ./net { Net }
+import ./wiring { Source, has_each_once, same_ends }
+
+part proofs/sharing
 
 // One round sees all that a node leads to, and all that leads to those. The later ones see what's
 // off to the side.
 const rounds = 3
 
-// Each node starts from its seed, which has to be the same for partners.
-pub fn fingerprints_of(net: Net, seeds: [Size]) -> List<u64> {
-  var hashes = seeds.map(seed => u64(seed))
+// A value for each node of two nets.
+pub data Both<T: Copy + Owned> { ours: List<T>, theirs: List<T> }
+
+pub spec fn Both.are_shared_by(self, partners: [Size]) -> Bool {
+  @ours.size == partners.size and every node, partner in partners {
+    partner < @theirs.size and identical(@ours[node], @theirs[partner])
+  }
+}
+
+// Each node starts from its seed.
+pub fn fingerprints_of(ours: Net, theirs: Net, seeds: Both<Size>) -> Both<u64> {
+  require seeds.ours.size == ours.nodes.size, seeds.theirs.size == theirs.nodes.size
+  claim never panics
+  claim result.ours.size == ours.nodes.size, result.theirs.size == theirs.nodes.size
+  claim every partners: List<Size> {
+    if ours.renumbers_to(theirs, partners) and seeds.are_shared_by(partners) {
+      result.are_shared_by(partners)
+    }
+  }
+
+  var hashes = Both {
+    ours: seeds.ours.map(seed => u64(seed)),
+    theirs: seeds.theirs.map(seed => u64(seed)),
+  }
+
   for _ in 0..rounds {
-    hashes = with_readers(net.nodes, with_origins(net.nodes, hashes))
+    invariant hashes.ours.size == ours.nodes.size, hashes.theirs.size == theirs.nodes.size
+    invariant every partners: List<Size> {
+      if ours.renumbers_to(theirs, partners) and seeds.are_shared_by(partners) {
+        hashes.are_shared_by(partners)
+      }
+    }
+
+    forward = Both {
+      ours: with_origins(ours, hashes.ours),
+      theirs: with_origins(theirs, hashes.theirs),
+    }
+
+    back = Both {
+      ours: with_readers(ours, forward.ours),
+      theirs: with_readers(theirs, forward.theirs),
+    }
+
+    prove every partners: List<Size> {
+      if ours.renumbers_to(theirs, partners) and hashes.are_shared_by(partners) {
+        back.are_shared_by(partners)
+      }
+    } by {
+      Renumbering { ours, theirs, partners }.shares_forward(hashes, forward)
+      Renumbering { ours, theirs, partners }.shares_back(forward, back)
+    }
+
+    hashes = back
   }
 
   hashes
 }
 
 // Mixes each node's hash with those of its origins, in order.
-fn with_origins(nodes: [Node], before: [u64]) -> List<u64> {
+fn with_origins(net: Net, before: [u64]) -> List<u64> {
+  require before.size == net.nodes.size
+  claim never panics
+  claim result.size == before.size, has_gone_forward(net, before, result)
+
   var hashes = List<u64>()
-  for at, node in nodes {
+  for at, node in net.nodes {
+    invariant hashes.size == at, has_gone_forward(net, before, hashes)
+
     var hash = before[at]
-    for origin in node.origins { hash = mixed(hash, hash_of(origin, hashes)) }
+    for port, origin in node.origins {
+      invariant hash == forward_hash(net, before, at, port)
+
+      hash = mixed(hash, hash_of(origin, hashes))
+    }
+
     hashes.push(hash)
   }
 
@@ -40,12 +101,38 @@ fn hash_of(origin: Source, hashes: [u64]) -> u64 {
 }
 
 // Mixes each node's hash with those of its readers. They have no order, so they're added up.
-fn with_readers(nodes: [Node], before: [u64]) -> List<u64> {
-  var hashes = List.filled(nodes.size, u64(0)), totals = List.filled(nodes.size, u64(0))
-  for at, node in reverse nodes {
+fn with_readers(net: Net, before: [u64]) -> List<u64> {
+  require before.size == net.nodes.size
+  claim never panics
+  claim has_come_back(net, before, result)
+
+  var hashes = List.filled(before.size, u64(0)), totals = List.filled(before.size, u64(0))
+  for at, node in reverse net.nodes {
+    invariant hashes.size == before.size, totals.size == before.size
+    invariant every done in at..before.size { hashes[done] == mixed(before[done], totals[done]) }
+    invariant every origin, total in totals {
+      total == wrapped(shares_from(net, hashes, at, origin))
+    }
+
+    spec earlier = hashes
     hashes[at] = mixed(before[at], totals[at])
     for port, origin in node.origins {
+      invariant totals.size == before.size
+      invariant every done in at..before.size { hashes[done] == mixed(before[done], totals[done]) }
+      invariant every other, total in totals {
+        total == wrapped(
+          shares_from(net, earlier, at + 1, other)
+            + shares_of(node.origins, port, hashes[at], other)
+        )
+      }
+
       if origin is :output(from) { totals[from.box] +%= share(hashes[at], port, from.port) }
+    }
+
+    prove every origin, total in totals {
+      total == wrapped(shares_from(net, hashes, at, origin))
+    } by {
+      adds_a_reader(net, earlier, hashes, at, origin)
     }
   }
 

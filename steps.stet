@@ -4,7 +4,7 @@
 // into classes first, and the search compares those. A class is named by the first of our steps in
 // it.
 
-import ./fingerprints { fingerprints_of }
+import ./fingerprints { Both, fingerprints_of }
 import ./flow_search { Mark, Marked }
 import ./net { Net }
 import ./wiring { PlacedBox }
@@ -27,54 +27,55 @@ pub fn find_partners<Label: Equal + Copy + Owned, Type: Equal + Copy + Owned>(
 ) -> List<Size>? {
   require ours.count() == theirs.count()
 
-  Classes { our_classes, their_classes } = try classes_of(ours, theirs)
-  partners =
-    try flow_search.find_partners(marked(ours.net, our_classes), marked(theirs.net, their_classes))
+  classes = try classes_of(ours, theirs)
+
+  // These fingerprints cover the labels around each node too.
+  fingerprints = fingerprints_of(ours.net, theirs.net, classes)
+  partners = try flow_search.find_partners(
+    marked(ours.net, classes.ours, fingerprints.ours),
+    marked(theirs.net, classes.theirs, fingerprints.theirs),
+  )
 
   // If `==` isn't transitive, two steps of one class may differ. The first step of a class has
   // already been compared with its partner, and no other has.
   for step in 0..ours.count() {
-    if our_classes[step] != step and not ours.is_like(step, theirs, partners[step]) { return none }
+    if classes.ours[step] != step and not ours.is_like(step, theirs, partners[step]) { return none }
   }
 
   partners
 }
 
-// The class of each node. The borders have one to themselves.
-data Classes { our_classes: List<Size>, their_classes: List<Size> }
-
-// This is none if one of their steps is like none of ours. Labels can't be sorted or hashed, so a
-// step is compared with each class that's wired as it is. If every step leads to an output, no two
-// are wired alike.
+// The class of each node, or none if one of their steps is like none of ours. The borders have a
+// class to themselves.
+//
+// Labels can't be sorted or hashed, so a step is compared with each class that's wired as it is. If
+// every step leads to an output, no two are wired alike.
 fn classes_of<Label: Equal + Copy + Owned, Type: Equal + Copy + Owned>(
   ours: Steps<Label, Type>,
   theirs: Steps<Label, Type>,
-) -> Classes? {
+) -> Both<Size>? {
   no_seeds = List.filled(ours.net.nodes.size, Size(0))
-  our_wiring = fingerprints_of(ours.net, no_seeds)
-  their_wiring = fingerprints_of(theirs.net, no_seeds)
+  shapes = fingerprints_of(ours.net, theirs.net, Both { ours: no_seeds, theirs: no_seeds })
 
   var firsts = Map<u64, List<Size>>(), our_classes = List<Size>(), their_classes = List<Size>()
   for step in 0..ours.count() {
-    edit similar = firsts.get_or_insert(our_wiring[step], [])
+    edit similar = firsts.get_or_insert(shapes.ours[step], [])
     class = similar.first_where(first => ours.is_like(first, ours, step)) else step
     if class == step { similar.push(step) }
     our_classes.push(class)
   }
 
   for step in 0..theirs.count() {
-    similar = try firsts.get(their_wiring[step])
+    similar = try firsts.get(shapes.theirs[step])
     their_classes.push(try similar.first_where(first => ours.is_like(first, theirs, step)))
   }
 
   our_classes.push(ours.count())
   their_classes.push(ours.count())
-  Classes { our_classes, their_classes }
+  Both { ours: our_classes, theirs: their_classes }
 }
 
-// These fingerprints cover the labels around each node too.
-fn marked(net: Net, classes: [Size]) -> Marked {
-  fingerprints = fingerprints_of(net, classes)
+fn marked(net: Net, classes: [Size], fingerprints: [u64]) -> Marked {
   marks = List.filled_by(classes.size, node => Mark {
     class: classes[node],
     fingerprint: fingerprints[node],
