@@ -3,21 +3,36 @@
 // The search may try a pair many times, and a label may hold a diagram, so the steps are sorted
 // into classes first, and the search compares those. A class is named by the first of our steps in
 // it.
+//
+// As in search.stet, a function that compares boxes mustn't owe a `proved require` or a type's
+// claim.
 
 import ./fingerprints { Both, fingerprints_of }
 import ./flow_search { Mark, Marked }
 import ./net { Net }
 import ./wiring { PlacedBox }
 
+part proofs/classes
+
 pub data Steps<Label: Equal + Copy + Owned, Type: Equal + Copy + Owned> {
   boxes: [PlacedBox<Label, Type>],
   net: read Net,
-}
+} where net.positions.all(at => at < boxes.size)
 
 fn Steps.count(self) -> Size { @net.positions.size }
 
-fn Steps.is_like(self, step: Size, other: Steps<Label, Type>, other_step: Size) -> Bool {
-  @boxes[@net.positions[step]].is_like(other.boxes[other.net.positions[other_step]])
+// The border isn't a step, and is like none.
+inline fn Steps.is_like(self, step: Size, other: Steps<Label, Type>, other_step: Size) -> Bool {
+  step < @count()
+    and other_step < other.count()
+    and @boxes[@net.positions[step]].is_like(other.boxes[other.net.positions[other_step]])
+}
+
+// The partners have the same origins, and are both borders or are alike.
+pub spec fn Steps.renumbers_to(self, other: Steps<Label, Type>, partners: [Size]) -> Bool {
+  @net.renumbers_to(other.net, partners)
+    and partners[@count()] == other.count()
+    and every step in 0..@count() { @is_like(step, other, partners[step]) }
 }
 
 // The partner of each of our nodes, or none if they can't all be paired.
@@ -26,6 +41,15 @@ pub fn find_partners<Label: Equal + Copy + Owned, Type: Equal + Copy + Owned>(
   theirs: Steps<Label, Type>,
 ) -> List<Size>? {
   require ours.count() == theirs.count()
+  claim never panics
+  claim terminates
+  claim if result is some(partners) { ours.renumbers_to(theirs, partners) }
+  claim every partners: List<Size> {
+    if ours.renumbers_to(theirs, partners) { result is not none }
+  } by {
+    // Only never missing a match needs a law of `==`.
+    ours.always_form_classes(theirs)
+  }
 
   classes = try classes_of(ours, theirs)
 
@@ -39,6 +63,8 @@ pub fn find_partners<Label: Equal + Copy + Owned, Type: Equal + Copy + Owned>(
   // If `==` isn't transitive, two steps of one class may differ. The first step of a class has
   // already been compared with its partner, and no other has.
   for step in 0..ours.count() {
+    invariant every done in 0..step { ours.is_like(done, theirs, partners[done]) }
+
     if classes.ours[step] != step and not ours.is_like(step, theirs, partners[step]) { return none }
   }
 
@@ -54,11 +80,24 @@ fn classes_of<Label: Equal + Copy + Owned, Type: Equal + Copy + Owned>(
   ours: Steps<Label, Type>,
   theirs: Steps<Label, Type>,
 ) -> Both<Size>? {
+  require ours.count() == theirs.count()
+  claim never panics
+  claim terminates
+  claim if result is some(classes) { ours.has_classes(theirs, classes) }
+  claim every partners: List<Size> {
+    if ours.form_classes(theirs) and ours.renumbers_to(theirs, partners) {
+      result is some(classes) and classes.are_shared_by(partners)
+    }
+  }
+
   no_seeds = List.filled(ours.net.nodes.size, Size(0))
   shapes = fingerprints_of(ours.net, theirs.net, Both { ours: no_seeds, theirs: no_seeds })
 
   var firsts = Map<u64, List<Size>>(), our_classes = List<Size>(), their_classes = List<Size>()
   for step in 0..ours.count() {
+    invariant our_classes.size == step, ours.is_sorted_into(our_classes, shapes.ours)
+    invariant lists_firsts(firsts, our_classes, shapes.ours)
+
     edit similar = firsts.get_or_insert(shapes.ours[step], [])
     class = similar.first_where(first => ours.is_like(first, ours, step)) else step
     if class == step { similar.push(step) }
@@ -66,6 +105,24 @@ fn classes_of<Label: Equal + Copy + Owned, Type: Equal + Copy + Owned>(
   }
 
   for step in 0..theirs.count() {
+    invariant their_classes.size == step
+    invariant every done, class in their_classes {
+      ours.is_like(class, theirs, done)
+        and our_classes[class] == class
+        and shapes.ours[class] == shapes.theirs[done]
+    }
+
+    // A partner is like the first step of the other's class.
+    prove every partners: List<Size> {
+      if ours.form_classes(theirs) and ours.renumbers_to(theirs, partners) {
+        firsts.get(shapes.theirs[step]) is some(listed)
+          and any first in listed { ours.is_like(first, theirs, step) }
+      }
+    } by {
+      pigeonhole_in_range(partners, partner => partner, 0, partners.size)
+      if partners.find(step) is some(own) { prove ours.is_like(our_classes[own], theirs, step) }
+    }
+
     similar = try firsts.get(shapes.theirs[step])
     their_classes.push(try similar.first_where(first => ours.is_like(first, theirs, step)))
   }
