@@ -5,7 +5,7 @@
 
 pub module
 
-import ./net { Net }
+import ./net { Net, name_origins }
 import ./search
 import ./steps { Steps }
 
@@ -23,6 +23,7 @@ part lemmas
 part proofs/types
 part proofs/replacing
 part proofs/sliding
+part proofs/flows
 
 // Where a wire starts: at one of the diagram's inputs, or at an output port of one of its boxes.
 pub type Source = input(Size) | output(BoxPort)
