@@ -1,7 +1,7 @@
 // Laws about several calls, each stated by a function that makes them. Users can't import this.
 
 import ./search
-import ./wiring { Diagram, Replaced, Slide, Source, Square }
+import ./wiring { Diagram, Origins, Replaced, Slide, Source, Square }
 
 pub type Flow = Diagram<Text, Int>
 
@@ -128,6 +128,33 @@ pub fn diagrams_slide_through_a_crossing(a: Flow, b: Flow) -> Bool {
   }.commutes()
 
   crossed_last == crossed_first
+}
+
+pub fn equal_diagrams_are_the_same_flow(a: Flow, b: Flow) -> Bool {
+  require a == b
+  claim result
+
+  if a.matching(b) is some(partners) {
+    proof a.renumbering_pairs_steps(b, partners)
+  }
+
+  a.is_same_flow(b)
+}
+
+pub fn partners_share_a_flow_stage(a: Flow, b: Flow, stage: Size, at: Size) -> Bool {
+  require a.flow_stages()[stage].has(at)
+  claim result
+
+  matching = a.flow_matching(b) else return true
+  proof a.partners_share_stages(b, matching, a.boxes().size)
+  matching[at] is some(partner) and b.flow_stages().get(stage) is some(steps) and steps.has(partner)
+}
+
+pub fn flows_never_panic(a: Flow, b: Flow) -> (Origins, List<List<Size>>, Bool) {
+  claim never panics
+  claim terminates
+
+  (a.origins(), a.flow_stages(), a.is_same_flow(b))
 }
 
 // The one exception is for more ports in all than a Size can count, which wouldn't fit in memory.

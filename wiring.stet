@@ -24,6 +24,7 @@ part proofs/types
 part proofs/replacing
 part proofs/sliding
 part proofs/flows
+part proofs/flow_laws
 
 // Where a wire starts: at one of the diagram's inputs, or at an output port of one of its boxes.
 pub type Source = input(Size) | output(BoxPort)
