@@ -1,7 +1,7 @@
 // Laws about several calls, each stated by a function that makes them. Users can't import this.
 
 import ./search
-import ./wiring { Diagram, Origins, Replaced, Slide, Source, Square }
+import ./wiring { Diagram, Origins, Outcome, Replaced, Slide, Source, Square }
 
 pub type Flow = Diagram<Text, Int>
 
@@ -148,6 +148,15 @@ pub fn partners_share_a_flow_stage(a: Flow, b: Flow, stage: Size, at: Size) -> B
   matching = a.flow_matching(b) else return true
   proof a.partners_share_stages(b, matching, a.boxes().size)
   matching[at] is some(partner) and b.flow_stages().get(stage) is some(steps) and steps.has(partner)
+}
+
+// This is about the values that the claims of `evaluate` describe, and doesn't call it.
+pub proof fn the_same_flow_has_the_same_outputs(a: Outcome, b: Outcome, matching: List<Size?>) {
+  require a.flow.flow_matching(b.flow) == matching, a.inputs == b.inputs
+  require a.has_true_copies(), b.has_true_copies(), a.has_same_function(b)
+  claim a.has_outputs_of(b)
+
+  a.partners_agree(b, matching, matching.size)
 }
 
 pub fn flows_never_panic(a: Flow, b: Flow) -> (Origins, List<List<Size>>, Bool) {

@@ -25,6 +25,7 @@ part proofs/replacing
 part proofs/sliding
 part proofs/flows
 part proofs/flow_laws
+part proofs/outcomes
 
 // Where a wire starts: at one of the diagram's inputs, or at an output port of one of its boxes.
 pub type Source = input(Size) | output(BoxPort)
