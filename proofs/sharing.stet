@@ -119,27 +119,37 @@ proof fn Renumbering.same_share(self, hashes: Both<u64>, reader: Int, count: Int
   if count > 0 { @same_share(hashes, reader, count - 1, node) }
 }
 
-// The order of a sum's terms doesn't matter.
-proof fn sums_renumber(partners: [Size], terms: [Int]) {
-  require has_each_once(partners, terms.size)
-  claim partners.sum(partner => terms[partner]) == terms.sum()
+// What each node adds to the total of `node`.
+spec fn shares_to(net: Net, hashes: [u64], node: Int) -> [Int] {
+  claim result.sum() == shares_from(net, hashes, 0, node)
 
-  sums_renumber_up_to(partners, terms, terms.size)
-  pigeonhole_in_range(partners, partner => partner, 0, terms.size)
-  prove identical(terms_among(partners, terms.size, terms), terms)
+  range_list(0, net.nodes.size).map(reader => reader_share(net, hashes, reader, node))
 }
 
-proof fn sums_renumber_up_to(partners: [Size], terms: [Int], count: Int) {
-  require has_each_once(partners, terms.size), 0 <= count <= terms.size
-  claim partners[..count].sum(partner => terms[partner])
-    == terms_among(partners, count, terms).sum()
+// The order of a sum's terms doesn't matter.
+proof fn sums_renumber(partners: [Size], ours: [Int], theirs: [Int]) {
+  require has_each_once(partners, theirs.size), ours.size == theirs.size
+  require every at, partner in partners { ours[at] == theirs[partner] }
+  claim ours.sum() == theirs.sum()
+
+  sums_renumber_up_to(partners, ours, theirs, theirs.size)
+  pigeonhole_in_range(partners, partner => partner, 0, theirs.size)
+
+  // Importers repeat this proof without proofs/found, so it shouldn't need a long search.
+  prove identical(terms_among(partners, theirs.size, theirs), theirs)
+}
+
+proof fn sums_renumber_up_to(partners: [Size], ours: [Int], theirs: [Int], count: Int) {
+  require has_each_once(partners, theirs.size), ours.size == theirs.size, 0 <= count <= ours.size
+  require every at, partner in partners { ours[at] == theirs[partner] }
+  claim ours[..count].sum() == terms_among(partners, count, theirs).sum()
   decreases count
 
   if count > 0 {
-    sums_renumber_up_to(partners, terms, count - 1)
+    sums_renumber_up_to(partners, ours, theirs, count - 1)
     last = partners[count - 1]
-    prove terms_among(partners, count, terms)
-      == terms_among(partners, count - 1, terms).with_item_at(last, terms[last])
+    prove terms_among(partners, count, theirs)
+      == terms_among(partners, count - 1, theirs).with_item_at(last, theirs[last])
   }
 }
 
@@ -161,18 +171,13 @@ proof fn Renumbering.shares_back_from(self, before: Both<u64>, after: Both<u64>,
 
   if first == @partners.size { return }
   @shares_back_from(before, after, first + 1)
-  prove every reader, partner in @partners {
-    reader_share(@ours, after.ours, reader, first)
-      == reader_share(@theirs, after.theirs, partner, @partners[first])
-  } by {
+  ours = shares_to(@ours, after.ours, first)
+  theirs = shares_to(@theirs, after.theirs, @partners[first])
+  prove every reader, partner in @partners { ours[reader] == theirs[partner] } by {
     @same_share(after, reader, @ours.nodes[reader].origins.size, first)
   }
 
-  terms = range_list(0, @partners.size)
-    .map(reader => reader_share(@theirs, after.theirs, reader, @partners[first]))
-  sums_renumber(@partners, terms)
-  prove shares_from(@ours, after.ours, 0, first)
-    == shares_from(@theirs, after.theirs, 0, @partners[first])
+  sums_renumber(@partners, ours, theirs)
 }
 
 proof fn Renumbering.shares_back(self, before: Both<u64>, after: Both<u64>) {
