@@ -3,7 +3,8 @@
 set -eu
 . test/support/importer.sh
 
-makes_every_call_and_prints 'true 1 [[0], [1, 2]] [2]' <<'END'
+makes_every_call_and_prints 'true 1 [[0], [1, 2]] [2]
+2 1 [[1]] false' <<'END'
 // The prover reads an `==` this simple as arithmetic, which may overflow.
 type Product { a: Int, b: Int }
 

@@ -4,7 +4,9 @@ set -eu
 . test/support/importer.sh
 
 makes_every_call_and_prints 'true 1 [[0], [1, 2]] [2]
-true 1 [[0], [1, 2]] [2]' <<'END'
+2 1 [[1]] false
+true 1 [[0], [1, 2]] [2]
+2 1 [[1]] false' <<'END'
 // Comparing a type that holds itself could run out of stack.
 type Setting = number(F64) | list(List<Setting>) | table(Map<Text, Setting>)
 

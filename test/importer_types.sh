@@ -6,7 +6,9 @@ set -eu
 
 # No two wires of the last type can be joined, so it prints nothing.
 makes_every_call_and_prints 'true 1 [[0], [1, 2]] [2]
-true 1 [[0], [1, 2]] [2]' <<'END'
+2 1 [[1]] false
+true 1 [[0], [1, 2]] [2]
+2 1 [[1]] false' <<'END'
 // The prover has trouble showing that `==` is transitive for these.
 data Step { name: Text, options: Map<Text, Text> }
 type Schema = number | tags(Set<Text>) | row(Map<Text, Schema>)

@@ -54,6 +54,8 @@ fn make_every_call<Label: Equal + Copy + Owned, Type: Equal + Copy + Owned>(
   outputs = replaced.evaluate([next(1)], (_, values) => values)
   count = count_equal(step, [step, flow])
   Console.print("{replaced == flow} {count} {replaced.stages()} {outputs}")
+  paired = (flow.flow_matching(replaced) else []).count(partner => partner is not none)
+  Console.print("{count_same(step, [step, flow])} {paired} {flow.flow_stages()} {flow.origins().outputs == [:input(0)]}")
 }
 
 // This claim doesn't rest on comparing, though its function compares.
@@ -66,6 +68,21 @@ fn count_equal<Label: Equal + Copy + Owned, Type: Equal + Copy + Owned>(
   var count = 0
   for flow in flows {
     if flow == wanted { count += 1 }
+  }
+
+  count
+}
+
+// The same, for comparing flows.
+fn count_same<Label: Equal + Copy + Owned, Type: Equal + Copy + Owned>(
+  wanted: Diagram<Label, Type>,
+  flows: [Diagram<Label, Type>],
+) -> Int {
+  claim 0 <= result <= flows.size
+
+  var count = 0
+  for flow in flows {
+    if flow.is_same_flow(wanted) { count += 1 }
   }
 
   count
