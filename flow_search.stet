@@ -88,15 +88,7 @@ fn Search.run(self) -> List<Size>? {
       proof before.takes_room(Progress { pairs, order, untried }, pairs.turn, order.size)
     } else {
       prove @is_stuck(pairs)
-      blamed = @turn_to_blame(pairs)
-      prove every solution: List<Size> {
-        if @is_solution(solution) { not agrees_before(pairs, (blamed else -1) + 1, solution) }
-      } by {
-        swap = Swap { search: self, pairs, turn: (blamed else -1) + 1, solution }
-        if swap.is_valid() { swap.keeps_a_solution() }
-      }
-
-      turn = try blamed
+      turn = try @turn_to_blame(pairs)
       prove turn < order.size, pairs.is_before(order[turn], turn + 1)
       untried = pairs.partner(order[turn]) + 1
       pairs.start_turn(turn)
@@ -245,13 +237,32 @@ fn Search.turn_to_blame(self, pairs: Pairs) -> Size? {
     any node in pairs.trail { pairs.turns[node] == turn }
   }
 
-  claim @is_closed_from(pairs, (result else -1) + 1)
+  // No solution has all the pairs up to the end of that turn.
+  claim every solution: List<Size> {
+    if @is_sound(pairs) and @is_stuck(pairs) and @is_solution(solution) {
+      not agrees_before(pairs, (result else -1) + 1, solution)
+    }
+  } by {
+    swap = Swap { search: self, pairs, turn: (result else -1) + 1, solution }
+    prove @is_closed_from(pairs, swap.turn)
+    if swap.is_valid() { swap.keeps_a_solution() }
+  }
 
-  pairs.turns[try pairs.trail.last_where(node => @is_open(pairs, node))]
+  for at, node in reverse pairs.trail {
+    invariant every later in pairs.trail[at..] { @is_closed(pairs, later) }
+
+    if @is_open(pairs, node) { return pairs.turns[node] }
+  }
+
+  none
 }
 
 // The node or its partner has a reader that's still free.
 fn Search.is_open(self, pairs: Pairs, node: Size) -> Bool {
+  require pairs.partners.size == @count(), pairs.partners[node] is not none
+  claim never panics
+  claim result != @is_closed(pairs, node)
+
   @ours.net.nodes[node].readers.any(reader => pairs.partners[reader] is none)
     or @theirs.net.nodes[pairs.partner(node)].readers.any(reader => pairs.owners[reader] is none)
 }

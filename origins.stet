@@ -16,8 +16,8 @@ pub fn Diagram.origins(self) -> Origins {
   claim every at, box in @boxes { @are_origins(box.sources, result.boxes[at]) }
 
   var boxes = List<List<Source>>()
-  for box in @boxes {
-    invariant every at, origins in boxes { @are_origins(@boxes[at].sources, origins) }
+  for at, box in @boxes {
+    invariant boxes.size == at, @has_origins(boxes)
 
     boxes.push(box.sources.map(source => @traced(source, boxes)))
   }
@@ -28,6 +28,9 @@ pub fn Diagram.origins(self) -> Origins {
 
 // A copy comes before the boxes that it feeds, so its own origin is already known.
 fn Diagram.traced(self, source: Source, known: [List<Source>]) -> Source {
+  // Importers repeat the proof of `origins`, which is far quicker with this.
+  claim if @has_origins(known) and rank(source) <= known.size { result == @origin(source) }
+
   if source is :output(from) and @boxes[from.box].kind is :duplicate {
     known[from.box][0]
   } else {
@@ -56,4 +59,10 @@ internal spec fn Diagram.origin(self, source: Source) -> Source {
 spec fn Diagram.are_origins(self, sources: [Source], origins: [Source]) -> Bool {
   origins.size == sources.size
     and every port, source in sources { origins[port] == @origin(source) }
+}
+
+// These are the origins of the first few boxes.
+spec fn Diagram.has_origins(self, known: [List<Source>]) -> Bool {
+  known.size <= @boxes.size
+    and every at, origins in known { @are_origins(@boxes[at].sources, origins) }
 }
