@@ -48,12 +48,44 @@ demo/main.stet is a longer program. Ports, boxes and stages count from 0.
 | `a.beside(b)` | Stacks b under a. |
 | `a.replace(at, part)`, `a.replace_where(test, part)` | Puts a diagram in place of one box, or of each that passes a test. It fails with a `Misfit` if their ports differ. |
 | `a == b`, `a.matching(b)` | Says whether they make the same connections, and which box of b each box of a is. |
+| `a.is_same_flow(b)`, `a.flow_matching(b)` | The same, but looking through copies and discards. See Flows, below. |
 | `a.stages()`, `a.box_stages()` | The boxes in each stage, and the stage of each box. |
+| `a.flow_stages()` | Just the steps in each stage, as if copying took no time. |
+| `a.origins()` | The origin of each input of each box, in `boxes`, and of each output, in `outputs`. |
 | `a.evaluate(inputs, run)` | Calls `run` for each labeled box, and returns the outputs. It fails with `WrongCount` unless there's one value for each port, and passes on a failure of `run`. |
 | `inputs()`, `outputs()`, `boxes()`, `sources()` | The ports' types, the boxes, and where each output's wire starts. |
 
 A box is named by its position in `boxes()`. That's the order of assembly, which `==` ignores, as it
 does a Map's.
+
+## Flows
+A *step* is a labeled box, whatever its label says, and `box.is_step()` tests for one. A wire's
+*origin* is where it starts, traced back through any copies: an input of the diagram, or an output
+port of a step.
+
+Two diagrams are the *same flow* if they have the same input and output types, and their steps can
+be paired one for one so that partners have equal labels, port types and origins, and the diagrams'
+outputs have the same origins. So it doesn't matter which copy goes where, how copies are grouped,
+or whether spare ones are discarded. Steps may have effects, so they're never merged or dropped, and
+one counts even if nothing reads it.
+
+```stet
+  // With `split`, `step`, `add` and `flow` from above:
+  swapped = split.then(step("negate").beside(step("square"))).then(cross).then(add)
+  Console.print("{flow == swapped} {flow.is_same_flow(swapped)}")  // false true
+  Console.print("{flow.flow_stages()}")  // [[1, 2], [3]]
+  partners = flow.flow_matching(swapped)  // [none, 2, 1, 3]
+```
+
+`flow_matching` gives each box's partner by position, with none for a copy or a discard. If several
+pairings are right, it gives any one. For different flows the whole result is none, which isn't the
+empty list that a diagram with no boxes gets.
+
+**Which comparison?** Use `is_same_flow` to ask whether two pipelines do the same work on the same
+values, as when different people wrote them. Use `==` when the copies and discards matter too: when
+a copy has a cost, when you rely on `stages()` being alike, or when you need a partner for every
+box. `==` is also quicker, and is never worse than quadratic. Equal diagrams are always the same
+flow. Both compare labels and types by `==`, so diagrams inside labels have to be equal.
 
 ## Speed
 `flow = flow.then(step)` and `flow = flow.beside(step)` take time for the step alone, so build a
@@ -68,6 +100,16 @@ can be quadratic. 10,000 islands that differ only in their labels, in opposite o
 and 50,000 took 7 s. A comparison never compares the same two boxes twice, so labels can hold
 diagrams, nested to any depth that fits on the stack.
 
+Origins and flow stages take time in proportion to the diagram. So does comparing flows, if every
+step leads to one of the diagram's outputs. Steps that lead to none, such as those that save, can
+make it quadratic. With one value feeding 10,000 of them, it took under 0.1 s if they were alike and
+0.4 s if their labels all differed. With 50,000 it took 1 s and 17 s.
+
+**Where many alike steps are cross-linked and lead to no output, comparing flows can take
+exponential time.** That's the problem of telling whether two graphs are the same, for which no
+quick method is known. The answer is never wrong. Giving such steps different labels, or leading
+their results to outputs, makes it quick.
+
 ## If your program has claims
 A program with any claim proves some of the package's again, for its own labels and wire types. A
 claim that has nothing to do with diagrams doesn't stop its release. Labels and types can hold
@@ -80,10 +122,10 @@ diagrams can't be released with any claim, even if it never compares them. Have 
 the inner diagram's ports, as in `function(List<Wire>, List<Wire>)`, and keep the diagram in a
 label.
 
-If a claim of yours needs two diagrams to be found equal, Stet has to prove that the `==` of your
-labels and types is symmetric and transitive. It may not manage that for a type that holds itself
-and also a float, a Map or a Set. Where labels hold diagrams of their own type, your proofs can't
-use the package's claims about comparing at all.
+If a claim of yours needs two diagrams to be found equal or the same flow, Stet has to prove that
+the `==` of your labels and types is symmetric and transitive. It may not manage that for a type
+that holds itself and also a float, a Map or a Set. Where labels hold diagrams of their own type,
+your proofs can't use the package's claims about comparing at all.
 
 ## What's proved
 - **Wires.** Every wire has exactly one source and one destination, both have the same type, and no
@@ -100,6 +142,17 @@ use the package's claims about comparing at all.
   `a.beside(b).then(c.beside(d))`.
 - **Stages.** Each box is in exactly one stage, after all the boxes that feed it, and no such
   arrangement has any box earlier. No stage is empty.
+- **Origins.** Each is where its wire starts, traced back through copies, and is an input or an
+  output of a step.
+- **Comparing flows.** Two diagrams are the same flow exactly when they have the same ports and their
+  steps can be paired as Flows says. `flow_matching` returns such a pairing. Equal diagrams are the
+  same flow.
+- **Flow stages.** Each step is in exactly one, the first that's after all the steps that it reads,
+  and so in the same one as its partner. No other box is listed, each stage is in rising order, and
+  none is empty.
+- **The same flow has the same outputs,** given the same inputs, if copies copy and alike steps make
+  the same results from the same values. That's proved of the values on the wires. That two calls of
+  `evaluate` return the same is only tested.
 - **Replacing** gives the diagram that writing the replacement in each chosen box's place would
   have. It fails exactly when the replacement doesn't have a chosen box's ports, and names the first
   such box and its first bad port.
@@ -114,7 +167,7 @@ use the package's claims about comparing at all.
   that choose or run boxes. For `replace_where`, those choose by a label, or choose every box. A
   program whose own claims rest on them proves them again for its types.
 - Comparing needs an `==` that's symmetric and transitive, so a test for "near enough" can miss a
-  match.
+  match, and can miss that even equal diagrams are the same flow. A match that's found is right.
 - The claims on `evaluate` stop at the helper that runs one box. That helper is proved to copy, to
   discard, and to return what `run` does or a `WrongCount`, if `run` has no effects. It's only
   tested that it calls `run` just once, passes on its failure, and works for a `run` with effects.
@@ -123,14 +176,18 @@ use the package's claims about comparing at all.
 ### Only tested
 - The promises of speed. test/large.stet has eleven shapes of 200,000 wires or more. None takes much
   over a second, and each fails at 10 s of CPU time. That catches a call that has become quadratic,
-  but not one that's a few times slower. tests/nested.tests compares diagrams that are 64 deep.
+  but not one that's a few times slower. test/large_flows.stet does the same for thirteen shapes
+  of flow, with about 10,000 steps where the time may be quadratic.
+- That a comparison never compares two boxes twice. tests/nested.tests compares diagrams that are 64
+  deep, in both ways.
 - That an unrelated claim doesn't stop a release. The scripts test/importer_*.sh release and run
   programs with each kind of label and wire type that's named above. slow/importer_wires.sh makes
   every call on one more wire type, and is run by hand from this folder.
 - The wording of failures.
 
 In case a claim says the wrong thing, the tests also check building, comparing, staging, replacing
-and evaluating against a model that keeps the expression and tries every renumbering.
+and evaluating against a model that keeps the expression and tries every renumbering. Origins, flow
+stages and comparing flows have such a model too.
 
 ### Checked on every call
 `replace` panics if no box has the position. Nothing checks that the values in an evaluation have
