@@ -144,9 +144,9 @@ your proofs can't use the package's claims about comparing at all.
   arrangement has any box earlier. No stage is empty.
 - **Origins.** Each is where its wire starts, traced back through copies, and is an input or an
   output of a step.
-- **Comparing flows.** Two diagrams are the same flow exactly when they have the same ports and their
-  steps can be paired as Flows says. `flow_matching` returns such a pairing. Equal diagrams are the
-  same flow.
+- **Comparing flows.** Two diagrams are the same flow exactly when they have the same ports and
+  their steps can be paired as Flows says. `flow_matching` returns such a pairing. Equal diagrams
+  are the same flow.
 - **Flow stages.** Each step is in exactly one, the first that's after all the steps that it reads,
   and so in the same one as its partner. No other box is listed, each stage is in rising order, and
   none is empty.

@@ -38,7 +38,7 @@ pub fn fingerprints_of(ours: Net, theirs: Net, seeds: Both<Size>) -> Both<u64> {
   }
 
   for _ in 0..rounds {
-    invariant hashes.ours.size == ours.nodes.size, hashes.theirs.size == theirs.nodes.size
+    // Partners have the same hashes after each round.
     invariant every partners: List<Size> {
       if ours.renumbers_to(theirs, partners) and seeds.are_shared_by(partners) {
         hashes.are_shared_by(partners)
@@ -108,7 +108,6 @@ fn with_readers(net: Net, before: [u64]) -> List<u64> {
 
   var hashes = List.filled(before.size, u64(0)), totals = List.filled(before.size, u64(0))
   for at, node in reverse net.nodes {
-    invariant hashes.size == before.size, totals.size == before.size
     invariant every done in at..before.size { hashes[done] == mixed(before[done], totals[done]) }
     invariant every origin, total in totals {
       total == wrapped(shares_from(net, hashes, at, origin))
@@ -117,7 +116,6 @@ fn with_readers(net: Net, before: [u64]) -> List<u64> {
     spec earlier = hashes
     hashes[at] = mixed(before[at], totals[at])
     for port, origin in node.origins {
-      invariant totals.size == before.size
       invariant every done in at..before.size { hashes[done] == mixed(before[done], totals[done]) }
       invariant every other, total in totals {
         total == wrapped(

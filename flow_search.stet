@@ -197,7 +197,6 @@ fn Search.pair_origins(self, edit pairs: Pairs, node: Size) -> Bool {
   if ours.size != theirs.size { return false }
 
   for port, origin in ours {
-    invariant @extends(old pairs, pairs)
     invariant every solution: List<Size> {
       if @is_finished_by(old pairs, solution) { agrees(pairs, solution) }
     }

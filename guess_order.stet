@@ -74,7 +74,6 @@ fn Plan.place(edit self, first: Size) -> List<Size> {
   @add(first)
   while done < @order.size {
     invariant (old self).grows_to(self), @is_placed[first], done >= old @order.size
-    invariant every node in readers { node < @is_placed.size }
     invariant readers.is_empty() or @order.size > old @order.size
     decreases @unplaced() + @order.size - done
 

@@ -51,6 +51,7 @@ fn add_node(edit nodes: List<Node>, take origins: List<Source>) {
 
   reader = nodes.size
   for port, origin in origins {
+    // Only readers are added. Every importer with a claim repeats this proof, so it's spelled out.
     invariant nodes.size == reader
     invariant every at, node in nodes {
       node.origins == (old nodes)[at].origins

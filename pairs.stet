@@ -57,6 +57,7 @@ pub fn Pairs.start_turn(edit self, turn: Size) {
   claim @turn == turn, (old self).shrinks_to(self, turn)
 
   while @trail.last() is some(node) and @turns[node] >= turn {
+    // The type's claims still hold. Every importer with a claim repeats this, so it's spelled out.
     invariant @owners.size == @partners.size, @turns.size == @partners.size
     invariant are_undone_by(@partners, @owners), are_undone_by(@owners, @partners)
     invariant @trail.is_prefix_of(old @trail), @trail.size == @partners.count(it => it is not none)

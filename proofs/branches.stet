@@ -47,17 +47,6 @@ spec fn Swap.ends_at(self, node: Size, count: Int) -> Bool {
   @taker(node, count) is some(last) and @pairs.owners[@solution[last]] is none
 }
 
-proof fn Swap.takers_go_on(self, node: Size, count: Int) {
-  require @is_valid(), @is_free(node), every earlier in 0..count { not @ends_at(node, earlier) }
-  claim every earlier in 0..count + 1 { @taker(node, earlier) is not none }
-  decreases count
-
-  if count > 0 {
-    @takers_go_on(node, count - 1)
-    prove not @ends_at(node, count - 1)
-  }
-}
-
 // There are only so many nodes.
 proof fn Swap.takers_end(self, node: Size) {
   require @is_valid(), @is_free(node)
@@ -65,7 +54,6 @@ proof fn Swap.takers_end(self, node: Size) {
 
   size = @solution.size
   if every count in 0..size { not @ends_at(node, count) } {
-    @takers_go_on(node, size)
     takers = range_list(0, size + 1).map(count => @taker(node, count) else node)
     prove every j in 0..size + 1 {
       every i in 0..j { takers[i] != takers[j] }
@@ -114,7 +102,6 @@ proof fn Swap.takers_are_alike(self, node: Size, count: Int, taker: Size) {
 
   if count > 0 and @taker(node, count - 1) is some(before) {
     @takers_are_alike(node, count - 1, before)
-    prove @search.is_followed(@pairs, taker)
   }
 }
 
@@ -135,15 +122,8 @@ proof fn Swap.takers_follow_wires(self, node: Size, count: Int, taker: Size, por
   decreases count
 
   if count > 0 and @taker(node, count - 1) is some(before) {
-    @takers_are_alike(node, count - 1, before)
     @takers_follow_wires(node, count - 1, before, port)
     prove @search.is_followed(@pairs, taker)
-    prove are_paired(
-      @pairs,
-      nodes[taker].origins[port],
-      @search.theirs.net.nodes[@solution[before]].origins[port],
-      @pairs.turns[taker],
-    )
   }
 }
 
@@ -182,14 +162,10 @@ proof fn Swap.new_partner_fits(self, node: Size, port: Int) {
       prove @is_free(from.box) or @pairs.is_before(from.box, @turn)
       prove theirs[port] is :output(to) and to.box == @solution[origin]
       prove @search.theirs.net.nodes[@solution[origin]].readers.has(@solution[last])
-      if @pairs.owners[@solution[origin]] is some(owner) {
-        prove @pairs.is_before(owner, @turn), owner == origin
-      }
 
       if @is_free(from.box) {
         prove @ends_at(from.box, count)
         if count < @moves(from.box) { @ends_once(from.box, count, @moves(from.box)) }
-        if @moves(from.box) < count { @ends_once(from.box, @moves(from.box), count) }
       }
     }
   }
@@ -210,8 +186,6 @@ proof fn Swap.new_partner_is_alike(self, node: Size) {
   claim @search.ours.marks[node] == @search.theirs.marks[@new_partner(node)]
   claim @search.ours.net.nodes[node].origins.size
     == @search.theirs.net.nodes[@new_partner(node)].origins.size
-
-  prove @search.is_followed(@pairs, node)
 
   if @is_free(node) and @taker(node, @moves(node)) is some(last) {
     @takers_are_alike(node, @moves(node), last)
@@ -241,7 +215,6 @@ proof fn Swap.keeps_a_solution(self) {
   prove every node, partner in swapped {
     same_ends(ours.net.nodes[node].origins, theirs.net.nodes[partner].origins, swapped)
   } by {
-    prove @search.is_followed(@pairs, node)
     prove every port, origin in ours.net.nodes[node].origins {
       other = theirs.net.nodes[partner].origins[port]
       match origin {
@@ -253,6 +226,4 @@ proof fn Swap.keeps_a_solution(self) {
       if @is_free(node) { @new_partner_fits(node, port) }
     }
   }
-
-  prove @search.is_solution(swapped), agrees(@pairs, swapped)
 }

@@ -21,8 +21,6 @@ proof fn Diagram.keeps_origins(
   claim same_ends([@origin(ours)], [other.origin(theirs)], partners)
   decreases rank(ours)
 
-  prove [ours][0] == ours
-
   if ours is :output(from) and theirs is :output(to) and @boxes[from.box].kind is :duplicate {
     @keeps_origins(other, partners, @boxes[from.box].sources[0], other.boxes[to.box].sources[0])
   }
@@ -48,7 +46,6 @@ proof fn Diagram.keeps_all_origins(
     }
   } by {
     @keeps_origins(other, partners, source, theirs[port])
-    prove [@origin(source)][0] == @origin(source)
   }
 }
 
@@ -66,14 +63,9 @@ internal proof fn Diagram.renumbering_pairs_steps(
   @keeps_all_origins(other, partners, @sources, other.sources)
   prove every at, box in @boxes {
     @same_origins(box.sources, other, other.boxes[partners[at]].sources, matching)
-  } by {
-    @keeps_all_origins(other, partners, box.sources, other.boxes[partners[at]].sources)
   }
 
   pigeonhole_in_range(partners, partner => partner, 0, partners.size)
-  prove every at, box in other.boxes { box.is_step() == matching.has(at) } by {
-    if partners.find(at) is some(own) { prove box.is_step() == (matching[own] == at) }
-  }
 }
 
 // Each of the first `count` boxes is in the same flow stage as its partner, if it has one.
@@ -96,9 +88,4 @@ internal proof fn Diagram.partners_share_stages(
 
   if count == 0 { return }
   @partners_share_stages(other, matching, count - 1)
-  if matching[count - 1] is some(partner) {
-    prove @has_earliest_stage(count - 1, ours), other.has_earliest_stage(partner, theirs)
-    prove ours[count - 1] <= theirs[partner]
-    prove ours[count - 1] >= theirs[partner]
-  }
 }

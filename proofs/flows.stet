@@ -41,6 +41,7 @@ spec fn Diagram.sources_of(self, net: Net, node: Int) -> [Source] {
   @sources_at(net.positions.get(node) else @boxes.size)
 }
 
+// Both directions rest on this: the nets' wires agree just when the diagrams' origins do.
 proof fn origins_renumber<Label: Equal + Copy + Owned, Type: Equal + Copy + Owned>(
   a: Diagram<Label, Type>,
   b: Diagram<Label, Type>,
@@ -113,13 +114,6 @@ proof fn pairings_renumber_steps<Label: Equal + Copy + Owned, Type: Equal + Copy
 
   prove every node, at in ours.positions {
     partners[node] < theirs.positions.size and matching[at] == theirs.positions[partners[node]]
-  } by {
-    prove matching[at] is some(partner) and matching.has(partner) and theirs.positions.has(partner)
-  }
-
-  prove places_partners(matching, ours, theirs, partners, ours.positions.size)
-  prove every j, later in partners {
-    later < theirs.nodes.size and every i in 0..j { partners[i] != later }
   }
 
   // Each of their nodes is a partner, so there are as many.
