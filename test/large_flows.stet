@@ -152,6 +152,8 @@ fn many_tangles() -> Bool {
 
 // Alike branches of alike branches, of which only the leaf at `tangled` is.
 fn tree(depth: Size, tangled: Int) -> Flow {
+  decreases depth
+
   if depth <= 0 { return diamonds(tangled == 0) }
   upper = tree(depth - 1, tangled)
   lower = tree(depth - 1, tangled - (1 << (depth - 1)))
