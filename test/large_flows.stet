@@ -151,6 +151,7 @@ fn many_tangles() -> Bool {
 }
 
 // Alike branches of alike branches, of which only the leaf at `tangled` is.
+// allow(deep-input): it is only called with a depth of 10
 fn tree(depth: Size, tangled: Int) -> Flow {
   decreases depth
 
