@@ -1,7 +1,10 @@
 # Notes
 
 ## Open questions
-None.
+- Should a routing's list be allowed to repeat an input, or to leave one out? The ticket only refuses
+  a number that no input has, so both are accepted. A wire can't split or end by itself (rule 1), so
+  such a routing has boxes that copy and discard. The catch is that a slip in a settings file, such
+  as [0, 0, 2] for [0, 1, 2], isn't refused. A routing only reorders if its `boxes()` is empty.
 
 ## Rules that must always hold
 1. Every wire has exactly one source and one destination. Both have the same type, and no box
@@ -25,6 +28,12 @@ None.
     doesn't fail.
 12. Each step lands in the earliest flow stage that its origins allow, and so in the same one as its
     partner.
+13. Each output of a routing has the type of the input that's listed for it, and gets that input's
+    value. A routing has no steps.
+14. Writing a routing in place of the crossings and straight wires that it stands for never changes
+    equality.
+15. A routing's list is refused exactly when it has a number that no input has, at the first such
+    place. No list causes a panic.
 
 ## Other rules
 - Under `==`, copying and discarding obey no laws, and are boxes like any other. Copying a wire and
@@ -42,6 +51,9 @@ None.
   their ports' types are.
 - If one side of a join has more ports than the other and the rest fit, the first spare port is the
   bad one.
+- A negative number in a routing's list is one that no input has. It doesn't count from the end.
+- A routing's `boxes()` has its copies first, in the order of the places that repeat a number, and
+  then its discards, in the order of the inputs.
 - `replace` with a position that no box has is the caller's bug, and panics.
 - `replace_where` refuses the whole call at the first chosen box that doesn't fit, and returns an
   equal diagram if no box is chosen.
