@@ -10,6 +10,7 @@ import ./search
 import ./steps { Steps }
 
 part compose
+part routing
 part stages
 part evaluate
 part equality
