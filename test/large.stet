@@ -3,7 +3,7 @@
 // Each shape takes about a second at most. A call that became quadratic would take tens of billions
 // of steps, so a limit on CPU time tells the two apart, even on a slow or busy machine.
 
-import wiring { Diagram }
+import wiring { Diagram, Source }
 import ./support/timing { timed }
 
 type Flow = Diagram<Int, Text>
@@ -144,6 +144,21 @@ fn many_replacements() -> Bool {
   doubled.stages().size == 2 * size and doubled.replace(0, straight(1)).boxes().size == 2 * size - 1
 }
 
+fn reversing_routings() -> Bool {
+  reversal = Flow.route(numbers(size), List.filled_by(size, place => size - 1 - place))
+  reversal.then(reversal) == straight(size) and reversal != straight(size)
+}
+
+// The first input is copied to every other place, and most of the rest are discarded.
+fn copying_routings() -> Bool {
+  ports = List.filled_by(size, place => if place % 2 == 0 { 0 } else { place / 4 })
+  routing = Flow.route(numbers(size), ports)
+  routing.evaluate(List.filled_by(size, port => Int(port)), (_, values) => values) == ports
+    and routing.origins().outputs == ports.map(port => Source.input(port))
+    and routing == routing.then(straight(size))
+    and routing.is_same_flow(routing)
+}
+
 fn main() {
   timed("long chains", long_chains)
   timed("refused steps", refused_steps)
@@ -156,4 +171,6 @@ fn main() {
   timed("one large island", one_large_island)
   timed("rings in order", rings_in_order)
   timed("many replacements", many_replacements)
+  timed("reversing routings", reversing_routings)
+  timed("copying routings", copying_routings)
 }
