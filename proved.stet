@@ -130,6 +130,37 @@ pub fn diagrams_slide_through_a_crossing(a: Flow, b: Flow) -> Bool {
   crossed_last == crossed_first
 }
 
+// Crossings and straight wires make a diagram with no boxes. The routing that lists where its
+// outputs start has just the same parts, so it can stand in for it in any expression.
+pub fn a_routing_stands_for_crossings(a: Flow, ports: [Int]) -> Bool {
+  require a.boxes().is_empty(), a.sources().size == ports.size
+  require every place, source in a.sources() { source is :input(port) and port == ports[place] }
+  claim succeeds and result
+
+  proof a.lists_each_input_once(ports)
+  routing = Flow.route(a.inputs(), ports)
+  prove every place, source in routing.sources() {
+    routing.origin(source) == source and source == a.sources()[place]
+  }
+
+  prove routing.outputs() == a.outputs()
+  are_the_same(routing, a) and routing == a
+}
+
+// This is about the values that the claims of `evaluate` describe, and doesn't call it.
+pub proof fn a_routing_gives_each_output_its_input(
+  a: Outcome,
+  types: [Int],
+  ports: [Int],
+  place: Size,
+) {
+  require Flow.route(types, ports) returns routing and identical(routing, a.flow)
+  require a.inputs.size == types.size, a.has_true_copies(), place < ports.size
+  claim a.value(a.flow.sources()[place]) == a.inputs[ports[place]]
+
+  a.copies_keep_values(a.flow.sources()[place])
+}
+
 pub fn equal_diagrams_are_the_same_flow(a: Flow, b: Flow) -> Bool {
   require a == b
   claim result

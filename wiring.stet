@@ -22,6 +22,7 @@ part rules
 part substitution
 part lemmas
 part proofs/types
+part proofs/routing
 part proofs/replacing
 part proofs/sliding
 part proofs/flows

@@ -5,7 +5,7 @@ part of wiring
 // The values in one evaluation of a diagram: those put in, and those that came out of each box.
 internal spec data Outcome { flow: Diagram<Text, Int>, inputs: List<Int>, made: List<List<Int>> }
 
-spec fn Outcome.value(self, source: Source) -> Int? {
+internal spec fn Outcome.value(self, source: Source) -> Int? {
   match source {
     :input(port) => @inputs.get(port)
     :output(from) => (try @made.get(from.box)).get(from.port)
@@ -44,7 +44,7 @@ internal spec fn Outcome.has_same_function(self, other: Outcome) -> Bool {
   }
 }
 
-proof fn Outcome.copies_keep_values(self, source: Source) {
+internal proof fn Outcome.copies_keep_values(self, source: Source) {
   require @has_true_copies(), is_source(@flow.inputs.size, @flow.boxes, source)
   claim @value(source) == @value(@flow.origin(source))
   decreases rank(source)
