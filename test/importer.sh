@@ -31,9 +31,16 @@ fn stacks_regroup(a: Diagram<Step, Text>, b: Diagram<Step, Text>) -> Bool {
   a.beside(b).beside(a) == a.beside(b.beside(a))
 }
 
+fn first_twice(types: [Text]) -> Flow {
+  claim fails == types.is_empty()
+  claim if succeeds { result.outputs() == [types[0], types[0]] }
+
+  Flow.route(types, [0, 0])
+}
+
 fn main() {
   gain = Flow.box(0.5, ["volts"], ["volts"])
-  both = doubled(gain)
+  both = doubled(gain).then(first_twice(["volts", "volts"]))
   outputs = both.evaluate([8.0, 2.0], (box, values) => {
     Console.print("{box.label} runs on {values}")
     [values[0] * box.label]

@@ -50,6 +50,7 @@ fn make_every_call<Label: Equal + Copy + Owned, Type: Equal + Copy + Owned>(
     .then(Diagram.cross([wire], [wire]))
     .then(step.beside(Diagram.discard(wire)))
     .then(Diagram.wires([wire]))
+    .then(Diagram.route([wire], [0]))
   replaced = flow.replace(1, step).replace_where(box => box.has_label(label), step)
   outputs = replaced.evaluate([next(1)], (_, values) => values)
   count = count_equal(step, [step, flow])
