@@ -139,6 +139,8 @@ pub fn a_routing_stands_for_crossings(a: Flow, ports: [Int]) -> Bool {
 
   proof a.lists_each_input_once(ports)
   routing = Flow.route(a.inputs(), ports)
+
+  // With no boxes, a wire's origin is where it starts.
   prove every place, source in routing.sources() {
     routing.origin(source) == source and source == a.sources()[place]
   }
