@@ -1,10 +1,11 @@
 # Notes
 
 ## Open questions
-- Should a routing's list be allowed to repeat an input, or to leave one out? The ticket only refuses
-  a number that no input has, so both are accepted. A wire can't split or end by itself (rule 1), so
-  such a routing has boxes that copy and discard. The catch is that a slip in a settings file, such
-  as [0, 0, 2] for [0, 1, 2], isn't refused. A routing only reorders if its `boxes()` is empty.
+- Should a routing's list be allowed to repeat an input, or to leave one out? The ticket only
+  refuses a number that no input has, so both are accepted. A wire can't split or end by itself
+  (rule 1), so such a routing has boxes that copy and discard. The catch is that a slip in a
+  settings file, such as [0, 0, 2] for [0, 1, 2], isn't refused. A caller can catch that by testing
+  `boxes().is_empty()`.
 
 ## Rules that must always hold
 1. Every wire has exactly one source and one destination. Both have the same type, and no box

@@ -44,6 +44,7 @@ demo/main.stet is a longer program. Ports, boxes and stages count from 0.
 | `Diagram.duplicate(type)`, `Diagram.discard(type)` | The boxes that copy and end a wire. |
 | `Diagram.wires(types)` | Wires that run straight through. With no types, it's the empty diagram. |
 | `Diagram.cross(top, bottom)` | Swaps two bundles of wires. |
+| `Diagram.route(types, ports)` | Gives each output the input that's listed for it, or fails with `NoSuchInput`. See Routings, below. |
 | `a.then(b)` | Joins a's outputs to b's inputs, or fails with a `Mismatch` at the first bad port. |
 | `a.beside(b)` | Stacks b under a. |
 | `a.replace(at, part)`, `a.replace_where(test, part)` | Puts a diagram in place of one box, or of each that passes a test. It fails with a `Misfit` if their ports differ. |
@@ -57,6 +58,31 @@ demo/main.stet is a longer program. Ports, boxes and stages count from 0.
 
 A box is named by its position in `boxes()`. That's the order of assembly, which `==` ignores, as it
 does a Map's.
+
+## Routings
+`Diagram.route(types, ports)` makes a *routing*. Its inputs have those types, and it has one output
+for each place in `ports`, which carries the input that's listed there.
+
+```stet
+  types: List<Text> = ["text", "number", "date"]
+  routing = Flow.route(types, [2, 0, 1])
+  Console.print("{routing.outputs().join(", ")}")  // date, text, number
+  Console.print("{routing == Flow.cross(["text", "number"], ["date"])}")  // true
+
+  // This prints "place 1 lists input 3, which doesn't exist".
+  _ = Flow.route(types, [1, 3, 0]) catch e { Console.print("{e}") }
+```
+
+A list is only refused if it has a number that no input has, such as a negative one. The
+`NoSuchInput` gives the first such `place`, and the `number`.
+
+A routing has no steps. If each input is listed once, it has no boxes at all, and equals the
+crossings and straight wires that it stands for. **An input that's listed again is copied, and one
+that isn't listed is discarded,** by the usual boxes, which count for `==` and take up stages. Each
+copy box sends its first copy to an output and passes the second on, so on one wire, [0, 0, 0]
+equals `split.then(Flow.wires(["number"]).beside(split))`. To compare with copies that are arranged
+in any other way, use `is_same_flow`. To insist that a list only reorders, test
+`routing.boxes().is_empty()`.
 
 ## Flows
 A *step* is a labeled box, whatever its label says, and `box.is_step()` tests for one. A wire's
@@ -92,6 +118,9 @@ flow. Both compare labels and types by `==`, so diagrams inside labels have to b
 large diagram from the left. If the old `flow` has to outlast a refusal, each call copies it. That
 happens with `catch _ { flow }`, and if it's a field or an `edit` parameter. In that case, compare
 `flow.outputs()` with `step.inputs()` first, and write `flow.then(step) catch _ { panic("…") }`.
+
+Making a routing takes time in proportion to the types and the list. Reversing 200,000 wires twice,
+and comparing that with straight wires, took under 0.1 s.
 
 Replacing, staging and evaluating take time in proportion to the diagram. So does comparing, unless
 there are *islands*: groups of boxes with no path to the diagram's inputs or outputs. Labels have
@@ -134,6 +163,12 @@ your proofs can't use the package's claims about comparing at all.
 - **Building.** `box`, `duplicate`, `discard`, `wires`, `cross`, `then` and `beside` give just the
   boxes, ports and wires that the table says. `then` fails exactly when the types differ, and names
   the first bad port and what's on each side.
+- **Routings.** A routing has the given inputs and no steps. Each output has the type of its listed
+  input, and that input is its origin, so its wire has that input's value if copies copy. That a
+  call of `evaluate` returns those values is only tested. `route` fails exactly when a number isn't
+  an input's, and names the first such place and its number.
+- **A routing can stand for any crossings and straight wires.** It has just the same ports and wires
+  and no boxes, so writing it in their place never changes equality.
 - **Comparing.** Two diagrams are equal exactly when they have the same ports and some renumbering
   of the boxes turns one into the other. `matching` returns such a renumbering.
 - **Laws** (proved.stet). Each of these gives an equal diagram: regrouping a chain or a stack,
@@ -174,7 +209,7 @@ your proofs can't use the package's claims about comparing at all.
 - They take Stet's standard library as right, and leave out diagrams with more than 2^56 ports.
 
 ### Only tested
-- The promises of speed. test/large.stet has eleven shapes of 200,000 wires or more. None takes much
+- The promises of speed. test/large.stet has thirteen shapes of 200,000 wires or more. None takes much
   over a second, and each fails at 10 s of CPU time. That catches a call that has become quadratic,
   but not one that's a few times slower. test/large_flows.stet does the same for thirteen shapes
   of flow, with about 10,000 steps where the time may be quadratic.
@@ -183,11 +218,13 @@ your proofs can't use the package's claims about comparing at all.
 - That an unrelated claim doesn't stop a release. The scripts test/importer_*.sh release and run
   programs with each kind of label and wire type that's named above. slow/importer_wires.sh makes
   every call on one more wire type, and is run by hand from this folder.
+- How a routing's copies and discards are arranged.
 - The wording of failures.
 
 In case a claim says the wrong thing, the tests also check building, comparing, staging, replacing
 and evaluating against a model that keeps the expression and tries every renumbering. Origins, flow
-stages and comparing flows have such a model too.
+stages and comparing flows have such a model too, and routings are checked against the same wiring
+written out by hand.
 
 ### Checked on every call
 `replace` panics if no box has the position. Nothing checks that the values in an evaluation have
