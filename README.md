@@ -209,10 +209,10 @@ your proofs can't use the package's claims about comparing at all.
 - They take Stet's standard library as right, and leave out diagrams with more than 2^56 ports.
 
 ### Only tested
-- The promises of speed. test/large.stet has thirteen shapes of 200,000 wires or more. None takes much
-  over a second, and each fails at 10 s of CPU time. That catches a call that has become quadratic,
-  but not one that's a few times slower. test/large_flows.stet does the same for thirteen shapes
-  of flow, with about 10,000 steps where the time may be quadratic.
+- The promises of speed. test/large.stet has thirteen shapes of 200,000 wires or more. None takes
+  much over a second, and each fails at 10 s of CPU time. That catches a call that has become
+  quadratic, but not one that's a few times slower. test/large_flows.stet does the same for thirteen
+  shapes of flow, with about 10,000 steps where the time may be quadratic.
 - That a comparison never compares two boxes twice. tests/nested.tests compares diagrams that are 64
   deep, in both ways.
 - That an unrelated claim doesn't stop a release. The scripts test/importer_*.sh release and run
