@@ -158,25 +158,24 @@ your proofs can't use the package's claims about comparing at all.
 
 ## What's proved
 - **Wires.** Every wire has exactly one source and one destination, both have the same type, and no
-  box depends on itself, however the diagram was built. If the types have an `==` of their own, the
-  same type means one that a trail of `==` leads to.
+  box depends on itself, however the diagram was built.
 - **Building.** `box`, `duplicate`, `discard`, `wires`, `cross`, `then` and `beside` give just the
   boxes, ports and wires that the table says. `then` fails exactly when the types differ, and names
   the first bad port and what's on each side.
 - **Routings.** A routing has the given inputs and no steps. Each output has the type of its listed
-  input, and that input is its origin, so its wire has that input's value if copies copy. That a
-  call of `evaluate` returns those values is only tested. `route` fails exactly when a number isn't
-  an input's, and names the first such place and its number.
-- **A routing can stand for any crossings and straight wires.** It has just the same ports and wires
-  and no boxes, so writing it in their place never changes equality.
+  input, and that input is its origin, so its wire carries that input's value. `route` fails exactly
+  when a number isn't an input's, and names the first such place and its number.
+- **A routing can stand for any crossings and straight wires.** The one that lists where each of
+  their outputs starts has just their ports and wires, and no boxes. So writing it in their place
+  never changes equality.
 - **Comparing.** Two diagrams are equal exactly when they have the same ports and some renumbering
   of the boxes turns one into the other. `matching` returns such a renumbering.
 - **Laws** (proved.stet). Each of these gives an equal diagram: regrouping a chain or a stack,
   adding straight wires at both ends, crossing two bundles and crossing them back (among other wires
   too), sliding diagrams through a crossing, and writing `a.then(c).beside(b.then(d))` for
   `a.beside(b).then(c.beside(d))`.
-- **Stages.** Each box is in exactly one stage, after all the boxes that feed it, and no such
-  arrangement has any box earlier. No stage is empty.
+- **Stages.** Each box is in exactly one, the first that's after all the boxes that feed it. No
+  stage is empty.
 - **Origins.** Each is where its wire starts, traced back through copies, and is an input or an
   output of a step.
 - **Comparing flows.** Two diagrams are the same flow exactly when they have the same ports and
@@ -185,28 +184,33 @@ your proofs can't use the package's claims about comparing at all.
 - **Flow stages.** Each step is in exactly one, the first that's after all the steps that it reads,
   and so in the same one as its partner. No other box is listed, each stage is in rising order, and
   none is empty.
-- **The same flow has the same outputs,** given the same inputs, if copies copy and alike steps make
-  the same results from the same values. That's proved of the values on the wires. That two calls of
-  `evaluate` return the same is only tested.
+- **The same flow has the same values at its outputs,** given the same inputs, if steps with equal
+  labels and port types make the same results from the same values.
 - **Replacing** gives the diagram that writing the replacement in each chosen box's place would
   have. It fails exactly when the replacement doesn't have a chosen box's ports, and names the first
   such box and its first bad port.
 - **Evaluating** takes each box once, stage by stage, and gives it the values that its wires bring.
   It returns those that reach the outputs. It fails exactly when it's given the wrong number of
-  inputs or a box fails, and no box runs after that.
-- **Each of those calls ends, and doesn't panic,** unless it runs out of memory, a function of yours
-  panics or never ends, or `replace` is given a position that no box has.
+  inputs, or a box fails or returns the wrong number of values. No box runs after that.
+- **Each of those calls ends, and doesn't panic,** unless it runs out of memory or stack, a function
+  or an `==` of yours panics or never ends, or `replace` is given a position that no box has.
 
 ### Where the proofs stop
-- They're checked for a few types of label and wire, such as Int and Text, and for a few functions
-  that choose or run boxes. For `replace_where`, those choose by a label, or choose every box. A
-  program whose own claims rest on them proves them again for its types.
-- Comparing needs an `==` that's symmetric and transitive, so a test for "near enough" can miss a
-  match, and can miss that even equal diagrams are the same flow. A match that's found is right.
-- The claims on `evaluate` stop at the helper that runs one box. That helper is proved to copy, to
-  discard, and to return what `run` does or a `WrongCount`, if `run` has no effects. It's only
-  tested that it calls `run` just once, passes on its failure, and works for a `run` with effects.
-- They take Stet's standard library as right, and leave out diagrams with more than 2^56 ports.
+- These rules are proved for a few types of label and wire, such as Int and Text, and for a few
+  functions that choose or run boxes. For `replace_where`, those choose by a label, or choose every
+  box. If a claim of yours rests on one of the rules, Stet proves that rule again for your types.
+- The laws need each label and type to equal itself. A diagram that holds a NaN equals nothing and
+  is the same flow as nothing, not even itself.
+- If your `==` isn't symmetric and transitive, as with a wildcard or a test for "near enough",
+  comparing can miss a match, and can miss that even equal diagrams are the same flow. A match
+  that's found is still right. A wire's two ends can also differ, since each join is checked by
+  itself: if "any" equals every type, a straight wire of "any" can join "text" to "number".
+- What's said of the values in routings and flows is proved of the wires, taking it that a copy box
+  gives its value twice. It's only tested that calls of `evaluate` then return those values.
+- `evaluate` is proved to copy and discard correctly, and to use the values that `run` returns if
+  `run` has no effects. It's only tested that it calls `run` just once for each step, works for a
+  `run` with effects, and passes a box's failure on to you unchanged.
+- The proofs take Stet's standard library as right, and leave out diagrams with over 2^56 ports.
 
 ### Only tested
 - The promises of speed. test/large.stet has thirteen shapes of 200,000 wires or more. None takes
