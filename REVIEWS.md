@@ -51,3 +51,53 @@ first.
    0.0 and -0.0 are equal, but evaluate to Infinity and -Infinity if each divides 1 by its label.
 8. **A wire type that holds a diagram of its own type still stops a release** that has an unrelated
    claim, as README.md says. Nine of the package's claims aren't proved.
+
+## 2027-01-09, at 99ae734
+**No bug found.** This review looked where the one above didn't, and adds five limits.
+
+### What I tried
+All of it was through programs that import the package.
+- Fourteen ways to grow a diagram to 200,000 boxes, as in a field, a List, a Map or a closure, or by
+  a routing made from its own outputs. Each took under 0.1 s. A refused join left the old diagram as
+  it was.
+- 400 flows of 10,000 steps and no outputs, in which one value feeds up to 40 kinds of small random
+  branch. Each was the same flow as a shuffled copy, and evaluating it called a function with
+  effects once for each step, on the right values. Comparing it with that copy and with an altered
+  one took about 0.1 s at most.
+- Builds for JavaScript and WebAssembly, `stet run`, and a user's `stet test`, on large diagrams.
+  Sixteen tasks also used one diagram at the same time.
+- A failure partway through an evaluation, the wording of each failure, and the least and greatest
+  Int in a routing's list.
+- Getting round a diagram's rules by editing what `boxes()` returns, by saving it as bytes, or by
+  having a test generate one. Stet refuses each.
+- Releasing 18 more programs that have an unrelated claim, and a package that's built on this one.
+  They had labels that hold each other's diagrams, wire types that hold labels, an `==` that calls
+  `replace`, JSON, big numbers, recursive evaluation, modules with the same names as the package's,
+  and a claim on the very function that makes every call. Each was released, and each program
+  printed the right answers.
+
+### For the owner to decide
+README.md or NOTES.md allows each of these, but it could hurt a user. The worst is first.
+
+1. **`is_same_flow` can hang on just 206 steps.** This is the first limit above, in a smaller and
+   plainer shape. Make a row of 26 "read" steps, each with no inputs and one output. Give each two
+   neighbors three "check" steps, which read both and have no outputs. Make a row of 27 in the same
+   way. Comparing `short.beside(long)` with `long.beside(short)` hadn't answered after three
+   minutes. Rows of 22 and 23 took 3 s, and `==` said true for them. The call takes no limit on its
+   work.
+2. **With large labels, 10,000 steps don't compare in a few seconds,** as the ticket on flows asked.
+   One value fed 10,000 steps with no outputs and different labels, written in the same order on
+   both sides. `is_same_flow` took 0.2 s for Text labels, 2 s for records with four options, 12 s
+   for labels that hold a diagram of three steps, and 92 s for diagrams of twenty that differ in
+   their last step. `==` took 16 ms at most. README.md says that this can be quadratic, but its 0.4
+   s doesn't say that it's for short labels.
+3. **Evaluating separate jobs holds all their values at once,** since it goes stage by stage. 500
+   jobs of "load" then "save", each with a value of 4 MB, took 1.9 GB, where one job at a time would
+   need 4 MB. README.md gives the order, but doesn't warn of the memory.
+4. **`replace` moves the later boxes, so a saved position can name the wrong one with no warning.**
+   In "clean", "clean", "sum", replace box 0 and then box 1 by "trim" then "lower". The result is
+   "trim", "trim", "lower", "clean", "sum". Going from the last position to the first, or using
+   `replace_where`, avoids that. README.md doesn't warn of it.
+5. **`stages()` puts the readers of a routing's copies one after another.** Routing one input to
+   1,000 separate steps gives 1,000 stages, because the copies form a chain. A caller who runs each
+   stage in parallel gains nothing. `flow_stages()` gives one stage.
