@@ -1,11 +1,7 @@
 # Notes
 
 ## Open questions
-- Should a routing's list be allowed to repeat an input, or to leave one out? The ticket only
-  refuses a number that no input has, so both are accepted. A wire can't split or end by itself
-  (rule 1), so such a routing has boxes that copy and discard. The catch is that a slip in a
-  settings file, such as [0, 0, 2] for [0, 1, 2], isn't refused. A caller can catch that by testing
-  `boxes().is_empty()`.
+None.
 
 ## Rules that must always hold
 1. Every wire has exactly one source and one destination. Both have the same type, and no box
@@ -34,7 +30,8 @@
 14. Writing a routing in place of the crossings and straight wires that it stands for never changes
     equality.
 15. A routing's list is refused exactly when it has a number that no input has, at the first such
-    place. No list causes a panic.
+    place. So it may repeat an input, which is then copied, or leave one out, which is then
+    discarded. No list causes a panic.
 
 ## Other rules
 - Under `==`, copying and discarding obey no laws, and are boxes like any other. Copying a wire and
