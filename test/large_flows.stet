@@ -1,20 +1,13 @@
 // Holds the calls on flows to README.md's promises of speed, as large.stet does for the others.
 
-import wiring { BoxPort, Diagram }
+import wiring { BoxPort }
+import ./support/flows { Flow, are_same, differ, numbers, op, stack, straight }
 import ./support/timing { timed }
-
-type Flow = Diagram<Text, Text>
 
 // The calls take time in proportion to diagrams of the first size, and may not for the second.
 const size = 200_000
 const steps = 10_000
 
-fn op(label: Str, inputs: Size = 1, outputs: Size = 1) -> Flow {
-  Flow.box(label, numbers(inputs), numbers(outputs))
-}
-
-fn numbers(count: Size) -> List<Text> { List.filled(count, "n") }
-fn straight(count: Size = 1) -> Flow { Flow.wires(numbers(count)) }
 fn split() -> Flow { Flow.duplicate("n") }
 fn drop() -> Flow { Flow.discard("n") }
 fn crossing() -> Flow { Flow.cross(["n"], ["n"]) }
@@ -24,12 +17,6 @@ fn mail() -> Flow { op("mail", 1, 0) }
 fn chain<E>(count: Size, part: fn(Int) -> Flow fails E) -> Flow {
   var flow = straight()
   for at in 0..count { flow = flow.then(part(at)) }
-  flow
-}
-
-fn stack<E>(count: Size, part: fn(Int) -> Flow fails E) -> Flow {
-  var flow = straight(0)
-  for at in 0..count { flow = flow.beside(part(at)) }
   flow
 }
 
@@ -48,9 +35,6 @@ fn fan<E>(count: Size, branch: fn(Int) -> Flow fails E) -> Flow {
 fn comb<E>(count: Size, branch: fn(Int) -> Flow fails E) -> Flow {
   chain(count, at => split().then(branch(at).beside(straight()))).then(drop())
 }
-
-fn are_same(a: Flow, b: Flow) -> Bool { a.is_same_flow(b) and b.is_same_flow(a) }
-fn differ(a: Flow, b: Flow) -> Bool { not a.is_same_flow(b) and not b.is_same_flow(a) }
 
 fn copies_in_a_row() -> Bool {
   flow = op("f").then(chain(size, _ => split().then(drop().beside(straight())))).then(op("g"))

@@ -1,0 +1,78 @@
+// Times comparing flows that check a series of readings. Their steps are alike, are cross-linked
+// and lead to no output, but README.md promises that these shapes are quick.
+
+import ./support/flows { Flow, are_same, differ, numbers, op, stack }
+import ./support/timing { timed }
+
+// Each check has the numbers of the two reads that it reads.
+data Series { reads: Size, checks: List<(Int, Int)> }
+
+// Each read is checked against each of the next `reach`, `repeats` times over. In a ring, the first
+// read comes after the last.
+data Pattern { reach: Size, repeats: Size, is_ring: Bool }
+
+const row = Pattern { reach: 1, repeats: 3, is_ring: false }
+const ring = Pattern { reach: 1, repeats: 3, is_ring: true }
+const window = Pattern { reach: 2, repeats: 1, is_ring: false }
+
+fn Pattern.of(self, reads: Size) -> Series {
+  var checks = List<(Int, Int)>()
+  for first in 0..reads {
+    for second in first + 1..=first + @reach {
+      if @is_ring or second < reads { checks.grow_by(@repeats, (first, second % reads)) }
+    }
+  }
+
+  Series { reads, checks }
+}
+
+fn Series.renumbered(self, number_of: fn(Int) -> Int) -> Series {
+  Series { reads: @reads, checks: @checks.map(((a, b)) => (number_of(a), number_of(b))) }
+}
+
+fn Series.flow(self) -> Flow {
+  ports = @checks.flat_map(((first, second)) => [first, second].list())
+  stack(@reads, _ => op("read", 0, 1))
+    .then(Flow.route(numbers(@reads), ports))
+    .then(stack(@checks.size, _ => op("check", 2, 0)))
+}
+
+fn two_of(pattern: Pattern, short: Size) -> Bool {
+  (a, b, c) = (pattern.of(short).flow(), pattern.of(short + 1).flow(), pattern.of(short + 2).flow())
+  are_same(a.beside(b), b.beside(a)) and differ(a.beside(c), b.beside(b))
+}
+
+// Each read's partner is halfway round, and each check's is in its own place.
+fn turned_window() -> Bool {
+  series = window.of(150)
+  (plain, turned) = (series.flow(), series.renumbered(at => (at + 75) % 150).flow())
+  wanted = List.filled_by(plain.boxes().size, at => if at < 150 {
+    Size.of((at + 75) % 150)
+  } else if plain.boxes()[at].is_step() {
+    Size.of(at)
+  } else {
+    none
+  })
+
+  plain.flow_matching(turned) == wanted and turned.flow_matching(plain) == wanted
+}
+
+fn long_windows() -> Bool {
+  series = window.of(1000)
+  turned = series.renumbered(at => (at + 500) % 1000)
+  backward = Series { ..turned, checks: turned.checks.reversed() }
+  flipped = series.checks.map(check => if check == (500, 501) { (501, 500) } else { check })
+  are_same(series.flow(), turned.flow())
+    and are_same(series.flow(), backward.flow())
+    and differ(series.flow(), Series { ..series, checks: flipped }.flow())
+}
+
+fn main() {
+  for short in [26, 499] {
+    timed("rows of about {short}", () => two_of(row, short))
+    timed("rings of about {short}", () => two_of(ring, short))
+  }
+
+  timed("a turned window", turned_window)
+  timed("long windows", long_windows)
+}
