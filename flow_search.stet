@@ -3,6 +3,11 @@
 // An input has only one origin, so pairing two nodes decides the partners of all that lead to them.
 // But a result can have many readers, in no order, so their partners have to be guessed, and a
 // guess may have to be taken back.
+//
+// *Twins* are nodes with the same mark and the same origins. Whichever of them is guessed, the same
+// origins are paired, so a node has two turns. The first pairs just its origins, and tries only one
+// of each set of twins. The second pairs the node itself. Otherwise, a row with three twins on each
+// link would be tried in three times as many ways for each link.
 
 import ./guess_order { guess_order }
 import ./net { Net, is_rising }
@@ -35,10 +40,18 @@ pub fn find_partners(ours: Marked, theirs: Marked) -> List<Size>? {
   Search.new(ours, theirs).run()
 }
 
-// `by_mark` lists their nodes, in rising order.
-type Search { ours: read Marked, theirs: read Marked, by_mark: Map<Mark, List<Size>> }
-  where ours.marks.size == theirs.marks.size
+// `by_mark` lists their nodes, in rising order. `first_twins` has the first twin of each of their
+// nodes, which may be itself.
+type Search {
+  ours: read Marked,
+  theirs: read Marked,
+  by_mark: Map<Mark, List<Size>>,
+  first_twins: List<Size>,
+} where ours.marks.size == theirs.marks.size == first_twins.size
   claim lists_by_mark(@by_mark, @theirs.marks, @theirs.marks.size)
+  claim every node, first in @first_twins {
+    @theirs.are_twins(node, first) and @first_twins[first] == first
+  }
 
 fn Search.new(ours: Marked, theirs: Marked) -> Search {
   require ours.marks.size == theirs.marks.size
@@ -50,12 +63,41 @@ fn Search.new(ours: Marked, theirs: Marked) -> Search {
     by_mark.get_or_insert(mark, []).push(node)
   }
 
-  Search { ours, theirs, by_mark }
+  first_twins = theirs.first_twins(by_mark)
+  Search { ours, theirs, by_mark, first_twins }
+}
+
+fn Marked.first_twins(self, by_mark: Map<Mark, List<Size>>) -> List<Size> {
+  claim never panics
+  claim result.size == @marks.size
+  claim every node, first in result { @are_twins(node, first) and result[first] == first }
+
+  var firsts = Map<(Mark, List<Source>), Size>(), first_twins = List<Size>()
+  for node, mark in @marks {
+    invariant first_twins.size == node
+    invariant every key, first in firsts {
+      first < node
+        and first_twins[first] == first
+        and key == (@marks[first], @net.nodes[first].origins)
+    }
+
+    invariant every done, first in first_twins {
+      first < node and @are_twins(done, first) and first_twins[first] == first
+    }
+
+    if by_mark.get(mark)?.size == 1 {
+      first_twins.push(node)
+    } else {
+      first_twins.push(firsts.get_or_insert((mark, @net.nodes[node].origins), node))
+    }
+  }
+
+  first_twins
 }
 
 fn Search.count(self) -> Size { @ours.marks.size }
 
-// Each node in turn takes the first partner that fits, unless an earlier guess has given it one.
+// Each turn takes the first guess that fits, unless earlier guesses have left it nothing to pair.
 fn Search.run(self) -> List<Size>? {
   claim never panics
   claim terminates
@@ -66,41 +108,64 @@ fn Search.run(self) -> List<Size>? {
 
   order = guess_order(@ours.net, @ours.marks.map(mark => @by_mark.get(mark)?.size else 0))
 
-  // Their nodes before `untried` have been ruled out for the node whose turn it is.
-  var pairs = Pairs.new(@count()), untried: Size = 0
-  while pairs.turn < order.size {
-    invariant @is_sound(pairs), takes_turns(pairs, order), untried <= @count()
+  // `guesses` has each past turn's guess, if it needed one. Their nodes before `untried` have been
+  // ruled out for this turn.
+  var pairs = Pairs.new(@count()), guesses = List<Size?>(), untried: Size = 0
+  while pairs.turn < 2 * order.size {
+    invariant @is_sound(pairs), takes_turns(pairs, order, guesses), untried <= @count()
     invariant every solution: List<Size> {
-      if @is_solution(solution) { is_ahead(solution, pairs, order, untried) }
+      if @is_solution(solution) { @is_ahead(solution, pairs, order, guesses, untried) }
     }
 
-    decreases (Progress { pairs, order, untried }.room(order.size), order.size - pairs.turn)
+    decreases Progress { nodes: @count(), guesses, untried }.room(2 * order.size)
 
-    spec before = Progress { pairs, order, untried }
-    node = order[pairs.turn]
-    if pairs.partners[node] is not none {
-      pairs.start_turn(pairs.turn + 1)
+    spec before = Progress { nodes: @count(), guesses, untried }
+    node = order[pairs.turn / 2]
+    if not @needs_guess(pairs, node) {
+      guesses.push(none)
       untried = 0
-      proof before.takes_room(Progress { pairs, order, untried }, order.size, order.size)
     } else if @next_candidate(pairs, node, untried) is some(candidate) {
-      if not @guess(edit pairs, node, candidate) { pairs.start_turn(pairs.turn) }
-      untried = candidate + 1
-      proof before.takes_room(Progress { pairs, order, untried }, pairs.turn, order.size)
+      if @guess(edit pairs, node, candidate) {
+        guesses.push(candidate)
+        untried = 0
+      } else {
+        untried = candidate + 1
+      }
     } else {
       prove @is_stuck(pairs)
       turn = try @turn_to_blame(pairs)
-      prove turn < order.size, pairs.is_before(order[turn], turn + 1)
-      untried = pairs.partner(order[turn]) + 1
-      pairs.start_turn(turn)
-      proof before.takes_room(Progress { pairs, order, untried }, turn, order.size)
+      untried = (guesses[turn] else panic("a turn that made pairs had a guess")) + 1
+      guesses.truncate(turn)
     }
+
+    pairs.start_turn(guesses.size)
+    proof before.takes_room(
+      Progress { nodes: @count(), guesses, untried },
+      min(before.guesses.size, guesses.size),
+      2 * order.size,
+    )
   }
 
   prove every node in 0..@count() { order.has(node) and pairs.partners[node] is not none }
   List.filled_by(@count(), node => pairs.partner(node))
 }
 
-// The first of their nodes, from `untried` on, that's free and might be the partner of `node`.
+// Whether this is the first of a node's two turns.
+fn is_for_origins(turn: Size) -> Bool { turn % 2 == 0 }
+
+// The node is still free, and in its first turn, so is one of its origins.
+fn Search.needs_guess(self, pairs: Pairs, node: Size) -> Bool {
+  require pairs.partners.size == @count(), node < @count()
+  claim never panics
+
+  if pairs.partners[node] is not none { return false }
+  not is_for_origins(pairs.turn)
+    or @ours.net.nodes[node].origins.any(
+      origin => origin is :output(from) and pairs.partners[from.box] is none
+    )
+}
+
+// The first of their nodes, from `untried` on, that's free and is worth guessing for `node`.
 fn Search.next_candidate(self, pairs: Pairs, node: Size, untried: Size) -> Size? {
   require pairs.partners.size == @count(), node < @count()
   claim never panics
@@ -108,18 +173,38 @@ fn Search.next_candidate(self, pairs: Pairs, node: Size, untried: Size) -> Size?
     untried <= candidate < @count() and @can_take(pairs, node, candidate)
   }
 
-  // It passes over no solution's partner.
+  // It passes over no solution's guess.
   claim every solution: List<Size> {
-    if @is_finished_by(pairs, solution)
-        and pairs.partners[node] is none
-        and solution[node] >= untried {
-      result is some(candidate) and candidate <= solution[node]
+    if @is_sound(pairs)
+        and @is_finished_by(pairs, solution)
+        and @needs_guess(pairs, node)
+        and @right_guess(solution, node, pairs.turn) >= untried {
+      result is some(candidate) and candidate <= @right_guess(solution, node, pairs.turn)
     }
   }
 
   listed = @shortlist(pairs, node)
   rest = listed[listed.partition_point(other => other < untried)..]
-  rest.first_where(other => @can_take(pairs, node, other))
+  rest.first_where(other => @is_worth_guessing(pairs, node, other))
+}
+
+fn Search.is_worth_guessing(self, pairs: Pairs, node: Size, other: Size) -> Bool {
+  require pairs.partners.size == @count(), node < @count(), other < @count()
+  claim never panics
+  claim if result { @can_take(pairs, node, other) }
+  claim every solution: List<Size> {
+    if @is_sound(pairs)
+        and @is_finished_by(pairs, solution)
+        and @needs_guess(pairs, node)
+        and @right_guess(solution, node, pairs.turn) == other {
+      result
+    }
+  } by {
+    // Taking a twin of the node's partner would have paired all the node's origins.
+    if @is_sound(pairs) and pairs.owners[other] is some(owner) { prove @is_followed(pairs, owner) }
+  }
+
+  @can_take(pairs, node, other) and (not is_for_origins(pairs.turn) or @first_twins[other] == other)
 }
 
 // A node's partner has its mark, and reads the partner of each of its origins. This is the shortest
@@ -129,7 +214,7 @@ fn Search.shortlist(self, pairs: Pairs, node: Size) -> [Size] {
   claim never panics
   claim is_rising(result, @count())
   claim every solution: List<Size> {
-    if @is_finished_by(pairs, solution) { result.has(solution[node]) }
+    if @is_finished_by(pairs, solution) { result.has(@right_guess(solution, node, pairs.turn)) }
   }
 
   var listed: [Size] = @by_mark.get(@ours.marks[node]) else return []
@@ -143,62 +228,79 @@ fn Search.shortlist(self, pairs: Pairs, node: Size) -> [Size] {
   listed
 }
 
-// Pairs two nodes, and then all that lead to them. It stops and returns false if those don't fit.
+// Pairs two nodes, or in a first turn just their origins, and then all that lead to those. It stops
+// and returns false if they don't fit.
 fn Search.guess(self, edit pairs: Pairs, node: Size, candidate: Size) -> Bool {
   require pairs.partners.size == @count(),
     pairs.partners[node] is none,
     @can_take(pairs, node, candidate)
   claim never panics
   claim terminates
-  claim @extends(old pairs, pairs), pairs.partners[node] == candidate
+  claim @extends(old pairs, pairs), is_for_origins(pairs.turn) or pairs.partners[node] == candidate
   claim if result and @is_sound(old pairs) { @is_sound(pairs) }
 
   // An input has one origin, so each new pair is forced by the first.
   claim every solution: List<Size> {
-    if @is_finished_by(old pairs, solution) and solution[node] == candidate {
+    if @is_finished_by(old pairs, solution)
+        and @right_guess(solution, node, old pairs.turn) == candidate {
       result and agrees(pairs, solution)
     }
   }
 
   var done = pairs.trail.size
-  pairs.add(node, candidate)
+  if not is_for_origins(pairs.turn) {
+    pairs.add(node, candidate)
+  } else if not @pair_origins(edit pairs, node, candidate) {
+    return false
+  }
+
   while done < pairs.trail.size {
-    invariant @extends(old pairs, pairs), pairs.partners[node] == candidate
+    invariant @extends(old pairs, pairs),
+      is_for_origins(pairs.turn) or pairs.partners[node] == candidate
     invariant if @is_sound(old pairs) {
       every followed in pairs.trail[..done] { @is_followed(pairs, followed) }
     }
 
     invariant every solution: List<Size> {
-      if @is_finished_by(old pairs, solution) and solution[node] == candidate {
+      if @is_finished_by(old pairs, solution)
+          and @right_guess(solution, node, old pairs.turn) == candidate {
         agrees(pairs, solution)
       }
     }
 
     decreases @count() - done
 
-    if not @pair_origins(edit pairs, pairs.trail[done]) { return false }
+    next = pairs.trail[done]
+    if not @pair_origins(edit pairs, next, pairs.partner(next)) { return false }
     done += 1
   }
 
   true
 }
 
-fn Search.pair_origins(self, edit pairs: Pairs, node: Size) -> Bool {
-  require pairs.partners.size == @count(), pairs.partners[node] is not none
+fn Search.pair_origins(self, edit pairs: Pairs, node: Size, other: Size) -> Bool {
+  require pairs.partners.size == @count(), node < @count(), other < @count()
   claim never panics
   claim @extends(old pairs, pairs)
-  claim if result and pairs.turns[node] == pairs.turn { @is_followed(pairs, node) }
+  claim if result and pairs.partners[node] == other and pairs.turns[node] == pairs.turn {
+    @is_followed(pairs, node)
+  }
+
   claim every solution: List<Size> {
-    if @is_finished_by(old pairs, solution) { result and agrees(pairs, solution) }
+    if @is_finished_by(old pairs, solution) and @theirs.are_twins(solution[node], other) {
+      result and agrees(pairs, solution)
+    }
   }
 
   ours = @ours.net.nodes[node].origins
-  theirs = @theirs.net.nodes[pairs.partner(node)].origins
+  theirs = @theirs.net.nodes[other].origins
   if ours.size != theirs.size { return false }
 
   for port, origin in ours {
     invariant every solution: List<Size> {
-      if @is_finished_by(old pairs, solution) { agrees(pairs, solution) }
+      if @is_finished_by(old pairs, solution) and @theirs.are_twins(solution[node], other) {
+        agrees(pairs, solution)
+      }
     }
 
     invariant every done in 0..port { are_paired(pairs, ours[done], theirs[done], pairs.turn) }

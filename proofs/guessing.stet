@@ -11,6 +11,20 @@ spec fn lists_by_mark(lists: Map<Mark, List<Size>>, marks: [Mark], count: Int) -
     and every node in 0..count { lists.get(marks[node]) is some(listed) and listed.has(node) }
 }
 
+spec fn Marked.are_twins(self, node: Int, other: Int) -> Bool {
+  0 <= node < @marks.size
+    and 0 <= other < @marks.size
+    and @marks[node] == @marks[other]
+    and @net.nodes[node].origins == @net.nodes[other].origins
+}
+
+// The guess that follows the solution, in one of the node's turns.
+spec fn Search.right_guess(self, solution: [Size], node: Size, turn: Int) -> Size {
+  require node < solution.size, solution[node] < @count()
+
+  if turn % 2 == 0 { @first_twins[solution[node]] } else { solution[node] }
+}
+
 // The origins are the same input, or the same port of nodes that were paired by this turn.
 spec fn are_paired(pairs: Pairs, ours: Source, theirs: Source, turn: Int) -> Bool {
   match ours {
@@ -48,17 +62,15 @@ spec fn Search.extends(self, before: Pairs, after: Pairs) -> Bool {
   before.grows_to(after) and if @keeps_marks(before) { @keeps_marks(after) }
 }
 
-// Each node whose turn is past has a partner, and each turn that made any pairs began with its own.
-spec fn takes_turns(pairs: Pairs, order: [Size]) -> Bool {
-  pairs.turn <= order.size
-    and (every turn in 0..pairs.turn { pairs.is_before(order[turn], turn + 1) })
+// Each node whose turns are past has a partner, and each pair was made in a past turn, by a guess.
+spec fn takes_turns(pairs: Pairs, order: [Size], guesses: [Size?]) -> Bool {
+  pairs.turn == guesses.size
+    and pairs.turn <= 2 * order.size
+    and (every at, node in order { 2 * at + 2 > pairs.turn or pairs.is_before(node, 2 * at + 2) })
+    and (every guess in guesses { (guess else -1) < pairs.partners.size })
     and every node, partner in pairs.partners {
-      turn = pairs.turns[node]
-      if partner is not none {
-        turn < order.size
-          and pairs.is_before(order[turn], turn + 1)
-          and not pairs.is_before(order[turn], turn)
-      }
+      partner is none
+        or (pairs.turns[node] < guesses.size and guesses[pairs.turns[node]] is not none)
     }
 }
 
@@ -96,21 +108,26 @@ spec fn Search.is_stuck(self, pairs: Pairs) -> Bool {
   every solution: List<Size> { not @is_finished_by(pairs, solution) }
 }
 
-// The search hasn't gone past the solution. Either it has all the pairs and an untried partner for
-// the next node, or where it first differs from them, it has a later partner than the guess.
-spec fn is_ahead(solution: [Size], pairs: Pairs, order: [Size], untried: Int) -> Bool {
-  require every node in order { node < pairs.partners.size }
+// The search hasn't gone past the solution. Either it has all the pairs and needs a guess that's
+// untried, or where it first differs from them, it needs a later guess than the one that was made.
+spec fn Search.is_ahead(
+  self,
+  solution: [Size],
+  pairs: Pairs,
+  order: [Size],
+  guesses: [Size?],
+  untried: Int,
+) -> Bool {
+  require @is_solution(solution),
+    guesses.size <= 2 * order.size,
+    every node in order { node < @count() }
 
-  (agrees(pairs, solution)
-      and if order.get(pairs.turn) is some(node) and pairs.partners[node] is none {
-        solution[node] >= untried
-      } else {
-        true
-      })
-    or any turn, node in order {
-      turn <= pairs.turn
-        and agrees_before(pairs, turn, solution)
-        and pairs.partners[node] is some(guess)
-        and solution[node] > guess
+  (if agrees(pairs, solution) and order.get(guesses.size / 2) is some(node) {
+    @right_guess(solution, node, guesses.size) >= untried
+  })
+    and every turn, made in guesses {
+      if agrees_before(pairs, turn, solution) and not agrees_before(pairs, turn + 1, solution) {
+        made is some(guess) and @right_guess(solution, order[turn / 2], turn) > guess
+      }
     }
 }

@@ -5,22 +5,26 @@
 
 part of flow_search
 
-spec data Progress { pairs: Pairs, order: List<Size>, untried: Int }
+spec data Progress { nodes: Int, guesses: List<Size?>, untried: Int }
 
-spec fn Progress.largest(self) -> Int { 2 * @pairs.partners.size }
+spec fn Progress.largest(self) -> Int { 2 * @nodes + 1 }
 
-// A turn's digit is odd while it has a guess, and even while it's looking for one.
+spec fn Progress.is_in_range(self) -> Bool {
+  0 <= @untried <= @nodes and every guess in @guesses { (guess else -1) < @nodes }
+}
+
+// A turn's digit is even while it's looking for a guess, and odd once it's past.
 spec fn Progress.digit(self, turn: Int) -> Int {
-  claim if 0 <= @untried <= @pairs.partners.size { 0 <= result <= @largest() }
+  claim if @is_in_range() { 0 <= result <= @largest() }
 
-  node = @order.get(turn) else return 0
-  if node >= @pairs.partners.size or @pairs.is_before(node, turn) or turn > @pairs.turn { return 0 }
-  if @pairs.partners[node] is some(guess) { 2 * guess + 1 } else { 2 * @untried }
+  if turn == @guesses.size { return 2 * @untried }
+  if turn < 0 or turn > @guesses.size { return 0 }
+  if @guesses[turn] is some(guess) { 2 * guess + 1 } else { @largest() }
 }
 
 // How much larger the number in the first `count` digits can get.
 spec fn Progress.room(self, count: Int) -> Int {
-  claim if 0 <= @untried <= @pairs.partners.size { result >= 0 }
+  claim if @is_in_range() { result >= 0 }
   decreases count
 
   if count <= 0 { return 0 }
@@ -30,7 +34,7 @@ spec fn Progress.room(self, count: Int) -> Int {
 // The digits before `turn` are the same in `after`, and the one at `turn` is larger.
 proof fn Progress.takes_room(self, after: Progress, turn: Int, count: Int) {
   require after.largest() == @largest(), turn >= 0
-  require 0 <= @untried <= @pairs.partners.size, 0 <= after.untried <= @pairs.partners.size
+  require @is_in_range(), after.is_in_range()
   require every earlier in 0..turn { after.digit(earlier) == @digit(earlier) }
   require count <= turn or after.digit(turn) > @digit(turn)
   claim if count <= turn {

@@ -92,13 +92,18 @@ test "a ring of six links is another such ring, and isn't two rings of three" (s
 }
 
 // Each "f" is read as often as any other at each port, so only guessing can tell them apart.
-fn evenly_linked(edit rng: Rng, count: Size, rounds: Size) -> Term {
+fn even_pairs(edit rng: Rng, count: Size, rounds: Size) -> List<(Size, Size)> {
   var pairs = List<(Size, Size)>(), seconds = List.filled_by(count, at => Size(at))
   for _ in 0..rounds {
     rng.shuffle(edit seconds)
     for first, second in seconds { pairs.push((first, second)) }
   }
 
+  pairs
+}
+
+fn evenly_linked(edit rng: Rng, count: Size, rounds: Size) -> Term {
+  pairs = even_pairs(edit rng, count, rounds)
   linked(edit rng, count, pairs)
 }
 
@@ -109,6 +114,15 @@ test "cross-linked steps are compared as the model does" (seed: u64) {
   b = evenly_linked(edit rng, count, rounds)
   expect answers(a, b, flow_model.are_same_flow(a, b))
   expect answers(a, flow_model.write(edit rng, numbers(1), flow_model.steps(a)), true)
+}
+
+test "repeating each link changes no answer" (seed: u64) {
+  var rng = random.new(seed)
+  (ours, theirs) = (even_pairs(edit rng, 4, 1), even_pairs(edit rng, 4, 1))
+  wanted = flow_model.are_same_flow(linked(edit rng, 4, ours), linked(edit rng, 4, theirs))
+  a = linked(edit rng, 4, ours + ours + ours)
+  b = linked(edit rng, 4, theirs + theirs + theirs)
+  expect answers(a, b, wanted)
 }
 
 // Each group is a "load" whose result feeds rings of these lengths. No fingerprint shows a length.
