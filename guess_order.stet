@@ -29,9 +29,13 @@ pub fn guess_order(net: Net, rivals: [Size]) -> List<Size> {
     invariant every other in 0..rivals.size { plan.is_placed[other] or to_visit.has(other) }
     decreases (plan.unplaced(), to_visit.size)
 
-    // A reader whose origins are all placed is the quickest check of the guesses so far.
+    // A reader whose origins are all placed is the quickest check of the guesses so far. Next best
+    // is one whose origin many readers are waiting for, since they'll check that guess at once.
+    // Otherwise the search could run on along a window, and check nothing until it came back.
     var readers = plan.place(node)
-    readers.sort_by(reader => (plan.is_ready(reader), -rivals[reader], -reader))
+    readers.sort_by(
+      reader => (plan.is_ready(reader), plan.waiting_with(reader), -rivals[reader], -reader)
+    )
     to_visit.append(readers)
   }
 
@@ -39,8 +43,14 @@ pub fn guess_order(net: Net, rivals: [Size]) -> List<Size> {
 }
 
 // `placed_origins` counts each node's origins, up to the first that isn't placed yet.
-type Plan { net: read Net, order: List<Size>, is_placed: List<Bool>, placed_origins: List<Size> }
-  where is_placed.size == placed_origins.size == net.nodes.size
+// `waiting` has the readers of placed nodes that have stopped at each node in that way.
+type Plan {
+  net: read Net,
+  order: List<Size>,
+  is_placed: List<Bool>,
+  placed_origins: List<Size>,
+  waiting: List<List<Size>>,
+} where is_placed.size == placed_origins.size == waiting.size == net.nodes.size
   claim every node in @order { node < @is_placed.size }
   claim every node, is_placed in @is_placed { not is_placed or @order.has(node) }
 
@@ -51,11 +61,18 @@ fn Plan.new(net: Net) -> Plan {
     order: [],
     is_placed: List.filled(count, false),
     placed_origins: List.filled(count, 0),
+    waiting: List.filled(count, []),
   }
 }
 
 fn Plan.is_ready(self, node: Size) -> Bool {
   @placed_origins[node] == @net.nodes[node].origins.size
+}
+
+// How many readers are waiting for the same origin as this one.
+fn Plan.waiting_with(self, node: Size) -> Size {
+  origin = @net.nodes[node].origins.get(@placed_origins[node])
+  if origin is some(:output(from)) { @waiting[from.box].size } else { 0 }
 }
 
 // Places a node, and then those that lead to it, as a guess would pair them. It returns the readers
@@ -106,7 +123,11 @@ fn Plan.count_origins(edit self, node: Size) {
   while @placed_origins[node] < origins.size {
     decreases origins.size - @placed_origins[node]
 
-    if origins[@placed_origins[node]] is :output(from) and not @is_placed[from.box] { return }
+    if origins[@placed_origins[node]] is :output(from) and not @is_placed[from.box] {
+      @waiting[from.box].push(node)
+      return
+    }
+
     @placed_origins[node] += 1
   }
 }
