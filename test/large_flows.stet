@@ -1,6 +1,6 @@
 // Holds the calls on flows to README.md's promises of speed, as large.stet does for the others.
 
-import wiring { BoxPort }
+import wiring { BoxPort, Diagram }
 import ./support/flows { Flow, are_same, differ, numbers, op, stack, straight }
 import ./support/timing { timed }
 
@@ -156,6 +156,29 @@ fn long_branches() -> Bool {
   fan(2, _ => tapped).then(drop().beside(drop())).is_same_flow(comb(2, _ => tapped.then(drop())))
 }
 
+// One value feeds steps whose labels each hold 20 steps. The copies form a row, which sends either
+// the first or the last of them to the first step.
+fn large_labels_in_order() -> Bool {
+  var readers = Diagram<Flow, Text>.wires([])
+  for at in 0..steps {
+    label = chain(19, _ => op("f")).then(op("last {at}"))
+    readers = readers.beside(Diagram.box(label, ["n"], []))
+  }
+
+  copies = Diagram<Flow, Text>.route(["n"], List.filled(steps, 0))
+  reversal = Diagram<Flow, Text>.route(numbers(steps), List.filled_by(steps, at => steps - 1 - at))
+  (a, b) = (copies.then(readers), copies.then(reversal).then(readers))
+  a.is_same_flow(b) and b.is_same_flow(a)
+}
+
+fn jobs() -> Flow { stack(50_000, at => op("load {at}", 0, 1).then(save())) }
+
+fn jobs_in_order() -> Bool {
+  (a, b) = (jobs(), jobs())
+  in_place = List.filled_by(a.boxes().size, at => Size.of(at))
+  a.flow_matching(b) == in_place and b.flow_matching(a) == in_place
+}
+
 fn main() {
   timed("copies in a row", copies_in_a_row)
   timed("long chains", long_chains)
@@ -170,4 +193,6 @@ fn main() {
   timed("many tangles", many_tangles)
   timed("deep tangle", deep_tangle)
   timed("long branches", long_branches)
+  timed("large labels in order", large_labels_in_order)
+  timed("jobs in order", jobs_in_order)
 }
