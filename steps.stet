@@ -1,8 +1,8 @@
 // Pairs the steps of two flows. This is the only part of comparing them that looks at labels.
 //
-// The search may try a pair many times, and a label may hold a diagram, so the steps are sorted
-// into classes first, and the search compares those. A class is named by the first of our steps in
-// it.
+// The steps are tried in the order that they're listed, and if that fails, there's a search. It may
+// try a pair many times, and a label may hold a diagram, so the steps are sorted into classes
+// first, and the search compares those. A class is named by the first of our steps in it.
 //
 // As in search.stet, a function that compares boxes mustn't owe a `proved require` or a type's
 // claim.
@@ -28,6 +28,21 @@ inline fn Steps.is_like(self, step: Size, other: Steps<Label, Type>, other_step:
     and @boxes[@net.positions[step]].is_like(other.boxes[other.net.positions[other_step]])
 }
 
+// The same, without comparing again a pair that was tried in order. `in_order` has those answers.
+inline fn Steps.is_still_like(
+  self,
+  step: Size,
+  other: Steps<Label, Type>,
+  other_step: Size,
+  in_order: [Bool],
+) -> Bool {
+  if step == other_step and step < in_order.size {
+    in_order[step]
+  } else {
+    @is_like(step, other, other_step)
+  }
+}
+
 // The partners have the same origins, and are both borders or are alike.
 pub spec fn Steps.renumbers_to(self, other: Steps<Label, Type>, partners: [Size]) -> Bool {
   @net.renumbers_to(other.net, partners)
@@ -51,7 +66,13 @@ pub fn find_partners<Label: Equal + Copy + Owned, Type: Equal + Copy + Owned>(
     ours.always_form_classes(theirs)
   }
 
-  classes = try classes_of(ours, theirs)
+  var in_order = List<Bool>()
+  if ours.net.nodes == theirs.net.nodes {
+    in_order = compare_in_order(ours, theirs)
+    if not in_order.has(false) { return List.filled_by(ours.count() + 1, node => Size(node)) }
+  }
+
+  classes = try classes_of(ours, theirs, in_order)
 
   // These fingerprints cover the labels around each node too.
   fingerprints = fingerprints_of(ours.net, theirs.net, classes)
@@ -65,10 +86,33 @@ pub fn find_partners<Label: Equal + Copy + Owned, Type: Equal + Copy + Owned>(
   for step in 0..ours.count() {
     invariant every done in 0..step { ours.is_like(done, theirs, partners[done]) }
 
-    if classes.ours[step] != step and not ours.is_like(step, theirs, partners[step]) { return none }
+    if classes.ours[step] != step
+        and not ours.is_still_like(step, theirs, partners[step], in_order) {
+      return none
+    }
   }
 
   partners
+}
+
+// Whether each step is like the one in its place, up to the first that isn't.
+fn compare_in_order<Label: Equal + Copy + Owned, Type: Equal + Copy + Owned>(
+  ours: Steps<Label, Type>,
+  theirs: Steps<Label, Type>,
+) -> List<Bool> {
+  claim never panics
+  claim terminates
+  claim ours.gives_answers(theirs, result), result.size == ours.count() or result.has(false)
+
+  var answers = List<Bool>()
+  for step in 0..ours.count() {
+    invariant answers.size == step, ours.gives_answers(theirs, answers)
+
+    answers.push(ours.is_like(step, theirs, step))
+    if not answers[step] { break }
+  }
+
+  answers
 }
 
 // The class of each node, or none if one of their steps is like none of ours. The borders have a
@@ -79,13 +123,16 @@ pub fn find_partners<Label: Equal + Copy + Owned, Type: Equal + Copy + Owned>(
 fn classes_of<Label: Equal + Copy + Owned, Type: Equal + Copy + Owned>(
   ours: Steps<Label, Type>,
   theirs: Steps<Label, Type>,
+  in_order: [Bool],
 ) -> Both<Size>? {
+  spec is_ready = ours.gives_answers(theirs, in_order)
+
   require ours.count() == theirs.count()
   claim never panics
   claim terminates
-  claim if result is some(classes) { ours.has_classes(theirs, classes) }
+  claim if is_ready and result is some(classes) { ours.has_classes(theirs, classes) }
   claim every partners: List<Size> {
-    if ours.form_classes(theirs) and ours.renumbers_to(theirs, partners) {
+    if is_ready and ours.form_classes(theirs) and ours.renumbers_to(theirs, partners) {
       result is some(classes) and classes.are_shared_by(partners)
     }
   }
@@ -107,7 +154,8 @@ fn classes_of<Label: Equal + Copy + Owned, Type: Equal + Copy + Owned>(
   for step in 0..theirs.count() {
     invariant their_classes.size == step
     invariant every done, class in their_classes {
-      ours.is_like(class, theirs, done)
+      (not is_ready or ours.is_like(class, theirs, done))
+        and class < ours.count()
         and our_classes[class] == class
         and shapes.ours[class] == shapes.theirs[done]
     }
@@ -124,7 +172,9 @@ fn classes_of<Label: Equal + Copy + Owned, Type: Equal + Copy + Owned>(
     }
 
     similar = try firsts.get(shapes.theirs[step])
-    their_classes.push(try similar.first_where(first => ours.is_like(first, theirs, step)))
+    their_classes.push(
+      try similar.first_where(first => ours.is_still_like(first, theirs, step, in_order))
+    )
   }
 
   our_classes.push(ours.count())

@@ -17,6 +17,12 @@ spec fn Steps.form_classes(self, theirs: Steps<Label, Type>) -> Bool {
 // This holds if the `==` of labels and types is symmetric and transitive.
 proof fn Steps.always_form_classes(self, theirs: Steps<Label, Type>) { claim @form_classes(theirs) }
 
+// Each answer says whether a step is like the one in its place.
+spec fn Steps.gives_answers(self, theirs: Steps<Label, Type>, answers: [Bool]) -> Bool {
+  answers.size <= @count()
+    and every step, answer in answers { answer == @is_like(step, theirs, step) }
+}
+
 // Each step is like the first of ours in its class, and only the borders are in the last.
 spec fn Steps.has_classes(self, theirs: Steps<Label, Type>, classes: Both<Size>) -> Bool {
   classes.ours.size == @count() + 1

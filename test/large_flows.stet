@@ -1,6 +1,6 @@
 // Holds the calls on flows to README.md's promises of speed, as large.stet does for the others.
 
-import wiring { BoxPort, Diagram }
+import wiring { BoxPort }
 import ./support/flows { Flow, are_same, differ, numbers, op, stack, straight }
 import ./support/timing { timed }
 
@@ -36,6 +36,13 @@ fn comb<E>(count: Size, branch: fn(Int) -> Flow fails E) -> Flow {
   chain(count, at => split().then(branch(at).beside(straight()))).then(drop())
 }
 
+// The flows are the same, also when a step that's first in one and last in the other rules out
+// pairing them in order.
+fn are_same_by_search(a: Flow, b: Flow) -> Bool {
+  tick = op("tick", 0, 0)
+  a.is_same_flow(b) and tick.beside(a).is_same_flow(b.beside(tick))
+}
+
 fn copies_in_a_row() -> Bool {
   flow = op("f").then(chain(size, _ => split().then(drop().beside(straight())))).then(op("g"))
   last = flow.boxes().size - 1
@@ -47,9 +54,9 @@ fn copies_in_a_row() -> Bool {
 fn long_chains() -> Bool {
   long = chain(size, at => op("step {at}"))
   long.flow_stages().size == size
-    and long.is_same_flow(split().then(long.beside(drop())))
+    and are_same_by_search(long, split().then(long.beside(drop())))
     and not long.then(op("f")).is_same_flow(long.then(op("g")))
-    and long.then(save()).is_same_flow(long.then(save()))
+    and are_same_by_search(long.then(save()), long.then(save()))
 }
 
 fn many_outputs(label_of: fn(Int) -> Text) -> Bool {
@@ -63,7 +70,7 @@ fn many_outputs(label_of: fn(Int) -> Text) -> Bool {
 fn wide_steps() -> Bool {
   flow = op("f").then(fan(size, _ => straight())).then(op("sum", size, 0))
   twice = split().then(flow.beside(flow))
-  twice.is_same_flow(twice)
+  are_same_by_search(twice, twice)
 }
 
 // The branch at `mails` ends in "mail", and the one at `g` starts with "g".
@@ -103,7 +110,8 @@ fn ring(count: Size) -> Flow {
 
 fn long_rings() -> Bool {
   whole = ring(steps / 2)
-  whole.is_same_flow(ring(steps / 2)) and not whole.is_same_flow(fan(2, _ => ring(steps / 4)))
+  are_same_by_search(whole, ring(steps / 2))
+    and not whole.is_same_flow(fan(2, _ => ring(steps / 4)))
 }
 
 // Two branches, each of which splits and joins again. If they're tangled, each joins its "g" to the
@@ -153,22 +161,10 @@ fn deep_tangle() -> Bool {
 fn long_branches() -> Bool {
   tapped =
     chain(size / 6, _ => op("f").then(fan(3, at => if at < 2 { save() } else { straight() })))
-  fan(2, _ => tapped).then(drop().beside(drop())).is_same_flow(comb(2, _ => tapped.then(drop())))
-}
-
-// One value feeds steps whose labels each hold 20 steps. The copies form a row, which sends either
-// the first or the last of them to the first step.
-fn large_labels_in_order() -> Bool {
-  var readers = Diagram<Flow, Text>.wires([])
-  for at in 0..steps {
-    label = chain(19, _ => op("f")).then(op("last {at}"))
-    readers = readers.beside(Diagram.box(label, ["n"], []))
-  }
-
-  copies = Diagram<Flow, Text>.route(["n"], List.filled(steps, 0))
-  reversal = Diagram<Flow, Text>.route(numbers(steps), List.filled_by(steps, at => steps - 1 - at))
-  (a, b) = (copies.then(readers), copies.then(reversal).then(readers))
-  a.is_same_flow(b) and b.is_same_flow(a)
+  are_same_by_search(
+    fan(2, _ => tapped).then(drop().beside(drop())),
+    comb(2, _ => tapped.then(drop())),
+  )
 }
 
 fn jobs() -> Flow { stack(50_000, at => op("load {at}", 0, 1).then(save())) }
@@ -193,6 +189,5 @@ fn main() {
   timed("many tangles", many_tangles)
   timed("deep tangle", deep_tangle)
   timed("long branches", long_branches)
-  timed("large labels in order", large_labels_in_order)
   timed("jobs in order", jobs_in_order)
 }

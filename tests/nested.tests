@@ -4,8 +4,8 @@
 import random
 import wiring { Diagram }
 import ./flow_model
-import ./helpers { Wire }
-import ./model { Term }
+import ./helpers { Wire, numbers }
+import ./model { Box, Term }
 
 type Step = named(Text) | group(Frozen<Nested>)
 type Nested = Diagram<Step, Wire>
@@ -88,4 +88,31 @@ test "comparing flows never compares two labels twice either" (seed: u64) {
   other = flow_model.write(edit rng, [], steps)
   expect flow.is_same_flow(loosely_nested(other, "a"))
   expect not flow.is_same_flow(loosely_nested(other, "b"))
+}
+
+fn step(label: Str, inputs: Size, outputs: Size) -> Term {
+  :box(Box { kind: :labeled(label), inputs: numbers(inputs), outputs: numbers(outputs) })
+}
+
+// Pairing in order goes wrong at "p" and "q", or else at a "group" whose core differs.
+test "a label that was tried in order isn't compared again in the search" (seed: u64) {
+  var rng = random.new(seed), steps = flow_model.random_steps(edit rng, 0, 5)
+  steps.boxes[rng.below(5)].0.kind = :labeled("group")
+  term = flow_model.write(edit rng, [], steps)
+  (p, q) = (step("p", 0, 0), step("q", 0, 0))
+  flow = loosely_nested(:beside(term, :beside(p, q)), "a")
+  other = Term.beside(term, :beside(q, p))
+  expect flow.is_same_flow(loosely_nested(other, "a"))
+  expect not flow.is_same_flow(loosely_nested(other, "b"))
+}
+
+test "nested flows with the same labels in the same order, but other wiring, compare at once" {
+  split = Term.box(Box { kind: :duplicate, inputs: numbers(1), outputs: numbers(2) })
+  branches = Term.then(split, :beside(step("f", 1, 1), step("f", 1, 1)))
+  ends = Term.beside(step("group", 1, 0), step("mail", 1, 0))
+  x = Term.then(branches, ends)
+  y = Term.then(:then(branches, :cross(numbers(1), numbers(1))), ends)
+  (a, b) = each((x, y), (y, x))
+  expect loosely_nested(a, "a").is_same_flow(loosely_nested(b, "a"))
+  expect not loosely_nested(a, "a").is_same_flow(loosely_nested(b, "b"))
 }

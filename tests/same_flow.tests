@@ -65,6 +65,16 @@ test "alike steps are told apart by what reads them" {
   expect are_same(x, y) and pairs_as(x, y, [none, 2, 1, 4, 3])
 }
 
+test "the same labels in the same order needn't be partners" {
+  ends = op("save", 1, 0).beside(op("mail", 1, 0))
+  alike = split().then(op("f").beside(op("f")))
+  (x, y) = (alike.then(ends), alike.then(crossing()).then(ends))
+  expect pairs_as(x, y, [none, 2, 1, 3, 4]) and pairs_as(y, x, [none, 2, 1, 3, 4])
+
+  unlike = split().then(op("f").beside(op("g")))
+  expect differ(unlike.then(ends), unlike.then(crossing()).then(ends))
+}
+
 test "replacing a box can keep the flow" {
   crossed = mean().replace(0, split().then(crossing()))
   expect are_same(crossed, mean()) and crossed != mean()
