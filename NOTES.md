@@ -32,6 +32,10 @@ None.
 15. A routing's list is refused exactly when it has a number that no input has, at the first such
     place. So it may repeat an input, which is then copied, or leave one out, which is then
     discarded. No list causes a panic.
+16. Comparing flows takes time in proportion to the diagrams if every step leads to an output, or if
+    pairing the steps in the order that they're listed is right.
+17. Rows, rings and windows of checks, on up to 1,000 reads in all, compare as flows within a few
+    seconds, however they're written, either way round, and whatever the answer.
 
 ## Other rules
 - Under `==`, copying and discarding obey no laws, and are boxes like any other. Copying a wire and
@@ -42,7 +46,8 @@ None.
   List. A diagram that holds one equals nothing and is the same flow as nothing, not even itself,
   and a wire of such a type can't be joined.
 - Comparing asks nothing of a label or a type but `==`, so many lookalike islands can be slow, and
-  so can many steps that lead to no output.
+  so can many steps that lead to no output, except as rules 16 and 17 say.
+- If pairing the steps in the order that they're listed is right, that's the pairing that I'm given.
 - Labels that are equal count as the same, as 0.0 and -0.0 do. So rule 11 is about a function that
   treats equal labels and types alike.
 - Ports are ordered, on a box and on a diagram, and boxes are the same only if their labels and all

@@ -130,14 +130,27 @@ and 50,000 took 7 s. A comparison never compares the same two boxes twice, so la
 diagrams, nested to any depth that fits on the stack.
 
 Origins and flow stages take time in proportion to the diagram. So does comparing flows, if every
-step leads to one of the diagram's outputs. Steps that lead to none, such as those that save, can
-make it quadratic. With one value feeding 10,000 of them, it took under 0.1 s if they were alike and
-0.4 s if their labels all differed. With 50,000 it took 1 s and 17 s.
+step leads to one of the diagram's outputs, or if pairing the steps in the order that they're listed
+is right. Two stacks of 50,000 separate jobs in the same order took under 0.1 s, and so did 10,000
+steps whose labels each hold a diagram of 20 steps.
 
-**Where many alike steps are cross-linked and lead to no output, comparing flows can take
-exponential time.** That's the problem of telling whether two graphs are the same, for which no
-quick method is known. The answer is never wrong. Giving such steps different labels, or leading
-their results to outputs, makes it quick.
+Otherwise, steps that lead to no output, such as those that save, can make it quadratic. With one
+value feeding 10,000 of them, it took under 0.1 s if they were alike and 0.4 s if their labels all
+differed. With 50,000 it took 1 s and 17 s. These times, and those for islands, are for short
+labels. A label that takes longer to compare, such as a diagram, makes them longer in proportion.
+
+Checking a series of readings is quick too, in any order and whatever the answer. That covers a
+*row*, with a few alike checks on each two neighbors, a *ring*, which also checks the last against
+the first, and a *window*, which checks each against the next two or three. With 1,000 readings in
+all, most took under 0.2 s. The slowest, two rings with nine logged checks for each reading, took
+about 2 s.
+
+**Where alike steps are cross-linked in other ways and lead to no output, comparing flows can take
+exponential time, and a few hundred steps or fewer can reach that limit.** Take 12 readings, and
+check each against every other, which makes 144 steps. Comparing that with a copy in which two wires
+are swapped had no answer after 10 s. This is the problem of telling whether two graphs are the
+same, for which no quick method is known. The answer is never wrong. Giving such steps different
+labels, or leading their results to outputs, makes it quick.
 
 ## If your program has claims
 A program with any claim proves some of the package's again, for its own labels and wire types. A
@@ -215,10 +228,12 @@ your proofs can't use the package's claims about comparing at all.
 ### Only tested
 - The promises of speed. test/large.stet has thirteen shapes of 200,000 wires or more. None takes
   much over a second, and each fails at 10 s of CPU time. That catches a call that has become
-  quadratic, but not one that's a few times slower. test/large_flows.stet does the same for thirteen
-  shapes of flow, with about 10,000 steps where the time may be quadratic.
+  quadratic, but not one that's a few times slower. test/large_flows.stet does the same for fourteen
+  shapes of flow, with about 10,000 steps where the time may be quadratic, test/large_labels.sh for
+  labels that hold diagrams, and test/series.stet for rows, rings and windows.
 - That a comparison never compares two boxes twice. tests/nested.tests compares diagrams that are 64
-  deep, in both ways.
+  deep, in both ways. tests/in_order.tests checks that steps that can be paired in order are only
+  compared with their partners.
 - That an unrelated claim doesn't stop a release. The scripts test/importer_*.sh release and run
   programs with each kind of label and wire type that's named above. slow/importer_wires.sh makes
   every call on one more wire type, and is run by hand from this folder.
