@@ -59,6 +59,21 @@ demo/main.stet is a longer program. Ports, boxes and stages count from 0.
 A box is named by its position in `boxes()`. That's the order of assembly, which `==` ignores, as it
 does a Map's.
 
+## What to watch for
+**Chaining doesn't order effects unless a wire joins them.** Boxes run stage by stage, and only
+wires decide the stages. So "load", then "write" with no outputs, then "notify" with no ports, runs
+as load, notify, write. To make one step wait for another, give the first an output, of a type such
+as "done", and have the second read it.
+
+**Replacing a box moves the later ones,** unless the replacement has just one box, so a position
+that you saved can name the wrong box. In the chain "clean", "clean", "sum", replacing box 0 and
+then box 1 by "trim" then "lower" gives "trim", "trim", "lower", "clean", "sum". Replace from the
+last position to the first, or choose the boxes by `replace_where`.
+
+**Evaluating holds a whole stage's values at once.** 200 separate jobs of "load" then "save", with 4
+MB each, took about 800 MB, since every load runs before any save. Evaluate each job as a diagram of
+its own, or have each load wait for the save before it, by a wire as above. That took 14 MB.
+
 ## Routings
 `Diagram.route(types, ports)` makes a *routing*. Its inputs have those types, and it has one output
 for each place in `ports`, which carries the input that's listed there.

@@ -63,6 +63,23 @@ test "boxes run stage by stage, until one fails" {
   expect ran == "adb"
 }
 
+fn order_of_calls(flow: Flow) -> List<Text> {
+  var ran = List<Text>()
+  _ = flow.evaluate(List<Int>(), (box, _) => {
+    ran.push(box.label)
+    List.filled(box.outputs.size, 0)
+  })
+
+  ran
+}
+
+test "chaining only orders steps that a wire joins" {
+  unjoined = op("load", 0, 1).then(op("write", 1, 0)).then(op("notify", 0, 0))
+  joined = op("load", 0, 1).then(op("write")).then(op("notify", 1, 0))
+  expect order_of_calls(unjoined) == ["load", "notify", "write"]
+  expect order_of_calls(joined) == ["load", "write", "notify"]
+}
+
 test "labels and types can be any values with ==" {
   gain = Diagram<F64, Text>.box(0.5, ["volts"], ["volts"])
   expect gain.then(gain).evaluate([8.0], (box, values) => [values[0] * box.label]) == [2.0]

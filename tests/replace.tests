@@ -23,6 +23,14 @@ test "each chosen box is replaced once, even if the replacement has one like it"
   expect flow.replace_where(box => box.has_label("h"), crossing()) == flow
 }
 
+test "replacing a box moves the later ones, and not the earlier ones" {
+  flow = op("clean").then(op("clean")).then(op("sum"))
+  part = op("trim").then(op("lower"))
+  expect flow.replace(0, part).replace(1, part)
+    == op("trim").then(part).then(op("clean")).then(op("sum"))
+  expect flow.replace(1, part).replace(0, part) == part.then(part).then(op("sum"))
+}
+
 test "a box that copies can be replaced too" {
   flow = Flow.duplicate(:number).replace_where(box => box.kind is :duplicate, op("fork", 1, 2))
   expect flow == op("fork", 1, 2)
