@@ -47,7 +47,6 @@ None.
   and a wire of such a type can't be joined.
 - Comparing asks nothing of a label or a type but `==`, so many lookalike islands can be slow, and
   so can many steps that lead to no output, except as rules 16 and 17 say.
-- If pairing the steps in the order that they're listed is right, that's the pairing that I'm given.
 - Labels that are equal count as the same, as 0.0 and -0.0 do. So rule 11 is about a function that
   treats equal labels and types alike.
 - Ports are ordered, on a box and on a diagram, and boxes are the same only if their labels and all

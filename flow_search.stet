@@ -85,6 +85,7 @@ fn Marked.first_twins(self, by_mark: Map<Mark, List<Size>>) -> List<Size> {
       first < node and @are_twins(done, first) and first_twins[first] == first
     }
 
+    // Most marks belong to one node, whose origins needn't be copied into the Map.
     if by_mark.get(mark)?.size == 1 {
       first_twins.push(node)
     } else {
