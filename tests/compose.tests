@@ -1,5 +1,5 @@
 import random
-import wiring { Mismatch }
+import wiring { Diagram, Mismatch }
 import ./helpers { Flow, Wire, crossing, op, output, straight }
 import ./model
 
@@ -48,6 +48,24 @@ test "a refused join leaves the caller's diagram as it was" {
   var flow = op("f")
   flow = flow.then(op("g", 2, 1)) catch _ { flow }
   expect flow.boxes().size == 1 and flow.sources() == [output(0)]
+}
+
+// A wire type under whose `==` "any" equals every name.
+type Wildcard { name: Text }
+
+Wildcard is Equal {
+  fn equals(self, other: Self) -> Bool {
+    @name == other.name or @name == "any" or other.name == "any"
+  }
+}
+
+test "each join is checked by itself, so a wildcard wire can join two types that differ" {
+  gives = Diagram<Text, Wildcard>.box("gives", [], [Wildcard { name: "text" }])
+  takes = Diagram<Text, Wildcard>.box("takes", [Wildcard { name: "number" }], [])
+  expect gives.then(takes) fails Mismatch { port: 0, .. }
+
+  joined = gives.then(Diagram.wires([Wildcard { name: "any" }])).then(takes)
+  expect joined.boxes()[1].sources == [output(0)]
 }
 
 test "a mismatch says what's wrong" {

@@ -63,6 +63,16 @@ test "boxes run stage by stage, until one fails" {
   expect ran == "adb"
 }
 
+test "no box runs after one that returns the wrong number of values" {
+  var ran = ""
+  expect op("a").beside(op("b")).beside(op("c")).evaluate([1, 2, 3], (box, values) => {
+    ran.add(box.label)
+    if box.label == "b" { values + values } else { values }
+  }) fails WrongCount { box: 1, given: 2, wanted: 1 }
+
+  expect ran == "ab"
+}
+
 fn order_of_calls(flow: Flow) -> List<Text> {
   var ran = List<Text>()
   _ = flow.evaluate(List<Int>(), (box, _) => {
@@ -78,6 +88,13 @@ test "chaining only orders steps that a wire joins" {
   joined = op("load", 0, 1).then(op("write")).then(op("notify", 1, 0))
   expect order_of_calls(unjoined) == ["load", "notify", "write"]
   expect order_of_calls(joined) == ["load", "write", "notify"]
+}
+
+test "equal diagrams run their unjoined steps in the order that each was written" {
+  (write, read) = (op("write", 0, 0), op("read", 0, 0))
+  (a, b) = (write.then(read), read.then(write))
+  expect a == b and b == a and a.matching(b) == [1, 0] and b.matching(a) == [1, 0]
+  expect order_of_calls(a) == ["write", "read"] and order_of_calls(b) == ["read", "write"]
 }
 
 test "labels and types can be any values with ==" {

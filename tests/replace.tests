@@ -23,6 +23,12 @@ test "each chosen box is replaced once, even if the replacement has one like it"
   expect flow.replace_where(box => box.has_label("h"), crossing()) == flow
 }
 
+test "a diagram can replace one of its own boxes" {
+  flow = op("f").then(op("g"))
+  (replaced, written) = (flow.replace(0, flow), op("f").then(op("g")).then(op("g")))
+  expect replaced == written and written == replaced
+}
+
 test "replacing a box moves the later ones, and not the earlier ones" {
   flow = op("clean").then(op("clean")).then(op("sum"))
   part = op("trim").then(op("lower"))

@@ -51,6 +51,14 @@ test "a routing can replace a box" {
   expect shuffled.replace_where(box => box.has_label("shuffle"), routing) == steps.then(routing)
 }
 
+test "replacing a routing's discard by a step makes another flow" {
+  routing = route(2, [1])
+  logged = routing.replace(0, op("log", 1, 0))
+  written = op("log", 1, 0).beside(straight())
+  expect logged == written and written == logged
+  expect not logged.is_same_flow(routing) and not routing.is_same_flow(logged)
+}
+
 test "joining a routing is refused at the first bad port" {
   routing = Named.route(["text", "number", "date"], [2, 0, 1])
   expect routing.then(Named.box("f", ["date", "number", "text"], [])) fails Mismatch {
@@ -85,6 +93,11 @@ test "an input that's listed again is copied, and one that isn't listed is disca
   expect routing.origins().boxes == [[:input(1)], [:input(3)], [:input(0)], [:input(2)]]
   expect routing.sources() == [output(1, 0), output(0, 0), output(0, 1), output(1, 1)]
   expect routing.stages() == [[0, 1, 2, 3]] and routing.flow_stages().is_empty()
+}
+
+test "a routing's copies form a chain, which takes up stages but no flow stages" {
+  flow = route(1, [0, 0, 0, 0]).then(side_by_side("f", "f", "f").beside(op("f")))
+  expect flow.stages() == [[0], [1, 3], [2, 4], [5, 6]] and flow.flow_stages() == [[3, 4, 5, 6]]
 }
 
 test "a routing takes a type that doesn't equal itself, as straight wires do" {

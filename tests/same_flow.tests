@@ -1,5 +1,5 @@
 import wiring { Diagram }
-import ./helpers { Flow, crossing, drop, mean, op, split, straight }
+import ./helpers { Flow, crossing, drop, mean, numbers, op, split, straight }
 
 fn are_same(a: Flow, b: Flow) -> Bool { a.is_same_flow(b) and b.is_same_flow(a) }
 
@@ -73,6 +73,36 @@ test "the same labels in the same order needn't be partners" {
 
   unlike = split().then(op("f").beside(op("g")))
   expect differ(unlike.then(ends), unlike.then(crossing()).then(ends))
+}
+
+// Two reads are routed to two checks, and each check feeds a step that has no outputs.
+fn checked(ports: [Int], first: Str, second: Str) -> Flow {
+  op("read", 0, 1)
+    .beside(op("read", 0, 1))
+    .then(Flow.route(numbers(2), ports))
+    .then(op("check", 2).beside(op("check", 2)))
+    .then(op(first, 1, 0).beside(op(second, 1, 0)))
+}
+
+test "checks on the same reads are told apart by what reads them" {
+  x = checked([0, 1, 0, 1], "save", "mail")
+  y = checked([1, 0, 1, 0], "mail", "save")
+  partners: List<Size?> = [1, 0, none, none, 5, 4, 7, 6]
+  expect are_same(x, y) and pairs_as(x, y, partners) and pairs_as(y, x, partners)
+  expect differ(x, checked([0, 1, 1, 0], "mail", "save"))
+}
+
+// A stack of steps that have no ports, with one letter for each label.
+fn unwired(labels: Str) -> Flow {
+  var flow = straight(0)
+  for label in labels.chars { flow = flow.beside(op("{label}", 0, 0)) }
+  flow
+}
+
+test "steps are still paired when only the first few are in order" {
+  (x, y) = (unwired("abcd"), unwired("acdb"))
+  expect are_same(x, y) and pairs_as(x, y, [0, 3, 1, 2]) and pairs_as(y, x, [0, 2, 3, 1])
+  expect differ(x, unwired("abcc"))
 }
 
 test "replacing a box can keep the flow" {
