@@ -1,4 +1,4 @@
-// Comparing diagrams. This says what it means for them to be equal, and search.stet finds out.
+// Comparing by `==`. This says what it means for diagrams to be equal, and equality/ finds out.
 
 part of wiring
 
@@ -20,7 +20,7 @@ pub fn Diagram.matching(self, other: Diagram<Label, Type>) -> List<Size>? {
   }
 
   claim if @connects_as(other) { result is not none }
-  claim never panics except [search.starts_of]
+  claim never panics except [pairing.starts_of]
   claim terminates
   claim if @is_written_as(other) { result is not none }
 
@@ -33,7 +33,7 @@ pub fn Diagram.matching(self, other: Diagram<Label, Type>) -> List<Size>? {
 
   // A label may hold a diagram, so comparing a pair of boxes here as well as in the search would
   // double the time for each level of nesting.
-  search.find_partners(self, other)
+  pairing.find_partners(self, other)
 }
 
 // Whether two boxes were declared in the same way, however they're wired.

@@ -1,5 +1,5 @@
 // Comparing diagrams as flows, which looks through the boxes that copy and discard. This says what
-// it means to be the same flow, and steps.stet finds out.
+// it means to be the same flow, and same_flow/ finds out.
 
 part of wiring
 

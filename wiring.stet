@@ -5,9 +5,9 @@
 
 pub module
 
-import ./net { Net, name_origins }
-import ./search
-import ./steps { Steps }
+import ./equality/pairing
+import ./same_flow/net { Net, name_origins }
+import ./same_flow/steps { Steps }
 
 part compose
 part routing
@@ -25,9 +25,9 @@ part proofs/types
 part proofs/routing
 part proofs/replacing
 part proofs/sliding
-part proofs/flows
-part proofs/flow_laws
-part proofs/outcomes
+part same_flow/proofs/net
+part same_flow/proofs/laws
+part same_flow/proofs/outcomes
 
 // Where a wire starts: at one of the diagram's inputs, or at an output port of one of its boxes.
 pub type Source = input(Size) | output(BoxPort)

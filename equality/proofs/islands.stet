@@ -3,7 +3,7 @@
 // Say that a solution gives the island some other partner. Then it gives the one that was chosen to
 // a second island, which is just like the first, so the two can swap.
 
-part of search
+part of pairing
 
 // The swap only works if alike boxes form classes.
 spec fn Pairing.can_finish<Label: Equal + Copy + Owned, Type: Equal + Copy + Owned>(

@@ -4,13 +4,13 @@
 // try a pair many times, and a label may hold a diagram, so the steps are sorted into classes
 // first, and the search compares those. A class is named by the first of our steps in it.
 //
-// As in search.stet, a function that compares boxes mustn't owe a `proved require` or a type's
-// claim.
+// As in equality/pairing.stet, a function that compares boxes mustn't owe a `proved require` or a
+// type's claim.
 
 import ./fingerprints { Both, fingerprints_of }
-import ./flow_search { Mark, Marked }
+import ./search { Mark, Marked }
 import ./net { Net }
-import ./wiring { PlacedBox }
+import ../wiring { PlacedBox }
 
 part proofs/classes
 
@@ -76,7 +76,7 @@ pub fn find_partners<Label: Equal + Copy + Owned, Type: Equal + Copy + Owned>(
 
   // These fingerprints cover the labels around each node too.
   fingerprints = fingerprints_of(ours.net, theirs.net, classes)
-  partners = try flow_search.find_partners(
+  partners = try search.find_partners(
     marked(ours.net, classes.ours, fingerprints.ours),
     marked(theirs.net, classes.theirs, fingerprints.theirs),
   )

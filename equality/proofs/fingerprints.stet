@@ -1,6 +1,6 @@
 // Why a box has the same fingerprint as its partner. None of this is compiled.
 
-part of search
+part of pairing
 
 // A box's hash after the first `count` of its links, on the way forward and on the way back.
 spec fn forward_hash(nodes: [Node], at: Int, count: Int) -> u64 {

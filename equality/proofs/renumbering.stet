@@ -1,6 +1,6 @@
 // Why renumbering a diagram's boxes is the same as solving its graph. None of this is compiled.
 
-part of search
+part of pairing
 
 // Two diagrams with as many boxes and ports, and their graphs.
 spec data Drawings<Label: Equal + Copy + Owned, Type: Equal + Copy + Owned> {

@@ -1,6 +1,6 @@
 // What the search knows about the pairs that it has made. None of this is compiled.
 
-part of search
+part of pairing
 
 // Each node that has a partner has as many wires, and shares it with no other.
 spec fn is_pairing(ours: [Node], theirs: [Node], partners: [Size?]) -> Bool {

@@ -1,6 +1,6 @@
 // What the search for flows knows about the pairs that it has made. None of this is compiled.
 
-part of flow_search
+part of search
 
 spec fn Search.is_solution(self, partners: [Size]) -> Bool { @ours.renumbers_to(@theirs, partners) }
 

@@ -1,6 +1,6 @@
 // The wiring of a flow: which step reads which, with no labels, copies or discards.
 
-import ./wiring { BoxPort, Diagram, Source, has_each_once, same_ends }
+import ../wiring { BoxPort, Diagram, Source, has_each_once, same_ends }
 
 // The nodes are the steps in order, and then the border, which reads the diagram's outputs.
 // `positions` has the position of each step's box.

@@ -4,9 +4,9 @@
 
 import splitmix
 import ./net { Net }
-import ./wiring { Source, has_each_once, same_ends }
+import ../wiring { Source, has_each_once, same_ends }
 
-part proofs/sharing
+part proofs/fingerprints
 
 // One round sees all that a node leads to, and all that leads to those. The later ones see what's
 // off to the side.

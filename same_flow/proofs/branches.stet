@@ -4,7 +4,7 @@
 // that a later pair has taken. The node can move on to the solution's partner for the taker, and so
 // on until it finds one that's free. Its origins move in step with it, so that's a solution too.
 
-part of flow_search
+part of search
 
 // `solution` has all the pairs from before `turn`, and no later pair is open.
 spec data Swap { search: Search, pairs: Pairs, turn: Int, solution: List<Size> }

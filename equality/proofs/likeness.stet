@@ -1,6 +1,6 @@
 // What the search knows about which boxes are alike. None of this is compiled.
 
-part of search
+part of pairing
 
 // There's a node for each box, with a slot for each of its ports, and then one for the border.
 spec fn has_ports_of<Label: Equal + Copy + Owned, Type: Equal + Copy + Owned>(

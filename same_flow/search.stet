@@ -12,7 +12,7 @@
 import ./guess_order { guess_order }
 import ./net { Net, is_rising }
 import ./pairs { Pairs }
-import ./wiring { Source, same_ends }
+import ../wiring { Source, same_ends }
 
 part proofs/guessing, proofs/branches, proofs/progress
 

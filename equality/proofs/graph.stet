@@ -1,6 +1,6 @@
 // How a Graph stands for a diagram. None of this is compiled.
 
-part of search
+part of pairing
 
 // A box or the border. The first `arriving` of the links are the wires that arrive.
 spec data Node { arriving: Int, links: List<Link> }

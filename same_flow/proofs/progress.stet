@@ -3,7 +3,7 @@
 // The guesses are like the digits of a number, with the first turn's on the left. Each new guess
 // makes that number larger, and so does giving one up, though the digits after it go back to 0.
 
-part of flow_search
+part of search
 
 spec data Progress { nodes: Int, guesses: List<Size?>, untried: Int }
 

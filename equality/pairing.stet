@@ -15,9 +15,9 @@
 // is safe on its plain `require`s, and claims the rest only if the pairing `is_ready` for it.
 
 import splitmix
-import ./wiring { BoxPort, Diagram, PlacedBox, Source, same_ends }
+import ../wiring { BoxPort, Diagram, PlacedBox, Source, same_ends }
 
-part proofs/graphs, proofs/likeness, proofs/fingerprints
+part proofs/graph, proofs/likeness, proofs/fingerprints
 part proofs/pairing, proofs/islands, proofs/renumbering
 
 // The far end of a wire. A node is a box or the border, and `slot` counts the node's arriving wires
