@@ -33,7 +33,7 @@ pub fn Diagram.matching(self, other: Diagram<Label, Type>) -> List<Size>? {
 
   // A label may hold a diagram, so comparing a pair of boxes here as well as in the search would
   // double the time for each level of nesting.
-  pairing.find_partners(self, other)
+  pairing.pair_boxes(self, other)
 }
 
 // Whether two boxes were declared in the same way, however they're wired.

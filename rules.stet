@@ -28,14 +28,14 @@ internal spec fn is_same_type<Type: Equal + Copy + Owned>(a: Type, b: Type) -> B
   any trail: Trail<Type> { trail.leads(a, b) }
 }
 
-spec data Trail<Type: Equal + Copy + Owned> { steps: List<Type> }
+spec data Trail<Type: Equal + Copy + Owned> { types: List<Type> }
 
 spec fn Trail.leads(self, from: Type, to: Type) -> Bool {
-  @steps.size > 0
-    and identical(@steps[0], from)
-    and identical(@steps[@steps.size - 1], to)
-    and every at in 1..@steps.size {
-      is_equal_type(@steps[at - 1], @steps[at]) or is_equal_type(@steps[at], @steps[at - 1])
+  @types.size > 0
+    and identical(@types[0], from)
+    and identical(@types[@types.size - 1], to)
+    and every at in 1..@types.size {
+      is_equal_type(@types[at - 1], @types[at]) or is_equal_type(@types[at], @types[at - 1])
     }
 }
 

@@ -26,7 +26,7 @@ data Link { node: Size, slot: Size }
 
 // The links of every node, one node after another. The border comes after the boxes. `nodes` has
 // the same links as a list for each node, which is easier for the proofs.
-type Graph { starts: List<Size>, links: List<Link>, nodes: ProofOnly<List<Node>> }
+type Graph { starts: List<Size>, links: List<Link>, nodes: ProofOnly<List<GraphNode>> }
   claim @starts.size == @nodes.size + 1, is_graph(@nodes), is_ordered(@nodes)
   claim every at, node in @nodes {
     @starts[at] <= @starts[at + 1] <= @links.size
@@ -48,7 +48,7 @@ inline fn Boxes.are_alike(self, a: Size, b: Size) -> Bool {
 }
 
 // The partner in `theirs` of each box in `ours`, or none if they can't all be paired.
-pub fn find_partners<Label: Equal + Copy + Owned, Type: Equal + Copy + Owned>(
+pub fn pair_boxes<Label: Equal + Copy + Owned, Type: Equal + Copy + Owned>(
   ours: Diagram<Label, Type>,
   theirs: Diagram<Label, Type>,
 ) -> List<Size>? {
@@ -277,7 +277,7 @@ fn Pairing.pair_group<Label: Equal + Copy + Owned, Type: Equal + Copy + Owned>(
         @can_finish(boxes)
       }
     } by {
-      Step { before: old self, paired, after: self, solution }.keeps_a_solution(boxes)
+      IslandSwap { before: old self, paired, after: self, solution }.keeps_a_solution(boxes)
     }
 
     return true
@@ -468,11 +468,11 @@ fn Graph.hash_of_neighbors(self, node: Size, hashes: [u64]) -> u64 {
   }
 
   var hash = hashes[node]
-  for link in @links_of(node) { hash = mixed(hash, link.slot, hashes[link.node]) }
+  for link in @links_of(node) { hash = with_link(hash, link.slot, hashes[link.node]) }
 
   hash
 }
 
-fn mixed(hash: u64, slot: Size, neighbor: u64) -> u64 {
+fn with_link(hash: u64, slot: Size, neighbor: u64) -> u64 {
   splitmix.mix(splitmix.mix(hash +% u64(slot) +% 1) ^ neighbor)
 }

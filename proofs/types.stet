@@ -11,8 +11,8 @@ proof fn equal_types_are_the_same<Type: Equal + Copy + Owned>(a: Type, b: Type) 
   about is_same_type(a, b)
   claim if identical(a, b) or is_equal_type(a, b) or is_equal_type(b, a) { is_same_type(a, b) }
 
-  if identical(a, b) { Trail<Type> { steps: [a] }.shows_same(a, b) }
-  if is_equal_type(a, b) or is_equal_type(b, a) { Trail<Type> { steps: [a, b] }.shows_same(a, b) }
+  if identical(a, b) { Trail<Type> { types: [a] }.shows_same(a, b) }
+  if is_equal_type(a, b) or is_equal_type(b, a) { Trail<Type> { types: [a, b] }.shows_same(a, b) }
 }
 
 proof fn same_types_chain<Type: Equal + Copy + Owned>(a: Type, b: Type, c: Type) {
@@ -25,6 +25,6 @@ proof fn same_types_chain<Type: Equal + Copy + Owned>(a: Type, b: Type, c: Type)
       if first.leads(a, b) and second.leads(b, c) { is_same_type(a, c) }
     }
   } by {
-    Trail<Type> { steps: first.steps + second.steps[1..] }.shows_same(a, c)
+    Trail<Type> { types: first.types + second.types[1..] }.shows_same(a, c)
   }
 }

@@ -74,15 +74,15 @@ pub fn fingerprints_of(ours: Net, theirs: Net, seeds: Both<Size>) -> Both<u64> {
 fn with_origins(net: Net, before: [u64]) -> List<u64> {
   require before.size == net.nodes.size
   claim never panics
-  claim result.size == before.size, has_gone_forward(net, before, result)
+  claim result.size == before.size, has_mixed_origins(net, before, result)
 
   var hashes = List<u64>()
   for at, node in net.nodes {
-    invariant hashes.size == at, has_gone_forward(net, before, hashes)
+    invariant hashes.size == at, has_mixed_origins(net, before, hashes)
 
     var hash = before[at]
     for port, origin in node.origins {
-      invariant hash == forward_hash(net, before, at, port)
+      invariant hash == origins_hash(net, before, at, port)
 
       hash = mixed(hash, hash_of(origin, hashes))
     }
@@ -104,7 +104,7 @@ fn hash_of(origin: Source, hashes: [u64]) -> u64 {
 fn with_readers(net: Net, before: [u64]) -> List<u64> {
   require before.size == net.nodes.size
   claim never panics
-  claim has_come_back(net, before, result)
+  claim has_mixed_readers(net, before, result)
 
   var hashes = List.filled(before.size, u64(0)), totals = List.filled(before.size, u64(0))
   for at, node in reverse net.nodes {

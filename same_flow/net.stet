@@ -4,12 +4,12 @@ import ../wiring { BoxPort, Diagram, Source, has_each_once, same_ends }
 
 // The nodes are the steps in order, and then the border, which reads the diagram's outputs.
 // `positions` has the position of each step's box.
-pub type Net { pub readonly nodes: List<Node>, pub readonly positions: List<Size> }
+pub type Net { pub readonly nodes: List<NetNode>, pub readonly positions: List<Size> }
   claim @nodes.size == @positions.size + 1, is_net(@nodes)
 
 // The `box` of an origin here is a node. `readers` has the nodes that read any of this one's
 // results, in rising order.
-pub data Node { origins: List<Source>, readers: List<Size> }
+pub data NetNode { origins: List<Source>, readers: List<Size> }
 
 pub fn Net.of<Label: Equal + Copy + Owned, Type: Equal + Copy + Owned>(
   diagram: Diagram<Label, Type>,
@@ -26,7 +26,7 @@ pub fn Net.of<Label: Equal + Copy + Owned, Type: Equal + Copy + Owned>(
   }
 
   origins = diagram.origins()
-  var nodes = List<Node>()
+  var nodes = List<NetNode>()
   for step, at in positions {
     invariant nodes.size == step, is_net(nodes)
     invariant every done, node in nodes {
@@ -42,7 +42,7 @@ pub fn Net.of<Label: Equal + Copy + Owned, Type: Equal + Copy + Owned>(
   Net { nodes, positions }
 }
 
-fn add_node(edit nodes: List<Node>, take origins: List<Source>) {
+fn add_node(edit nodes: List<NetNode>, take origins: List<Source>) {
   require origins.all(origin => is_before(origin, nodes.size))
   claim never panics
   claim if is_net(old nodes) { is_net(nodes) }
@@ -69,7 +69,7 @@ fn add_node(edit nodes: List<Node>, take origins: List<Source>) {
     }
   }
 
-  nodes.push(Node { origins, readers: [] })
+  nodes.push(NetNode { origins, readers: [] })
 }
 
 fn is_before(origin: Source, node: Size) -> Bool {
@@ -84,7 +84,7 @@ fn renumbered(origins: [Source], steps_before: [Size]) -> List<Source> {
 }
 
 // Each node reads only earlier ones, and is among their readers.
-pub spec fn is_net(nodes: [Node]) -> Bool {
+pub spec fn is_net(nodes: [NetNode]) -> Bool {
   every at, node in nodes {
     is_rising(node.readers, nodes.size) and every origin in node.origins {
       if origin is :output(from) { from.box < at and nodes[from.box].readers.has(at) }

@@ -28,7 +28,7 @@ pub spec fn Marked.renumbers_to(self, other: Marked, partners: [Size]) -> Bool {
 }
 
 // The partner in `theirs` of each node in `ours`, or none if they can't all be paired.
-pub fn find_partners(ours: Marked, theirs: Marked) -> List<Size>? {
+pub fn pair_nodes(ours: Marked, theirs: Marked) -> List<Size>? {
   require ours.marks.size == theirs.marks.size
   claim never panics
   claim terminates
@@ -345,7 +345,7 @@ fn Search.turn_to_blame(self, pairs: Pairs) -> Size? {
       not agrees_before(pairs, (result else -1) + 1, solution)
     }
   } by {
-    swap = Swap { search: self, pairs, turn: (result else -1) + 1, solution }
+    swap = BranchSwap { search: self, pairs, turn: (result else -1) + 1, solution }
     prove @is_closed_from(pairs, swap.turn)
     if swap.is_valid() { swap.keeps_a_solution() }
   }

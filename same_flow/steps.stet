@@ -51,7 +51,7 @@ pub spec fn Steps.renumbers_to(self, other: Steps<Label, Type>, partners: [Size]
 }
 
 // The partner of each of our nodes, or none if they can't all be paired.
-pub fn find_partners<Label: Equal + Copy + Owned, Type: Equal + Copy + Owned>(
+pub fn pair_steps<Label: Equal + Copy + Owned, Type: Equal + Copy + Owned>(
   ours: Steps<Label, Type>,
   theirs: Steps<Label, Type>,
 ) -> List<Size>? {
@@ -76,7 +76,7 @@ pub fn find_partners<Label: Equal + Copy + Owned, Type: Equal + Copy + Owned>(
 
   // These fingerprints cover the labels around each node too.
   fingerprints = fingerprints_of(ours.net, theirs.net, classes)
-  partners = try search.find_partners(
+  partners = try search.pair_nodes(
     marked(ours.net, classes.ours, fingerprints.ours),
     marked(theirs.net, classes.theirs, fingerprints.theirs),
   )

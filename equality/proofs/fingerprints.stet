@@ -3,7 +3,7 @@
 part of pairing
 
 // A box's hash after the first `count` of its links, on the way forward and on the way back.
-spec fn forward_hash(nodes: [Node], at: Int, count: Int) -> u64 {
+spec fn forward_hash(nodes: [GraphNode], at: Int, count: Int) -> u64 {
   require is_graph(nodes), 0 <= at < nodes.size, 0 <= count <= nodes[at].links.size
   decreases (at, count)
 
@@ -15,10 +15,10 @@ spec fn forward_hash(nodes: [Node], at: Int, count: Int) -> u64 {
     0
   }
 
-  mixed(forward_hash(nodes, at, count - 1), link.slot, neighbor)
+  with_link(forward_hash(nodes, at, count - 1), link.slot, neighbor)
 }
 
-spec fn backward_hash(nodes: [Node], at: Int, count: Int) -> u64 {
+spec fn backward_hash(nodes: [GraphNode], at: Int, count: Int) -> u64 {
   require is_graph(nodes), 0 <= at < nodes.size, 0 <= count <= nodes[at].links.size
   decreases (nodes.size - at, count)
 
@@ -32,18 +32,18 @@ spec fn backward_hash(nodes: [Node], at: Int, count: Int) -> u64 {
     forward_hash(nodes, link.node, nodes[link.node].links.size)
   }
 
-  mixed(backward_hash(nodes, at, count - 1), link.slot, neighbor)
+  with_link(backward_hash(nodes, at, count - 1), link.slot, neighbor)
 }
 
 // The boxes before `done` have their hashes from the way forward, and the rest have none yet.
-spec fn has_gone_forward(nodes: [Node], done: Int, hashes: [u64]) -> Bool {
+spec fn has_gone_forward(nodes: [GraphNode], done: Int, hashes: [u64]) -> Bool {
   is_graph(nodes) and hashes.size == nodes.size and done < nodes.size and every at, hash in hashes {
     hash == if at < done { forward_hash(nodes, at, nodes[at].links.size) } else { 0 }
   }
 }
 
 // The boxes from `done` on have their fingerprints.
-spec fn has_come_back(nodes: [Node], done: Int, hashes: [u64]) -> Bool {
+spec fn has_come_back(nodes: [GraphNode], done: Int, hashes: [u64]) -> Bool {
   is_graph(nodes) and hashes.size == nodes.size and every at, hash in hashes {
     count = nodes[at].links.size
     hash
@@ -58,7 +58,7 @@ spec fn has_come_back(nodes: [Node], done: Int, hashes: [u64]) -> Bool {
 }
 
 // Both graphs keep their boxes in order, and a solution renumbers one to the other.
-spec fn is_ordered_solution(ours: [Node], theirs: [Node], partners: [Size]) -> Bool {
+spec fn is_ordered_solution(ours: [GraphNode], theirs: [GraphNode], partners: [Size]) -> Bool {
   is_graph(ours)
     and is_graph(theirs)
     and is_ordered(ours)
@@ -66,7 +66,13 @@ spec fn is_ordered_solution(ours: [Node], theirs: [Node], partners: [Size]) -> B
     and is_solution(ours, theirs, partners)
 }
 
-proof fn same_forward_hash(ours: [Node], theirs: [Node], partners: [Size], at: Int, count: Int) {
+proof fn same_forward_hash(
+  ours: [GraphNode],
+  theirs: [GraphNode],
+  partners: [Size],
+  at: Int,
+  count: Int,
+) {
   require is_ordered_solution(ours, theirs, partners),
     0 <= at < ours.size - 1,
     0 <= count <= ours[at].links.size
@@ -82,7 +88,13 @@ proof fn same_forward_hash(ours: [Node], theirs: [Node], partners: [Size], at: I
   }
 }
 
-proof fn same_backward_hash(ours: [Node], theirs: [Node], partners: [Size], at: Int, count: Int) {
+proof fn same_backward_hash(
+  ours: [GraphNode],
+  theirs: [GraphNode],
+  partners: [Size],
+  at: Int,
+  count: Int,
+) {
   require is_ordered_solution(ours, theirs, partners),
     0 <= at < ours.size - 1,
     0 <= count <= ours[at].links.size
@@ -103,8 +115,8 @@ proof fn same_backward_hash(ours: [Node], theirs: [Node], partners: [Size], at: 
 }
 
 proof fn same_fingerprints(
-  ours: [Node],
-  theirs: [Node],
+  ours: [GraphNode],
+  theirs: [GraphNode],
   partners: [Size],
   our_hashes: [u64],
   their_hashes: [u64],

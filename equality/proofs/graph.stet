@@ -3,17 +3,17 @@
 part of pairing
 
 // A box or the border. The first `arriving` of the links are the wires that arrive.
-spec data Node { arriving: Int, links: List<Link> }
+spec data GraphNode { arriving: Int, links: List<Link> }
 
 // Each link leads to a slot that leads back.
-spec fn is_graph(nodes: [Node]) -> Bool {
+spec fn is_graph(nodes: [GraphNode]) -> Bool {
   nodes.size > 0 and every at, node in nodes {
     every slot, link in node.links { leads_to(nodes, link, at, slot) }
   }
 }
 
 // The far end of the wire at `end` is that slot of that node.
-spec fn leads_to(nodes: [Node], end: Link, node: Int, slot: Int) -> Bool {
+spec fn leads_to(nodes: [GraphNode], end: Link, node: Int, slot: Int) -> Bool {
   end.node < nodes.size
     and end.slot < nodes[end.node].links.size
     and nodes[end.node].links[end.slot].node == node
@@ -21,7 +21,7 @@ spec fn leads_to(nodes: [Node], end: Link, node: Int, slot: Int) -> Bool {
 }
 
 // A box comes after the boxes that feed it, and before those that it feeds.
-spec fn is_ordered(nodes: [Node]) -> Bool {
+spec fn is_ordered(nodes: [GraphNode]) -> Bool {
   every at in 0..nodes.size - 1 {
     every slot, link in nodes[at].links {
       link.node == nodes.size - 1
@@ -60,7 +60,7 @@ spec fn is_slot_of<Label: Equal + Copy + Owned, Type: Equal + Copy + Owned>(
 
 // The nodes have a slot for each port of the diagram, and each wire links the slots at its ends.
 spec fn draws<Label: Equal + Copy + Owned, Type: Equal + Copy + Owned>(
-  nodes: [Node],
+  nodes: [GraphNode],
   diagram: Diagram<Label, Type>,
 ) -> Bool {
   nodes.size == diagram.boxes().size + 1 and every at, node in nodes {
@@ -74,7 +74,7 @@ spec fn draws<Label: Equal + Copy + Owned, Type: Equal + Copy + Owned>(
 }
 
 // Each leaving slot is the far end of an arriving one.
-spec fn is_filled(nodes: [Node]) -> Bool {
+spec fn is_filled(nodes: [GraphNode]) -> Bool {
   every at, node in nodes {
     every slot, link in node.links {
       if slot >= node.arriving {
@@ -85,7 +85,7 @@ spec fn is_filled(nodes: [Node]) -> Bool {
 }
 
 proof fn slot_is_filled<Label: Equal + Copy + Owned, Type: Equal + Copy + Owned>(
-  nodes: [Node],
+  nodes: [GraphNode],
   diagram: Diagram<Label, Type>,
   at: Int,
   slot: Int,
@@ -107,7 +107,7 @@ proof fn slot_is_filled<Label: Equal + Copy + Owned, Type: Equal + Copy + Owned>
 }
 
 proof fn drawing_is_a_graph<Label: Equal + Copy + Owned, Type: Equal + Copy + Owned>(
-  nodes: [Node],
+  nodes: [GraphNode],
   diagram: Diagram<Label, Type>,
 ) {
   require draws(nodes, diagram)
@@ -139,7 +139,7 @@ spec fn nodes_of<Label: Equal + Copy + Owned, Type: Equal + Copy + Owned>(
   diagram: Diagram<Label, Type>,
   starts: [Size],
   links: [Link],
-) -> [Node] {
+) -> [GraphNode] {
   opaque
 
   require starts.size > 0, lays_out(starts, diagram), starts[starts.size - 1] == links.size
@@ -148,7 +148,7 @@ spec fn nodes_of<Label: Equal + Copy + Owned, Type: Equal + Copy + Owned>(
     node.arriving == diagram.sources_at(at).size and node.links == links[starts[at]..starts[at + 1]]
   }
 
-  range_list(0, starts.size - 1).map(at => Node {
+  range_list(0, starts.size - 1).map(at => GraphNode {
     arriving: diagram.sources_at(at).size,
     links: links[starts[at]..starts[at + 1]],
   })
@@ -156,7 +156,7 @@ spec fn nodes_of<Label: Equal + Copy + Owned, Type: Equal + Copy + Owned>(
 
 // The first `count` wires that arrive at a node have been linked at both ends.
 spec fn is_linked<Label: Equal + Copy + Owned, Type: Equal + Copy + Owned>(
-  nodes: [Node],
+  nodes: [GraphNode],
   diagram: Diagram<Label, Type>,
   at: Int,
   count: Int,
@@ -171,7 +171,7 @@ spec fn is_linked<Label: Equal + Copy + Owned, Type: Equal + Copy + Owned>(
 }
 
 // `after` is `before` with a wire between the slots `a` and `b`.
-spec fn is_connected(before: [Node], a: Link, b: Link, after: [Node]) -> Bool {
+spec fn is_connected(before: [GraphNode], a: Link, b: Link, after: [GraphNode]) -> Bool {
   after.size == before.size and every at, node in after {
     node.links.size == before[at].links.size and every slot, link in node.links {
       link
@@ -189,10 +189,10 @@ spec fn is_connected(before: [Node], a: Link, b: Link, after: [Node]) -> Bool {
 // No two wires share a slot, so linking one leaves those before it alone.
 proof fn connecting_keeps_links<Label: Equal + Copy + Owned, Type: Equal + Copy + Owned>(
   diagram: Diagram<Label, Type>,
-  before: [Node],
+  before: [GraphNode],
   from: Link,
   to: Link,
-  after: [Node],
+  after: [GraphNode],
 ) {
   require before.size == diagram.boxes().size + 1,
     every at, node in before { node.links.size == slot_count(diagram, at) }
@@ -209,12 +209,12 @@ proof fn connecting_keeps_links<Label: Equal + Copy + Owned, Type: Equal + Copy 
 }
 
 // The nodes have as many wires on each side. What their boxes are is in proofs/likeness.stet.
-spec fn Node.is_like(self, other: Node) -> Bool {
+spec fn GraphNode.is_like(self, other: GraphNode) -> Bool {
   @arriving == other.arriving and @links.size == other.links.size
 }
 
 // Renumbering our nodes by `partners` gives theirs, and the border stays the border.
-spec fn is_solution(ours: [Node], theirs: [Node], partners: [Size]) -> Bool {
+spec fn is_solution(ours: [GraphNode], theirs: [GraphNode], partners: [Size]) -> Bool {
   ours.size == theirs.size
     and partners.size == ours.size
     and partners.last() == ours.size - 1

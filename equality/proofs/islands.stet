@@ -14,9 +14,14 @@ spec fn Pairing.can_finish<Label: Equal + Copy + Owned, Type: Equal + Copy + Own
 }
 
 // One more whole group has been paired, and `solution` had all the pairs before that.
-spec data Step { before: Pairing, paired: List<(Size, Size)>, after: Pairing, solution: List<Size> }
+spec data IslandSwap {
+  before: Pairing,
+  paired: List<(Size, Size)>,
+  after: Pairing,
+  solution: List<Size>,
+}
 
-spec fn Step.is_valid(self) -> Bool {
+spec fn IslandSwap.is_valid(self) -> Bool {
   identical(@before.ours, @after.ours)
     and identical(@before.theirs, @after.theirs)
     and is_closed(@before.ours.nodes, @before.theirs.nodes, @before.partners)
@@ -28,7 +33,7 @@ spec fn Step.is_valid(self) -> Bool {
 }
 
 // The node that's now paired with the partner that the solution has for `node`.
-spec fn Step.rival(self, node: Int) -> Int? {
+spec fn IslandSwap.rival(self, node: Int) -> Int? {
   require @is_valid(), 0 <= node < @solution.size
   claim if result is some(rival) {
     0 <= rival < @solution.size and @after.partners[rival] == @solution[node]
@@ -42,7 +47,7 @@ spec fn Step.rival(self, node: Int) -> Int? {
 }
 
 // A node that has lost its partner to a rival takes the one that the solution had for the rival.
-spec fn Step.new_partner(self, node: Int) -> Size {
+spec fn IslandSwap.new_partner(self, node: Int) -> Size {
   require @is_valid(), 0 <= node < @solution.size
 
   if @after.partners[node] is some(partner) { return partner }
@@ -50,7 +55,7 @@ spec fn Step.new_partner(self, node: Int) -> Size {
 }
 
 // Neighbors have rivals that are neighbors, or else neither has one.
-proof fn Step.rivals_follow_wires(self, node: Int, slot: Int) {
+proof fn IslandSwap.rivals_follow_wires(self, node: Int, slot: Int) {
   spec nodes = @after.ours.nodes
 
   require @is_valid(), 0 <= node < nodes.size, 0 <= slot < nodes[node].links.size
@@ -78,13 +83,13 @@ proof fn Step.rivals_follow_wires(self, node: Int, slot: Int) {
 }
 
 // `node` is the rival of a node that has no partner yet.
-spec fn Step.displaces(self, node: Int) -> Bool {
+spec fn IslandSwap.displaces(self, node: Int) -> Bool {
   require @is_valid()
 
   any other in 0..@solution.size { @after.partners[other] is none and @rival(other) == node }
 }
 
-proof fn Step.neighbors_displace_alike(self, node: Size, slot: Int) {
+proof fn IslandSwap.neighbors_displace_alike(self, node: Size, slot: Int) {
   spec nodes = @after.ours.nodes
 
   require @is_valid(), node < nodes.size, 0 <= slot < nodes[node].links.size, @displaces(node)
@@ -99,7 +104,7 @@ proof fn Step.neighbors_displace_alike(self, node: Size, slot: Int) {
 }
 
 // The new group is connected, so either all of it displaces other nodes or none of it does.
-proof fn Step.group_displaces_alike(self, later: Int) {
+proof fn IslandSwap.group_displaces_alike(self, later: Int) {
   require @is_valid(), 0 <= later < @paired.size
   claim @displaces(@paired[later].0) == @displaces(@paired[0].0)
   decreases later
@@ -120,7 +125,7 @@ proof fn Step.group_displaces_alike(self, later: Int) {
 }
 
 // The partner that a displaced node moves to is free.
-proof fn Step.rival_has_no_rival(self, node: Int, rival: Int) {
+proof fn IslandSwap.rival_has_no_rival(self, node: Int, rival: Int) {
   require @is_valid(),
     0 <= node < @solution.size,
     @after.partners[node] is none,
@@ -134,7 +139,7 @@ proof fn Step.rival_has_no_rival(self, node: Int, rival: Int) {
   }
 }
 
-proof fn Step.new_partners_differ(self, a: Int, b: Int) {
+proof fn IslandSwap.new_partners_differ(self, a: Int, b: Int) {
   require @is_valid(), 0 <= a < @solution.size, 0 <= b < @solution.size, a != b
   claim @new_partner(a) != @new_partner(b)
 
@@ -142,7 +147,7 @@ proof fn Step.new_partners_differ(self, a: Int, b: Int) {
   if @after.partners[b] is none and @rival(b) is some(rival) { @rival_has_no_rival(b, rival) }
 }
 
-proof fn Step.new_partner_fits(self, node: Int) {
+proof fn IslandSwap.new_partner_fits(self, node: Int) {
   spec ours = @after.ours.nodes
   spec theirs = @after.theirs.nodes
 
@@ -158,7 +163,7 @@ proof fn Step.new_partner_fits(self, node: Int) {
 }
 
 // A displaced box is like its old partner, and so is its rival, whose old partner it takes.
-proof fn Step.new_partner_is_alike<Label: Equal + Copy + Owned, Type: Equal + Copy + Owned>(
+proof fn IslandSwap.new_partner_is_alike<Label: Equal + Copy + Owned, Type: Equal + Copy + Owned>(
   self,
   node: Size,
   boxes: Boxes<Label, Type>,
@@ -168,7 +173,7 @@ proof fn Step.new_partner_is_alike<Label: Equal + Copy + Owned, Type: Equal + Co
   claim boxes.are_alike(node, @new_partner(node))
 }
 
-proof fn Step.keeps_a_solution<Label: Equal + Copy + Owned, Type: Equal + Copy + Owned>(
+proof fn IslandSwap.keeps_a_solution<Label: Equal + Copy + Owned, Type: Equal + Copy + Owned>(
   self,
   boxes: Boxes<Label, Type>,
 ) {

@@ -4,7 +4,7 @@ part of pairing
 
 // There's a node for each box, with a slot for each of its ports, and then one for the border.
 spec fn has_ports_of<Label: Equal + Copy + Owned, Type: Equal + Copy + Owned>(
-  nodes: [Node],
+  nodes: [GraphNode],
   boxes: [PlacedBox<Label, Type>],
 ) -> Bool {
   nodes.size == boxes.size + 1 and every at, box in boxes {

@@ -3,7 +3,7 @@
 part of pairing
 
 // Each node that has a partner has as many wires, and shares it with no other.
-spec fn is_pairing(ours: [Node], theirs: [Node], partners: [Size?]) -> Bool {
+spec fn is_pairing(ours: [GraphNode], theirs: [GraphNode], partners: [Size?]) -> Bool {
   theirs.size == ours.size and partners.size == ours.size and every at, found in partners {
     if found is some(partner) {
       partner < theirs.size
@@ -19,7 +19,7 @@ spec fn marks_partners(is_taken: [Bool], partners: [Size?]) -> Bool {
 }
 
 // If a node has a partner, its neighbors are paired with the partner's, slot for slot.
-spec fn is_followed(ours: [Node], theirs: [Node], partners: [Size?], at: Int) -> Bool {
+spec fn is_followed(ours: [GraphNode], theirs: [GraphNode], partners: [Size?], at: Int) -> Bool {
   require is_pairing(ours, theirs, partners), 0 <= at < ours.size
 
   partner = partners[at] else return true
@@ -31,7 +31,7 @@ spec fn is_followed(ours: [Node], theirs: [Node], partners: [Size?], at: Int) ->
 }
 
 // Only whole groups are paired.
-spec fn is_closed(ours: [Node], theirs: [Node], partners: [Size?]) -> Bool {
+spec fn is_closed(ours: [GraphNode], theirs: [GraphNode], partners: [Size?]) -> Bool {
   is_pairing(ours, theirs, partners)
     and every at in 0..ours.size { is_followed(ours, theirs, partners, at) }
 }
@@ -65,18 +65,23 @@ spec fn takes_partners(before: [Bool], paired: [(Size, Size)], after: [Bool]) ->
 }
 
 // Each pair after the first was reached by a wire from an earlier one.
-spec fn is_one_group(ours: [Node], paired: [(Size, Size)]) -> Bool {
+spec fn is_one_group(ours: [GraphNode], paired: [(Size, Size)]) -> Bool {
   every later in 1..paired.size {
     any earlier in 0..later { are_neighbors(ours, paired[earlier].0, paired[later].0) }
   }
 }
 
-spec fn are_neighbors(nodes: [Node], a: Size, b: Size) -> Bool {
+spec fn are_neighbors(nodes: [GraphNode], a: Size, b: Size) -> Bool {
   a < nodes.size and any link in nodes[a].links { link.node == b }
 }
 
 // The solution has all the pairs that have been made.
-spec fn finishes(ours: [Node], theirs: [Node], partners: [Size?], solution: [Size]) -> Bool {
+spec fn finishes(
+  ours: [GraphNode],
+  theirs: [GraphNode],
+  partners: [Size?],
+  solution: [Size],
+) -> Bool {
   is_solution(ours, theirs, solution)
     and solution.size == partners.size
     and every at, partner in partners { partner is none or partner == solution[at] }

@@ -6,8 +6,8 @@ part of pairing
 spec data Drawings<Label: Equal + Copy + Owned, Type: Equal + Copy + Owned> {
   ours: Diagram<Label, Type>,
   theirs: Diagram<Label, Type>,
-  our_nodes: List<Node>,
-  their_nodes: List<Node>,
+  our_nodes: List<GraphNode>,
+  their_nodes: List<GraphNode>,
 }
 
 spec fn Drawings.is_valid(self) -> Bool {
@@ -99,12 +99,12 @@ proof fn Drawings.solution_renumbers(self, partners: [Size]) {
   @solved_node_has_same_ends(partners, partners.size)
 }
 
-// `find_partners` calls this, since to make a Drawings itself it would owe the diagrams' claims.
+// `pair_boxes` calls this, since to make a Drawings itself it would owe the diagrams' claims.
 proof fn renumberings_are_solutions<Label: Equal + Copy + Owned, Type: Equal + Copy + Owned>(
   ours: Diagram<Label, Type>,
   theirs: Diagram<Label, Type>,
-  our_nodes: [Node],
-  their_nodes: [Node],
+  our_nodes: [GraphNode],
+  their_nodes: [GraphNode],
   partners: [Size],
 ) {
   spec drawings = Drawings { ours, theirs, our_nodes, their_nodes }

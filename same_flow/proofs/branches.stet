@@ -7,22 +7,22 @@
 part of search
 
 // `solution` has all the pairs from before `turn`, and no later pair is open.
-spec data Swap { search: Search, pairs: Pairs, turn: Int, solution: List<Size> }
+spec data BranchSwap { search: Search, pairs: Pairs, turn: Int, solution: List<Size> }
 
-spec fn Swap.is_valid(self) -> Bool {
+spec fn BranchSwap.is_valid(self) -> Bool {
   @search.is_sound(@pairs)
     and @search.is_solution(@solution)
     and agrees_before(@pairs, @turn, @solution)
     and @search.is_closed_from(@pairs, @turn)
 }
 
-spec fn Swap.is_free(self, node: Int) -> Bool {
+spec fn BranchSwap.is_free(self, node: Int) -> Bool {
   0 <= node < @pairs.partners.size and @pairs.partners[node] is none
 }
 
 // The node that has taken the solution's partner for `node`, and then the one that has taken its,
 // and so on `count` times.
-spec fn Swap.taker(self, node: Size, count: Int) -> Size? {
+spec fn BranchSwap.taker(self, node: Size, count: Int) -> Size? {
   require @is_valid(), node < @solution.size
   claim if result is some(taker) { taker < @solution.size }
   decreases count
@@ -32,7 +32,7 @@ spec fn Swap.taker(self, node: Size, count: Int) -> Size? {
 }
 
 // The trails of takers from free nodes never meet, or come back to a node.
-proof fn Swap.takers_differ(self, a: Size, a_count: Int, b: Size, b_count: Int) {
+proof fn BranchSwap.takers_differ(self, a: Size, a_count: Int, b: Size, b_count: Int) {
   require @is_valid(), @is_free(a), @is_free(b), a_count >= 0, b_count >= 0
   require @taker(a, a_count) is not none, @taker(a, a_count) == @taker(b, b_count)
   claim a == b and a_count == b_count
@@ -41,14 +41,14 @@ proof fn Swap.takers_differ(self, a: Size, a_count: Int, b: Size, b_count: Int) 
   if a_count > 0 and b_count > 0 { @takers_differ(a, a_count - 1, b, b_count - 1) }
 }
 
-spec fn Swap.ends_at(self, node: Size, count: Int) -> Bool {
+spec fn BranchSwap.ends_at(self, node: Size, count: Int) -> Bool {
   require @is_valid(), node < @solution.size
 
   @taker(node, count) is some(last) and @pairs.owners[@solution[last]] is none
 }
 
 // There are only so many nodes.
-proof fn Swap.takers_end(self, node: Size) {
+proof fn BranchSwap.takers_end(self, node: Size) {
   require @is_valid(), @is_free(node)
   claim any count in 0..@solution.size { @ends_at(node, count) }
 
@@ -66,7 +66,7 @@ proof fn Swap.takers_end(self, node: Size) {
 }
 
 // How many takers a free node has to go past.
-spec fn Swap.moves(self, node: Size) -> Int {
+spec fn BranchSwap.moves(self, node: Size) -> Int {
   require @is_valid(), @is_free(node)
   claim result >= 0, @ends_at(node, result)
 
@@ -75,7 +75,7 @@ spec fn Swap.moves(self, node: Size) -> Int {
   range_list(0, @solution.size).find_where(count => @ends_at(node, count)) else 0
 }
 
-proof fn Swap.ends_once(self, node: Size, count: Int, later: Int) {
+proof fn BranchSwap.ends_once(self, node: Size, count: Int, later: Int) {
   require @is_valid(), node < @solution.size, 0 <= count < later, @ends_at(node, count)
   claim @taker(node, later) is none
   decreases later
@@ -83,14 +83,14 @@ proof fn Swap.ends_once(self, node: Size, count: Int, later: Int) {
   if later > count + 1 { @ends_once(node, count, later - 1) }
 }
 
-spec fn Swap.new_partner(self, node: Size) -> Size {
+spec fn BranchSwap.new_partner(self, node: Size) -> Size {
   require @is_valid(), node < @solution.size
 
   @pairs.partners[node] else @solution[@taker(node, @moves(node)) else node]
 }
 
 // A taker has the node's mark and as many inputs.
-proof fn Swap.takers_are_alike(self, node: Size, count: Int, taker: Size) {
+proof fn BranchSwap.takers_are_alike(self, node: Size, count: Int, taker: Size) {
   spec nodes = @search.ours.net.nodes
 
   require @is_valid(), node < @solution.size, @taker(node, count) == taker
@@ -106,7 +106,7 @@ proof fn Swap.takers_are_alike(self, node: Size, count: Int, taker: Size) {
 }
 
 // A taker's origin is the taker of the node's origin.
-proof fn Swap.takers_follow_wires(self, node: Size, count: Int, taker: Size, port: Int) {
+proof fn BranchSwap.takers_follow_wires(self, node: Size, count: Int, taker: Size, port: Int) {
   spec nodes = @search.ours.net.nodes
 
   require @is_valid(), node < @solution.size, @taker(node, count) == taker
@@ -128,7 +128,7 @@ proof fn Swap.takers_follow_wires(self, node: Size, count: Int, taker: Size, por
 }
 
 // A pair that the solution has is its own taker, and no other's.
-proof fn Swap.kept_pairs_stay(self, node: Size, count: Int, taker: Size) {
+proof fn BranchSwap.kept_pairs_stay(self, node: Size, count: Int, taker: Size) {
   require @is_valid(), node < @solution.size, @taker(node, count) == taker
   claim if @pairs.is_before(node, @turn) or @pairs.is_before(taker, @turn) { taker == node }
   decreases count
@@ -138,7 +138,7 @@ proof fn Swap.kept_pairs_stay(self, node: Size, count: Int, taker: Size) {
   }
 }
 
-proof fn Swap.new_partner_fits(self, node: Size, port: Int) {
+proof fn BranchSwap.new_partner_fits(self, node: Size, port: Int) {
   spec ours = @search.ours.net.nodes[node].origins
   spec theirs = @search.theirs.net.nodes[@new_partner(node)].origins
 
@@ -171,7 +171,7 @@ proof fn Swap.new_partner_fits(self, node: Size, port: Int) {
   }
 }
 
-proof fn Swap.new_partners_differ(self, a: Size, b: Size) {
+proof fn BranchSwap.new_partners_differ(self, a: Size, b: Size) {
   require @is_valid(), a < b < @solution.size
   claim @new_partner(a) != @new_partner(b)
 
@@ -180,7 +180,7 @@ proof fn Swap.new_partners_differ(self, a: Size, b: Size) {
   }
 }
 
-proof fn Swap.new_partner_is_alike(self, node: Size) {
+proof fn BranchSwap.new_partner_is_alike(self, node: Size) {
   require @is_valid(), node < @solution.size
   claim @new_partner(node) < @solution.size
   claim @search.ours.marks[node] == @search.theirs.marks[@new_partner(node)]
@@ -192,7 +192,7 @@ proof fn Swap.new_partner_is_alike(self, node: Size) {
   }
 }
 
-proof fn Swap.keeps_a_solution(self) {
+proof fn BranchSwap.keeps_a_solution(self) {
   require @is_valid()
   claim any swapped: List<Size> { @search.is_solution(swapped) and agrees(@pairs, swapped) }
 

@@ -3,7 +3,7 @@
 part of fingerprints
 
 // A node's hash after the first `count` of its origins.
-spec fn forward_hash(net: Net, before: [u64], at: Int, count: Int) -> u64 {
+spec fn origins_hash(net: Net, before: [u64], at: Int, count: Int) -> u64 {
   require before.size == net.nodes.size,
     0 <= at < before.size,
     0 <= count <= net.nodes[at].origins.size
@@ -13,15 +13,15 @@ spec fn forward_hash(net: Net, before: [u64], at: Int, count: Int) -> u64 {
   origin = match net.nodes[at].origins[count - 1] {
     :input(port) => u64(port)
     :output(from) =>
-      mixed(forward_hash(net, before, from.box, net.nodes[from.box].origins.size), u64(from.port))
+      mixed(origins_hash(net, before, from.box, net.nodes[from.box].origins.size), u64(from.port))
   }
 
-  mixed(forward_hash(net, before, at, count - 1), origin)
+  mixed(origins_hash(net, before, at, count - 1), origin)
 }
 
-spec fn has_gone_forward(net: Net, before: [u64], hashes: [u64]) -> Bool {
+spec fn has_mixed_origins(net: Net, before: [u64], hashes: [u64]) -> Bool {
   hashes.size <= before.size and before.size == net.nodes.size and every at, hash in hashes {
-    hash == forward_hash(net, before, at, net.nodes[at].origins.size)
+    hash == origins_hash(net, before, at, net.nodes[at].origins.size)
   }
 }
 
@@ -52,7 +52,7 @@ spec fn shares_from(net: Net, hashes: [u64], first: Int, node: Int) -> Int {
 
 spec fn wrapped(total: Int) -> u64 { u64(total.floor_mod(1 << 64)) }
 
-spec fn has_come_back(net: Net, before: [u64], hashes: [u64]) -> Bool {
+spec fn has_mixed_readers(net: Net, before: [u64], hashes: [u64]) -> Bool {
   hashes.size == before.size and before.size == net.nodes.size and every at, hash in hashes {
     hash == mixed(before[at], wrapped(shares_from(net, hashes, 0, at)))
   }
@@ -75,17 +75,17 @@ spec data Renumbering { ours: Net, theirs: Net, partners: List<Size> }
 
 spec fn Renumbering.is_valid(self) -> Bool { @ours.renumbers_to(@theirs, @partners) }
 
-proof fn Renumbering.same_forward_hash(self, before: Both<u64>, at: Int, count: Int) {
+proof fn Renumbering.same_origins_hash(self, before: Both<u64>, at: Int, count: Int) {
   require @is_valid(), before.are_shared_by(@partners), before.theirs.size == @partners.size
   require 0 <= at < @partners.size, 0 <= count <= @ours.nodes[at].origins.size
-  claim forward_hash(@ours, before.ours, at, count)
-    == forward_hash(@theirs, before.theirs, @partners[at], count)
+  claim origins_hash(@ours, before.ours, at, count)
+    == origins_hash(@theirs, before.theirs, @partners[at], count)
   decreases (at, count)
 
   if count > 0 {
-    @same_forward_hash(before, at, count - 1)
+    @same_origins_hash(before, at, count - 1)
     if @ours.nodes[at].origins[count - 1] is :output(from) {
-      @same_forward_hash(before, from.box, @ours.nodes[from.box].origins.size)
+      @same_origins_hash(before, from.box, @ours.nodes[from.box].origins.size)
     }
   }
 }
@@ -93,12 +93,12 @@ proof fn Renumbering.same_forward_hash(self, before: Both<u64>, at: Int, count: 
 proof fn Renumbering.shares_forward(self, before: Both<u64>, after: Both<u64>) {
   require @is_valid(), before.are_shared_by(@partners)
   require after.ours.size == @partners.size, after.theirs.size == @partners.size
-  require has_gone_forward(@ours, before.ours, after.ours),
-    has_gone_forward(@theirs, before.theirs, after.theirs)
+  require has_mixed_origins(@ours, before.ours, after.ours),
+    has_mixed_origins(@theirs, before.theirs, after.theirs)
   claim after.are_shared_by(@partners)
 
   prove every at, partner in @partners { after.ours[at] == after.theirs[partner] } by {
-    @same_forward_hash(before, at, @ours.nodes[at].origins.size)
+    @same_origins_hash(before, at, @ours.nodes[at].origins.size)
   }
 }
 
@@ -164,8 +164,8 @@ spec fn is_among(partners: [Size], count: Int, node: Int) -> Bool {
 
 proof fn Renumbering.shares_back_from(self, before: Both<u64>, after: Both<u64>, first: Int) {
   require @is_valid(), before.are_shared_by(@partners), 0 <= first <= @partners.size
-  require has_come_back(@ours, before.ours, after.ours),
-    has_come_back(@theirs, before.theirs, after.theirs)
+  require has_mixed_readers(@ours, before.ours, after.ours),
+    has_mixed_readers(@theirs, before.theirs, after.theirs)
   claim every at in first..@partners.size { after.ours[at] == after.theirs[@partners[at]] }
   decreases @partners.size - first
 
@@ -182,8 +182,8 @@ proof fn Renumbering.shares_back_from(self, before: Both<u64>, after: Both<u64>,
 
 proof fn Renumbering.shares_back(self, before: Both<u64>, after: Both<u64>) {
   require @is_valid(), before.are_shared_by(@partners)
-  require has_come_back(@ours, before.ours, after.ours),
-    has_come_back(@theirs, before.theirs, after.theirs)
+  require has_mixed_readers(@ours, before.ours, after.ours),
+    has_mixed_readers(@theirs, before.theirs, after.theirs)
   claim after.are_shared_by(@partners)
 
   @shares_back_from(before, after, 0)
