@@ -20,7 +20,7 @@ pub fn Diagram.matching(self, other: Diagram<Label, Type>) -> List<Size>? {
   }
 
   claim if @connects_as(other) { result is not none }
-  claim never panics except [pairing.starts_of]
+  claim never panics except [graph.starts_of]
   claim terminates
   claim if @is_written_as(other) { result is not none }
 
@@ -31,8 +31,8 @@ pub fn Diagram.matching(self, other: Diagram<Label, Type>) -> List<Size>? {
   spec in_order = range_list(0, @boxes.size).map(at => Size(at))
   prove if @is_written_as(other) { @renumbers_to(other, in_order) }
 
-  // A label may hold a diagram, so comparing a pair of boxes here as well as in the search would
-  // double the time for each level of nesting.
+  // A label may hold a diagram, so comparing a pair of boxes here as well as in `pair_boxes`
+  // would double the time for each level of nesting.
   pairing.pair_boxes(self, other)
 }
 

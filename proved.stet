@@ -1,6 +1,6 @@
 // Laws about several calls, each stated by a function that makes them. Users can't import this.
 
-import ./equality/pairing
+import ./equality/graph
 import ./wiring { Diagram, Origins, Outcome, Replaced, Slide, Source, Square }
 
 pub type Flow = Diagram<Text, Int>
@@ -201,7 +201,7 @@ pub fn flows_never_panic(a: Flow, b: Flow) -> (Origins, List<List<Size>>, Bool) 
 
 // The one exception is for more ports in all than a Size can count, which wouldn't fit in memory.
 pub fn comparing_never_panics(a: Flow, b: Flow) -> Bool {
-  claim never panics except [pairing.starts_of]
+  claim never panics except [graph.starts_of]
   claim terminates
 
   a == b

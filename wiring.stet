@@ -5,6 +5,7 @@
 
 pub module
 
+import ./equality/graph
 import ./equality/pairing
 import ./same_flow/net { Net, name_origins }
 import ./same_flow/steps { Steps }

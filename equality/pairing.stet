@@ -1,11 +1,11 @@
-// Finds which box of one diagram is which box of another.
+// Pairs the boxes of two diagrams for `==`, which finds which box of one is which box of the other.
 //
 // A port has only one wire, so pairing two boxes decides the partners of all their neighbors, and
 // so of every box that's connected to them. The diagram's own ports act as one more box, the
 // border, whose partner is known. Only an island, a group with no path to the border, needs any
 // guessing.
 //
-// The claims show that the search finds a renumbering whenever there is one. A renumbering is a
+// The claims show that this finds a renumbering whenever there is one. A renumbering is a
 // *solution* of the two graphs (proofs/renumbering.stet), and if there's any solution, then after
 // each group there's still one that has all the pairs so far (proofs/islands.stet).
 //
@@ -14,24 +14,13 @@
 // answer. So a function that compares boxes owes neither, and no `ProofOnly` depends on `==`. Each
 // is safe on its plain `require`s, and claims the rest only if the pairing `is_ready` for it.
 
-import splitmix
-import ../wiring { BoxPort, Diagram, PlacedBox, Source, same_ends }
+import ../wiring { Diagram, PlacedBox, same_ends }
+import ./fingerprints { box_fingerprints, same_fingerprints }
+import ./graph {
+  Graph, GraphNode, draws, graph_of, is_slot_of, is_solution, leads_to, slot_is_filled, starts_of,
+}
 
-part proofs/graph, proofs/likeness, proofs/fingerprints
-part proofs/pairing, proofs/islands, proofs/renumbering
-
-// The far end of a wire. A node is a box or the border, and `slot` counts the node's arriving wires
-// and then its leaving ones.
-data Link { node: Size, slot: Size }
-
-// The links of every node, one node after another. The border comes after the boxes. `nodes` has
-// the same links as a list for each node, which is easier for the proofs.
-type Graph { starts: List<Size>, links: List<Link>, nodes: ProofOnly<List<GraphNode>> }
-  claim @starts.size == @nodes.size + 1, is_graph(@nodes), is_ordered(@nodes)
-  claim every at, node in @nodes {
-    @starts[at] <= @starts[at + 1] <= @links.size
-      and node.links == @links[@starts[at]..@starts[at + 1]]
-  }
+part proofs/likeness, proofs/pairing, proofs/islands, proofs/renumbering
 
 type Pairing { ours: Graph, theirs: Graph, partners: List<Size?>, is_taken: List<Bool> }
   where ours.starts.size == theirs.starts.size == partners.size + 1, is_taken.size == partners.size
@@ -116,14 +105,14 @@ fn Pairing.pair_islands<Label: Equal + Copy + Owned, Type: Equal + Copy + Owned>
 
   // Each list has its first box at the end, where it's tried first and is cheap to remove.
   var candidates = Map<u64, List<Size>>()
-  their_fingerprints = @theirs.fingerprints()
+  their_fingerprints = box_fingerprints(@theirs)
   for node, fingerprint in reverse their_fingerprints {
     invariant lists_free_nodes(candidates, their_fingerprints, @is_taken, node)
 
     if not @is_taken[node] { candidates.get_or_insert(fingerprint, []).push(node) }
   }
 
-  fingerprints = @ours.fingerprints()
+  fingerprints = box_fingerprints(@ours)
   roots.sort_by_int(root => candidates.get(fingerprints[root])?.size else 0)
   prove every node, partner in @partners { partner is not none or roots.has(node) }
   for turn, root in roots {
@@ -358,121 +347,4 @@ fn Pairing.pair_neighbors<Label: Equal + Copy + Owned, Type: Equal + Copy + Owne
   }
 
   true
-}
-
-fn graph_of<Label: Equal + Copy + Owned, Type: Equal + Copy + Owned>(
-  diagram: Diagram<Label, Type>,
-) -> Graph {
-  claim never panics except [starts_of]
-  claim draws(result.nodes, diagram)
-
-  starts = starts_of(diagram)
-  border = diagram.boxes().size
-
-  // Each wire overwrites the links at both of its ends.
-  var links = List.filled(starts[border + 1], Link { node: 0, slot: 0 })
-  for node in 0..border + 1 {
-    sources = if node == border { diagram.sources()[..] } else { diagram.boxes()[node].sources[..] }
-    for slot, source in sources {
-      invariant is_linked(nodes_of(diagram, starts, links), diagram, node, slot)
-
-      spec before = nodes_of(diagram, starts, links)
-      from = link_to(diagram, source)
-      to = Link { node, slot }
-      prove is_slot_of(diagram, source, from)
-      links[starts[from.node] + from.slot] = to
-      links[starts[node] + slot] = from
-      proof connecting_keeps_links(diagram, before, from, to, nodes_of(diagram, starts, links))
-    }
-  }
-
-  spec nodes = nodes_of(diagram, starts, links)
-  proof drawing_is_a_graph(nodes, diagram)
-  Graph { starts, links, nodes: proof_only(nodes) }
-}
-
-// Where each node's links start, and then where the last one's end.
-fn starts_of<Label: Equal + Copy + Owned, Type: Equal + Copy + Owned>(
-  diagram: Diagram<Label, Type>,
-) -> List<Size> {
-  claim result.size == diagram.boxes().size + 2, lays_out(result, diagram)
-
-  var starts: List<Size> = [0], total: Size = 0
-  for at, box in diagram.boxes() {
-    invariant starts.size == at + 1, starts[at] == total, lays_out(starts, diagram)
-
-    total += box.inputs.size + box.outputs.size
-    starts.push(total)
-  }
-
-  total += diagram.outputs().size + diagram.inputs().size
-  starts.push(total)
-  starts
-}
-
-fn link_to<Label: Equal + Copy + Owned, Type: Equal + Copy + Owned>(
-  diagram: Diagram<Label, Type>,
-  source: Source,
-) -> Link {
-  match source {
-    :input(port) => Link { node: diagram.boxes().size, slot: diagram.outputs().size + port }
-    :output(from) => Link {
-      node: from.box,
-      slot: diagram.boxes()[from.box].inputs.size + from.port,
-    }
-  }
-}
-
-fn Graph.links_of(self, node: Size) -> [Link] {
-  claim node < @nodes.size and result == @nodes[node].links
-
-  @links[@starts[node]..@starts[node + 1]]
-}
-
-// A hash of the wiring around each node, which doesn't depend on how the boxes are numbered:
-// however they're ordered, a box comes after the neighbors that feed it and before the rest. Labels
-// and types are left out, since they may have nothing but `==`.
-fn Graph.fingerprints(self) -> List<u64> {
-  claim never panics
-  claim has_come_back(@nodes, 0, result)
-
-  border = @starts.size - 2
-  var hashes = List.filled(border + 1, u64(0))
-  for node in 0..border {
-    invariant has_gone_forward(@nodes, node, hashes)
-
-    hashes[node] = @hash_of_neighbors(node, hashes)
-  }
-
-  for node in reverse 0..border {
-    invariant has_come_back(@nodes, node, hashes)
-
-    hashes[node] = @hash_of_neighbors(node, hashes)
-  }
-
-  hashes
-}
-
-fn Graph.hash_of_neighbors(self, node: Size, hashes: [u64]) -> u64 {
-  spec is_forward = has_gone_forward(@nodes, node, hashes)
-  spec is_backward = has_come_back(@nodes, node + 1, hashes)
-
-  proved require node < @nodes.size - 1, hashes.size == @nodes.size
-  claim never panics
-  claim if is_forward {
-    result == forward_hash(@nodes, node, @nodes[node].links.size)
-  }
-
-  claim if is_backward {
-    result == backward_hash(@nodes, node, @nodes[node].links.size)
-  }
-
-  var hash = hashes[node]
-  for link in @links_of(node) { hash = with_link(hash, link.slot, hashes[link.node]) }
-
-  hash
-}
-
-fn with_link(hash: u64, slot: Size, neighbor: u64) -> u64 {
-  splitmix.mix(splitmix.mix(hash +% u64(slot) +% 1) ^ neighbor)
 }

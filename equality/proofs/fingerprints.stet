@@ -1,6 +1,6 @@
 // Why a box has the same fingerprint as its partner. None of this is compiled.
 
-part of pairing
+part of fingerprints
 
 // A box's hash after the first `count` of its links, on the way forward and on the way back.
 spec fn forward_hash(nodes: [GraphNode], at: Int, count: Int) -> u64 {
@@ -114,7 +114,7 @@ proof fn same_backward_hash(
   }
 }
 
-proof fn same_fingerprints(
+pub proof fn same_fingerprints(
   ours: [GraphNode],
   theirs: [GraphNode],
   partners: [Size],

@@ -1,19 +1,19 @@
 // How a Graph stands for a diagram. None of this is compiled.
 
-part of pairing
+part of graph
 
 // A box or the border. The first `arriving` of the links are the wires that arrive.
-spec data GraphNode { arriving: Int, links: List<Link> }
+pub spec data GraphNode { arriving: Int, links: List<Link> }
 
 // Each link leads to a slot that leads back.
-spec fn is_graph(nodes: [GraphNode]) -> Bool {
+pub spec fn is_graph(nodes: [GraphNode]) -> Bool {
   nodes.size > 0 and every at, node in nodes {
     every slot, link in node.links { leads_to(nodes, link, at, slot) }
   }
 }
 
 // The far end of the wire at `end` is that slot of that node.
-spec fn leads_to(nodes: [GraphNode], end: Link, node: Int, slot: Int) -> Bool {
+pub spec fn leads_to(nodes: [GraphNode], end: Link, node: Int, slot: Int) -> Bool {
   end.node < nodes.size
     and end.slot < nodes[end.node].links.size
     and nodes[end.node].links[end.slot].node == node
@@ -21,7 +21,7 @@ spec fn leads_to(nodes: [GraphNode], end: Link, node: Int, slot: Int) -> Bool {
 }
 
 // A box comes after the boxes that feed it, and before those that it feeds.
-spec fn is_ordered(nodes: [GraphNode]) -> Bool {
+pub spec fn is_ordered(nodes: [GraphNode]) -> Bool {
   every at in 0..nodes.size - 1 {
     every slot, link in nodes[at].links {
       link.node == nodes.size - 1
@@ -44,7 +44,7 @@ spec fn slot_count<Label: Equal + Copy + Owned, Type: Equal + Copy + Owned>(
 }
 
 // `link` is the slot by which a wire leaves `source`.
-spec fn is_slot_of<Label: Equal + Copy + Owned, Type: Equal + Copy + Owned>(
+pub spec fn is_slot_of<Label: Equal + Copy + Owned, Type: Equal + Copy + Owned>(
   diagram: Diagram<Label, Type>,
   source: Source,
   link: Link,
@@ -59,7 +59,7 @@ spec fn is_slot_of<Label: Equal + Copy + Owned, Type: Equal + Copy + Owned>(
 }
 
 // The nodes have a slot for each port of the diagram, and each wire links the slots at its ends.
-spec fn draws<Label: Equal + Copy + Owned, Type: Equal + Copy + Owned>(
+pub spec fn draws<Label: Equal + Copy + Owned, Type: Equal + Copy + Owned>(
   nodes: [GraphNode],
   diagram: Diagram<Label, Type>,
 ) -> Bool {
@@ -84,7 +84,7 @@ spec fn is_filled(nodes: [GraphNode]) -> Bool {
   }
 }
 
-proof fn slot_is_filled<Label: Equal + Copy + Owned, Type: Equal + Copy + Owned>(
+pub proof fn slot_is_filled<Label: Equal + Copy + Owned, Type: Equal + Copy + Owned>(
   nodes: [GraphNode],
   diagram: Diagram<Label, Type>,
   at: Int,
@@ -209,12 +209,12 @@ proof fn connecting_keeps_links<Label: Equal + Copy + Owned, Type: Equal + Copy 
 }
 
 // The nodes have as many wires on each side. What their boxes are is in proofs/likeness.stet.
-spec fn GraphNode.is_like(self, other: GraphNode) -> Bool {
+pub spec fn GraphNode.is_like(self, other: GraphNode) -> Bool {
   @arriving == other.arriving and @links.size == other.links.size
 }
 
 // Renumbering our nodes by `partners` gives theirs, and the border stays the border.
-spec fn is_solution(ours: [GraphNode], theirs: [GraphNode], partners: [Size]) -> Bool {
+pub spec fn is_solution(ours: [GraphNode], theirs: [GraphNode], partners: [Size]) -> Bool {
   ours.size == theirs.size
     and partners.size == ours.size
     and partners.last() == ours.size - 1

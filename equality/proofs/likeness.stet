@@ -1,4 +1,4 @@
-// What the search knows about which boxes are alike. None of this is compiled.
+// What `==` knows about which boxes are alike. None of this is compiled.
 
 part of pairing
 

@@ -1,4 +1,4 @@
-// What the search knows about the pairs that it has made. None of this is compiled.
+// What `==` knows about the pairs that it has made. None of this is compiled.
 
 part of pairing
 
