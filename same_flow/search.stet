@@ -4,28 +4,19 @@
 // But a result can have many readers, in no order, so their partners have to be guessed, and a
 // guess may have to be taken back.
 //
-// *Twins* are nodes with the same mark and the same origins. Whichever of them is guessed, the same
-// origins are paired, so a node has two turns. The first pairs just its origins, and tries only one
-// of each set of twins. The second pairs the node itself. Otherwise, a row with three twins on each
-// link would be tried in three times as many ways for each link.
+// Whichever of some twins is guessed, the same origins are paired, so a node has two turns. The
+// first pairs just its origins, and tries only one of each set of twins. The second pairs the node
+// itself. Otherwise, a row with three twins on each link would be tried in three times as many ways
+// for each link.
 
-import ./guess_order { guess_order }
-import ./net { Net, is_rising }
-import ./pairs { Pairs }
 import ../wiring { Source, same_ends }
+import ./guess_order { guess_order }
+import ./marks { Mark, Marked, lists_by_mark }
+import ./net { is_rising }
+import ./pairs { Pairs }
+import ./twins { Twins, are_twins }
 
 part proofs/guessing, proofs/branches, proofs/progress
-
-// Nodes can only be partners if they have the same mark.
-pub data Mark { class: Size, fingerprint: u64 }
-
-pub data Marked { net: read Net, marks: List<Mark> } where marks.size == net.nodes.size
-
-// The partners have the same marks and origins.
-pub spec fn Marked.renumbers_to(self, other: Marked, partners: [Size]) -> Bool {
-  @net.renumbers_to(other.net, partners)
-    and every node, mark in @marks { mark == other.marks[partners[node]] }
-}
 
 // The partner in `theirs` of each node in `ours`, or none if they can't all be paired.
 pub fn pair_nodes(ours: Marked, theirs: Marked) -> List<Size>? {
@@ -40,60 +31,17 @@ pub fn pair_nodes(ours: Marked, theirs: Marked) -> List<Size>? {
   Search.new(ours, theirs).run()
 }
 
-// `by_mark` lists their nodes, in rising order. `first_twins` has the first twin of each of their
-// nodes, which may be itself.
-type Search {
-  ours: read Marked,
-  theirs: read Marked,
-  by_mark: Map<Mark, List<Size>>,
-  first_twins: List<Size>,
-} where ours.marks.size == theirs.marks.size == first_twins.size
-  claim lists_by_mark(@by_mark, @theirs.marks, @theirs.marks.size)
-  claim every node, first in @first_twins {
-    @theirs.are_twins(node, first) and @first_twins[first] == first
-  }
+// `by_mark` and `twins` are about their nodes.
+type Search { ours: read Marked, theirs: read Marked, by_mark: Map<Mark, List<Size>>, twins: Twins }
+  where ours.marks.size == theirs.marks.size == twins.count()
+  claim lists_by_mark(@by_mark, @theirs.marks, @theirs.marks.size), @twins.are_those_of(@theirs)
 
 fn Search.new(ours: Marked, theirs: Marked) -> Search {
   require ours.marks.size == theirs.marks.size
 
-  var by_mark = Map<Mark, List<Size>>()
-  for node, mark in theirs.marks {
-    invariant lists_by_mark(by_mark, theirs.marks, node)
-
-    by_mark.get_or_insert(mark, []).push(node)
-  }
-
-  first_twins = theirs.first_twins(by_mark)
-  Search { ours, theirs, by_mark, first_twins }
-}
-
-fn Marked.first_twins(self, by_mark: Map<Mark, List<Size>>) -> List<Size> {
-  claim never panics
-  claim result.size == @marks.size
-  claim every node, first in result { @are_twins(node, first) and result[first] == first }
-
-  var firsts = Map<(Mark, List<Source>), Size>(), first_twins = List<Size>()
-  for node, mark in @marks {
-    invariant first_twins.size == node
-    invariant every key, first in firsts {
-      first < node
-        and first_twins[first] == first
-        and key == (@marks[first], @net.nodes[first].origins)
-    }
-
-    invariant every done, first in first_twins {
-      first < node and @are_twins(done, first) and first_twins[first] == first
-    }
-
-    // Most marks belong to one node, whose origins needn't be copied into the Map.
-    if by_mark.get(mark)?.size == 1 {
-      first_twins.push(node)
-    } else {
-      first_twins.push(firsts.get_or_insert((mark, @net.nodes[node].origins), node))
-    }
-  }
-
-  first_twins
+  by_mark = theirs.nodes_by_mark()
+  twins = Twins.of(theirs, by_mark)
+  Search { ours, theirs, by_mark, twins }
 }
 
 fn Search.count(self) -> Size { @ours.marks.size }
@@ -205,7 +153,8 @@ fn Search.is_worth_guessing(self, pairs: Pairs, node: Size, other: Size) -> Bool
     if @is_sound(pairs) and pairs.owners[other] is some(owner) { prove @is_followed(pairs, owner) }
   }
 
-  @can_take(pairs, node, other) and (not is_for_origins(pairs.turn) or @first_twins[other] == other)
+  @can_take(pairs, node, other)
+    and (not is_for_origins(pairs.turn) or @twins.first_of(other) == other)
 }
 
 // A node's partner has its mark, and reads the partner of each of its origins. This is the shortest
@@ -288,7 +237,7 @@ fn Search.pair_origins(self, edit pairs: Pairs, node: Size, other: Size) -> Bool
   }
 
   claim every solution: List<Size> {
-    if @is_finished_by(old pairs, solution) and @theirs.are_twins(solution[node], other) {
+    if @is_finished_by(old pairs, solution) and are_twins(@theirs, solution[node], other) {
       result and agrees(pairs, solution)
     }
   }
@@ -299,7 +248,7 @@ fn Search.pair_origins(self, edit pairs: Pairs, node: Size, other: Size) -> Bool
 
   for port, origin in ours {
     invariant every solution: List<Size> {
-      if @is_finished_by(old pairs, solution) and @theirs.are_twins(solution[node], other) {
+      if @is_finished_by(old pairs, solution) and are_twins(@theirs, solution[node], other) {
         agrees(pairs, solution)
       }
     }

@@ -7,10 +7,11 @@
 // As in equality/pairing.stet, a function that compares boxes mustn't owe a `proved require` or a
 // type's claim.
 
-import ./fingerprints { Both, fingerprints_of }
-import ./search { Mark, Marked }
-import ./net { Net }
 import ../wiring { PlacedBox }
+import ./fingerprints { Both, fingerprints_of }
+import ./marks { Marked }
+import ./net { Net }
+import ./search
 
 part proofs/classes
 
@@ -77,8 +78,8 @@ pub fn pair_steps<Label: Equal + Copy + Owned, Type: Equal + Copy + Owned>(
   // These fingerprints cover the labels around each node too.
   fingerprints = fingerprints_of(ours.net, theirs.net, classes)
   partners = try search.pair_nodes(
-    marked(ours.net, classes.ours, fingerprints.ours),
-    marked(theirs.net, classes.theirs, fingerprints.theirs),
+    Marked.of(ours.net, classes.ours, fingerprints.ours),
+    Marked.of(theirs.net, classes.theirs, fingerprints.theirs),
   )
 
   // If `==` isn't transitive, two steps of one class may differ. The first step of a class has
@@ -180,13 +181,4 @@ fn classes_of<Label: Equal + Copy + Owned, Type: Equal + Copy + Owned>(
   our_classes.push(ours.count())
   their_classes.push(ours.count())
   Both { ours: our_classes, theirs: their_classes }
-}
-
-fn marked(net: Net, classes: [Size], fingerprints: [u64]) -> Marked {
-  marks = List.filled_by(classes.size, node => Mark {
-    class: classes[node],
-    fingerprint: fingerprints[node],
-  })
-
-  Marked { net, marks }
 }

@@ -4,25 +4,11 @@ part of search
 
 spec fn Search.is_solution(self, partners: [Size]) -> Bool { @ours.renumbers_to(@theirs, partners) }
 
-// Each of the first `count` nodes is listed under its mark.
-spec fn lists_by_mark(lists: Map<Mark, List<Size>>, marks: [Mark], count: Int) -> Bool {
-  count <= marks.size
-    and (every _, listed in lists { is_rising(listed, count) })
-    and every node in 0..count { lists.get(marks[node]) is some(listed) and listed.has(node) }
-}
-
-spec fn Marked.are_twins(self, node: Int, other: Int) -> Bool {
-  0 <= node < @marks.size
-    and 0 <= other < @marks.size
-    and @marks[node] == @marks[other]
-    and @net.nodes[node].origins == @net.nodes[other].origins
-}
-
 // The guess that follows the solution, in one of the node's turns.
 spec fn Search.right_guess(self, solution: [Size], node: Size, turn: Int) -> Size {
   require node < solution.size, solution[node] < @count()
 
-  if turn % 2 == 0 { @first_twins[solution[node]] } else { solution[node] }
+  if turn % 2 == 0 { @twins.first_of(solution[node]) } else { solution[node] }
 }
 
 // The origins are the same input, or the same port of nodes that were paired by this turn.
