@@ -2,14 +2,11 @@
 //
 // An input has only one origin, so pairing two nodes decides the partners of all that lead to them.
 // But a result can have many readers, in no order, so their partners have to be guessed, and a
-// guess may have to be taken back.
-//
-// Whichever of some twins is guessed, the same origins are paired, so a node has two turns. The
-// first pairs just its origins, and tries only one of each set of twins. The second pairs the node
-// itself. Otherwise, a row with three twins on each link would be tried in three times as many ways
-// for each link.
+// guess may have to be taken back. The search goes in turns, each of which has one Goal and makes
+// at most one guess.
 
 import ../wiring { Source, same_ends }
+import ./goals { Goal, goals_for }
 import ./guess_order { guess_order }
 import ./marks { Mark, Marked, lists_by_mark }
 import ./net { is_rising }
@@ -46,7 +43,7 @@ fn Search.new(ours: Marked, theirs: Marked) -> Search {
 
 fn Search.count(self) -> Size { @ours.marks.size }
 
-// Each turn takes the first guess that fits, unless earlier guesses have left it nothing to pair.
+// Each turn takes the first guess that fits, unless earlier guesses have already met its goal.
 fn Search.run(self) -> List<Size>? {
   claim never panics
   claim terminates
@@ -56,29 +53,30 @@ fn Search.run(self) -> List<Size>? {
   }
 
   order = guess_order(@ours.net, @ours.marks.map(mark => @by_mark.get(mark)?.size else 0))
+  goals = goals_for(order)
 
   // `guesses` has each past turn's guess, if it needed one. Their nodes before `untried` have been
   // ruled out for this turn.
   var pairs = Pairs.new(@count()), guesses = List<Size?>(), untried: Size = 0
-  while pairs.turn < 2 * order.size {
-    invariant @is_sound(pairs), takes_turns(pairs, order, guesses), untried <= @count()
+  while pairs.turn < goals.size {
+    invariant @is_sound(pairs), takes_turns(pairs, goals, guesses), untried <= @count()
     invariant every solution: List<Size> {
-      if @is_solution(solution) { @is_ahead(solution, pairs, order, guesses, untried) }
+      if @is_solution(solution) { @is_ahead(solution, pairs, goals, guesses, untried) }
     }
 
-    decreases Progress { nodes: @count(), guesses, untried }.room(2 * order.size)
+    decreases Progress { nodes: @count(), guesses, untried }.room(goals.size)
 
     spec before = Progress { nodes: @count(), guesses, untried }
-    node = order[pairs.turn / 2]
-    if not @needs_guess(pairs, node) {
+    goal = goals[pairs.turn]
+    if not @needs_guess(pairs, goal) {
       guesses.push(none)
       untried = 0
-    } else if @next_candidate(pairs, node, untried) is some(candidate) {
-      if @guess(edit pairs, node, candidate) {
-        guesses.push(candidate)
+    } else if @next_guess(pairs, goal, untried) is some(guess) {
+      if @try_guess(edit pairs, goal, guess) {
+        guesses.push(guess)
         untried = 0
       } else {
-        untried = candidate + 1
+        untried = guess + 1
       }
     } else {
       prove @is_stuck(pairs)
@@ -91,7 +89,7 @@ fn Search.run(self) -> List<Size>? {
     proof before.takes_room(
       Progress { nodes: @count(), guesses, untried },
       min(before.guesses.size, guesses.size),
-      2 * order.size,
+      goals.size,
     )
   }
 
@@ -99,53 +97,55 @@ fn Search.run(self) -> List<Size>? {
   List.filled_by(@count(), node => pairs.partner(node))
 }
 
-// Whether this is the first of a node's two turns.
-fn is_for_origins(turn: Size) -> Bool { turn % 2 == 0 }
-
-// The node is still free, and in its first turn, so is one of its origins.
-fn Search.needs_guess(self, pairs: Pairs, node: Size) -> Bool {
-  require pairs.partners.size == @count(), node < @count()
+// Some of what the goal is to pair is still free. The origins of a paired node never are.
+fn Search.needs_guess(self, pairs: Pairs, goal: Goal) -> Bool {
+  require pairs.partners.size == @count(), goal.node() < @count()
   claim never panics
 
-  if pairs.partners[node] is not none { return false }
-  not is_for_origins(pairs.turn)
-    or @ours.net.nodes[node].origins.any(
-      origin => origin is :output(from) and pairs.partners[from.box] is none
-    )
+  match goal {
+    :origins_of(node) => pairs.partners[node] is none and @has_free_origin(pairs, node)
+    :partner_of(node) => pairs.partners[node] is none
+  }
 }
 
-// The first of their nodes, from `untried` on, that's free and is worth guessing for `node`.
-fn Search.next_candidate(self, pairs: Pairs, node: Size, untried: Size) -> Size? {
-  require pairs.partners.size == @count(), node < @count()
+fn Search.has_free_origin(self, pairs: Pairs, node: Size) -> Bool {
+  @ours.net.nodes[node].origins.any(
+    origin => origin is :output(from) and pairs.partners[from.box] is none
+  )
+}
+
+// The first of their nodes, from `untried` on, that's worth guessing for the goal.
+fn Search.next_guess(self, pairs: Pairs, goal: Goal, untried: Size) -> Size? {
+  require pairs.partners.size == @count(), goal.node() < @count()
   claim never panics
-  claim if result is some(candidate) {
-    untried <= candidate < @count() and @can_take(pairs, node, candidate)
+  claim if result is some(guess) {
+    untried <= guess < @count() and @can_take(pairs, goal.node(), guess)
   }
 
   // It passes over no solution's guess.
   claim every solution: List<Size> {
     if @is_sound(pairs)
         and @is_finished_by(pairs, solution)
-        and @needs_guess(pairs, node)
-        and @right_guess(solution, node, pairs.turn) >= untried {
-      result is some(candidate) and candidate <= @right_guess(solution, node, pairs.turn)
+        and @needs_guess(pairs, goal)
+        and @right_guess(solution, goal) >= untried {
+      result is some(guess) and guess <= @right_guess(solution, goal)
     }
   }
 
-  listed = @shortlist(pairs, node)
+  listed = @shortlist(pairs, goal)
   rest = listed[listed.partition_point(other => other < untried)..]
-  rest.first_where(other => @is_worth_guessing(pairs, node, other))
+  rest.first_where(other => @is_worth_guessing(pairs, goal, other))
 }
 
-fn Search.is_worth_guessing(self, pairs: Pairs, node: Size, other: Size) -> Bool {
-  require pairs.partners.size == @count(), node < @count(), other < @count()
+fn Search.is_worth_guessing(self, pairs: Pairs, goal: Goal, other: Size) -> Bool {
+  require pairs.partners.size == @count(), goal.node() < @count(), other < @count()
   claim never panics
-  claim if result { @can_take(pairs, node, other) }
+  claim if result { @can_take(pairs, goal.node(), other) }
   claim every solution: List<Size> {
     if @is_sound(pairs)
         and @is_finished_by(pairs, solution)
-        and @needs_guess(pairs, node)
-        and @right_guess(solution, node, pairs.turn) == other {
+        and @needs_guess(pairs, goal)
+        and @right_guess(solution, goal) == other {
       result
     }
   } by {
@@ -153,20 +153,23 @@ fn Search.is_worth_guessing(self, pairs: Pairs, node: Size, other: Size) -> Bool
     if @is_sound(pairs) and pairs.owners[other] is some(owner) { prove @is_followed(pairs, owner) }
   }
 
-  @can_take(pairs, node, other)
-    and (not is_for_origins(pairs.turn) or @twins.first_of(other) == other)
+  match goal {
+    :origins_of(node) => @can_take(pairs, node, other) and @twins.first_of(other) == other
+    :partner_of(node) => @can_take(pairs, node, other)
+  }
 }
 
-// A node's partner has its mark, and reads the partner of each of its origins. This is the shortest
-// of those lists.
-fn Search.shortlist(self, pairs: Pairs, node: Size) -> [Size] {
-  require pairs.partners.size == @count(), node < @count()
+// A node's partner has its mark, and reads the partner of each of its origins, and so do the
+// partner's twins. This is the shortest of those lists.
+fn Search.shortlist(self, pairs: Pairs, goal: Goal) -> [Size] {
+  require pairs.partners.size == @count(), goal.node() < @count()
   claim never panics
   claim is_rising(result, @count())
   claim every solution: List<Size> {
-    if @is_finished_by(pairs, solution) { result.has(@right_guess(solution, node, pairs.turn)) }
+    if @is_finished_by(pairs, solution) { result.has(@right_guess(solution, goal)) }
   }
 
+  node = goal.node()
   var listed: [Size] = @by_mark.get(@ours.marks[node]) else return []
   for origin in @ours.net.nodes[node].origins {
     if origin is :output(from) and pairs.partners[from.box] is some(partner) {
@@ -178,44 +181,61 @@ fn Search.shortlist(self, pairs: Pairs, node: Size) -> [Size] {
   listed
 }
 
-// Pairs two nodes, or in a first turn just their origins, and then all that lead to those. It stops
-// and returns false if they don't fit.
-fn Search.guess(self, edit pairs: Pairs, node: Size, candidate: Size) -> Bool {
+// Makes the pairs that a guess calls for, and all that follow from them. It stops and returns false
+// if they don't fit.
+fn Search.try_guess(self, edit pairs: Pairs, goal: Goal, guess: Size) -> Bool {
   require pairs.partners.size == @count(),
-    pairs.partners[node] is none,
-    @can_take(pairs, node, candidate)
+    pairs.partners[goal.node()] is none,
+    @can_take(pairs, goal.node(), guess)
   claim never panics
   claim terminates
-  claim @extends(old pairs, pairs), is_for_origins(pairs.turn) or pairs.partners[node] == candidate
+  claim @extends(old pairs, pairs), if goal is :partner_of(node) { pairs.partners[node] == guess }
   claim if result and @is_sound(old pairs) { @is_sound(pairs) }
-
-  // An input has one origin, so each new pair is forced by the first.
   claim every solution: List<Size> {
-    if @is_finished_by(old pairs, solution)
-        and @right_guess(solution, node, old pairs.turn) == candidate {
+    if @is_finished_by(old pairs, solution) and @right_guess(solution, goal) == guess {
       result and agrees(pairs, solution)
     }
   }
 
-  var done = pairs.trail.size
-  if not is_for_origins(pairs.turn) {
-    pairs.add(node, candidate)
-  } else if not @pair_origins(edit pairs, node, candidate) {
-    return false
+  match goal {
+    :origins_of(node) => @guess_origins(edit pairs, node, guess)
+    :partner_of(node) => @guess_partner(edit pairs, node, guess)
+  }
+}
+
+// Guesses that the node's partner is `twin` or one of its twins, without choosing which.
+fn Search.guess_origins(self, edit pairs: Pairs, node: Size, twin: Size) -> Bool {
+  first_new = pairs.trail.size
+  @pair_origins(edit pairs, node, twin) and @follow_pairs(edit pairs, first_new)
+}
+
+fn Search.guess_partner(self, edit pairs: Pairs, node: Size, partner: Size) -> Bool {
+  first_new = pairs.trail.size
+  pairs.add(node, partner)
+  @follow_pairs(edit pairs, first_new)
+}
+
+// Pairs all that leads to this turn's pairs, which start at `first_new` in the trail.
+fn Search.follow_pairs(self, edit pairs: Pairs, first_new: Size) -> Bool {
+  spec is_ready = @is_sound_before(old pairs, first_new)
+
+  require pairs.partners.size == @count()
+  claim never panics
+  claim terminates
+  claim @extends(old pairs, pairs)
+  claim if result and is_ready { @is_sound(pairs) }
+
+  // An input has one origin, so each new pair is forced by those before it.
+  claim every solution: List<Size> {
+    if @is_finished_by(old pairs, solution) { result and agrees(pairs, solution) }
   }
 
+  var done = first_new
   while done < pairs.trail.size {
-    invariant @extends(old pairs, pairs),
-      is_for_origins(pairs.turn) or pairs.partners[node] == candidate
-    invariant if @is_sound(old pairs) {
-      every followed in pairs.trail[..done] { @is_followed(pairs, followed) }
-    }
-
+    invariant @extends(old pairs, pairs), done >= first_new
+    invariant if is_ready { @is_sound_before(pairs, done) }
     invariant every solution: List<Size> {
-      if @is_finished_by(old pairs, solution)
-          and @right_guess(solution, node, old pairs.turn) == candidate {
-        agrees(pairs, solution)
-      }
+      if @is_finished_by(old pairs, solution) { agrees(pairs, solution) }
     }
 
     decreases @count() - done

@@ -4,11 +4,14 @@ part of search
 
 spec fn Search.is_solution(self, partners: [Size]) -> Bool { @ours.renumbers_to(@theirs, partners) }
 
-// The guess that follows the solution, in one of the node's turns.
-spec fn Search.right_guess(self, solution: [Size], node: Size, turn: Int) -> Size {
-  require node < solution.size, solution[node] < @count()
+// The guess that follows the solution.
+spec fn Search.right_guess(self, solution: [Size], goal: Goal) -> Size {
+  require goal.node() < solution.size, solution[goal.node()] < @count()
 
-  if turn % 2 == 0 { @twins.first_of(solution[node]) } else { solution[node] }
+  match goal {
+    :origins_of(node) => @twins.first_of(solution[node])
+    :partner_of(node) => solution[node]
+  }
 }
 
 // The origins are the same input, or the same port of nodes that were paired by this turn.
@@ -43,16 +46,26 @@ spec fn Search.is_sound(self, pairs: Pairs) -> Bool {
   @keeps_marks(pairs) and every node in 0..@count() { @is_followed(pairs, node) }
 }
 
+// The same for the first `count` pairs of the trail. The rest were made in this turn, and their
+// origins may still be free.
+spec fn Search.is_sound_before(self, pairs: Pairs, count: Int) -> Bool {
+  @keeps_marks(pairs) and every at, node in pairs.trail {
+    if at < count { @is_followed(pairs, node) } else { pairs.turns[node] == pairs.turn }
+  }
+}
+
 // More pairs have been made in the same turn, each of two nodes with the same mark.
 spec fn Search.extends(self, before: Pairs, after: Pairs) -> Bool {
   before.grows_to(after) and if @keeps_marks(before) { @keeps_marks(after) }
 }
 
-// Each node whose turns are past has a partner, and each pair was made in a past turn, by a guess.
-spec fn takes_turns(pairs: Pairs, order: [Size], guesses: [Size?]) -> Bool {
+// Each past turn for a partner has found one, and each pair was made in a past turn, by a guess.
+spec fn takes_turns(pairs: Pairs, goals: [Goal], guesses: [Size?]) -> Bool {
   pairs.turn == guesses.size
-    and pairs.turn <= 2 * order.size
-    and (every at, node in order { 2 * at + 2 > pairs.turn or pairs.is_before(node, 2 * at + 2) })
+    and pairs.turn <= goals.size
+    and (every turn, goal in goals {
+      if turn < pairs.turn and goal is :partner_of(node) { pairs.is_before(node, turn + 1) }
+    })
     and (every guess in guesses { (guess else -1) < pairs.partners.size })
     and every node, partner in pairs.partners {
       partner is none
@@ -100,20 +113,20 @@ spec fn Search.is_ahead(
   self,
   solution: [Size],
   pairs: Pairs,
-  order: [Size],
+  goals: [Goal],
   guesses: [Size?],
   untried: Int,
 ) -> Bool {
   require @is_solution(solution),
-    guesses.size <= 2 * order.size,
-    every node in order { node < @count() }
+    guesses.size <= goals.size,
+    every goal in goals { goal.node() < @count() }
 
-  (if agrees(pairs, solution) and order.get(guesses.size / 2) is some(node) {
-    @right_guess(solution, node, guesses.size) >= untried
+  (if agrees(pairs, solution) and goals.get(guesses.size) is some(goal) {
+    @right_guess(solution, goal) >= untried
   })
     and every turn, made in guesses {
       if agrees_before(pairs, turn, solution) and not agrees_before(pairs, turn + 1, solution) {
-        made is some(guess) and @right_guess(solution, order[turn / 2], turn) > guess
+        made is some(guess) and @right_guess(solution, goals[turn]) > guess
       }
     }
 }
