@@ -35,7 +35,7 @@ pub fn Diagram.flow_matching(self, other: Diagram<Label, Type>) -> List<Size?>? 
   }
 
   if our_net.nodes.size != their_net.nodes.size { return none }
-  partners = try steps.pair_steps(ours, theirs)
+  partners = try step_pairing.pair_steps(ours, theirs)
 
   var matching = List<Size?>.filled(@boxes.size, none)
   for node, at in our_net.positions {

@@ -8,6 +8,7 @@ pub module
 import ./equality/graph
 import ./equality/pairing
 import ./same_flow/net { Net, name_origins }
+import ./same_flow/step_pairing
 import ./same_flow/steps { Steps }
 
 part compose
