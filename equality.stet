@@ -24,7 +24,7 @@ pub fn Diagram.matching(self, other: Diagram<Label, Type>) -> List<Size>? {
   claim terminates
   claim if @is_written_as(other) { result is not none }
 
-  if @inputs != other.inputs or @outputs != other.outputs { return none }
+  if not @has_ports_of(other) { return none }
   if @boxes.size != other.boxes.size { return none }
 
   // Diagrams that are written alike are renumbered by leaving each box where it is.
@@ -38,7 +38,27 @@ pub fn Diagram.matching(self, other: Diagram<Label, Type>) -> List<Size>? {
 
 // Whether two boxes were declared in the same way, however they're wired.
 internal fn PlacedBox.is_like(self, other: PlacedBox<Label, Type>) -> Bool {
-  @kind == other.kind and @inputs == other.inputs and @outputs == other.outputs
+  @kind == other.kind
+    and all_types_match(@inputs, other.inputs)
+    and all_types_match(@outputs, other.outputs)
+}
+
+fn Diagram.has_ports_of(self, other: Diagram<Label, Type>) -> Bool {
+  all_types_match(@inputs, other.inputs) and all_types_match(@outputs, other.outputs)
+}
+
+// This is `a == b`, spelled out. With the `==` of lists here, Stet refuses to release a program
+// whose wire types hold diagrams, as in test/importer_nested_wires.sh, and says that it can't say
+// why.
+inline fn all_types_match<Type: Equal + Copy + Owned>(a: [Type], b: [Type]) -> Bool {
+  claim result == (a == b)
+
+  if a.size != b.size { return false }
+  for port, wire in a {
+    if wire != b[port] { return false }
+  }
+
+  true
 }
 
 // The diagrams have the same ports, and make the same connections between the same boxes.
