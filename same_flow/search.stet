@@ -30,7 +30,7 @@ pub fn pair_nodes(ours: Marked, theirs: Marked) -> List<Size>? {
 
 // `by_mark` and `twins` are about their nodes.
 type Search { ours: read Marked, theirs: read Marked, by_mark: Map<Mark, List<Size>>, twins: Twins }
-  where ours.marks.size == theirs.marks.size == twins.count()
+  where ours.marks.size == theirs.marks.size == twins.first_of.size
   claim lists_by_mark(@by_mark, @theirs.marks, @theirs.marks.size), @twins.are_those_of(@theirs)
 
 fn Search.new(ours: Marked, theirs: Marked) -> Search {
@@ -99,12 +99,12 @@ fn Search.run(self) -> List<Size>? {
 
 // Some of what the goal is to pair is still free. The origins of a paired node never are.
 fn Search.needs_guess(self, pairs: Pairs, goal: Goal) -> Bool {
-  require pairs.partners.size == @count(), goal.node() < @count()
+  require pairs.partners.size == @count(), goal.node < @count()
   claim never panics
 
-  match goal {
-    :origins_of(node) => pairs.partners[node] is none and @has_free_origin(pairs, node)
-    :partner_of(node) => pairs.partners[node] is none
+  match goal.wanted {
+    :origins => pairs.partners[goal.node] is none and @has_free_origin(pairs, goal.node)
+    :partner => pairs.partners[goal.node] is none
   }
 }
 
@@ -116,10 +116,10 @@ fn Search.has_free_origin(self, pairs: Pairs, node: Size) -> Bool {
 
 // The first of their nodes, from `untried` on, that's worth guessing for the goal.
 fn Search.next_guess(self, pairs: Pairs, goal: Goal, untried: Size) -> Size? {
-  require pairs.partners.size == @count(), goal.node() < @count()
+  require pairs.partners.size == @count(), goal.node < @count()
   claim never panics
   claim if result is some(guess) {
-    untried <= guess < @count() and @can_take(pairs, goal.node(), guess)
+    untried <= guess < @count() and @can_take(pairs, goal.node, guess)
   }
 
   // It passes over no solution's guess.
@@ -134,13 +134,19 @@ fn Search.next_guess(self, pairs: Pairs, goal: Goal, untried: Size) -> Size? {
 
   listed = @shortlist(pairs, goal)
   rest = listed[listed.partition_point(other => other < untried)..]
-  rest.first_where(other => @is_worth_guessing(pairs, goal, other))
+  match goal.wanted {
+    :origins => rest.first_where(other => @can_stand_in(pairs, goal.node, other))
+    :partner => rest.first_where(other => @can_take(pairs, goal.node, other))
+  }
 }
 
-fn Search.is_worth_guessing(self, pairs: Pairs, goal: Goal, other: Size) -> Bool {
-  require pairs.partners.size == @count(), goal.node() < @count(), other < @count()
+// Whether `other` is worth guessing for the node's origins, which only the first of some twins is.
+fn Search.can_stand_in(self, pairs: Pairs, node: Size, other: Size) -> Bool {
+  spec goal = Goal { node, wanted: :origins }
+
+  require pairs.partners.size == @count(), node < @count(), other < @count()
   claim never panics
-  claim if result { @can_take(pairs, goal.node(), other) }
+  claim if result { @can_take(pairs, node, other) }
   claim every solution: List<Size> {
     if @is_sound(pairs)
         and @is_finished_by(pairs, solution)
@@ -153,25 +159,21 @@ fn Search.is_worth_guessing(self, pairs: Pairs, goal: Goal, other: Size) -> Bool
     if @is_sound(pairs) and pairs.owners[other] is some(owner) { prove @is_followed(pairs, owner) }
   }
 
-  match goal {
-    :origins_of(node) => @can_take(pairs, node, other) and @twins.first_of(other) == other
-    :partner_of(node) => @can_take(pairs, node, other)
-  }
+  @can_take(pairs, node, other) and @twins.first_of[other] == other
 }
 
 // A node's partner has its mark, and reads the partner of each of its origins, and so do the
 // partner's twins. This is the shortest of those lists.
 fn Search.shortlist(self, pairs: Pairs, goal: Goal) -> [Size] {
-  require pairs.partners.size == @count(), goal.node() < @count()
+  require pairs.partners.size == @count(), goal.node < @count()
   claim never panics
   claim is_rising(result, @count())
   claim every solution: List<Size> {
     if @is_finished_by(pairs, solution) { result.has(@right_guess(solution, goal)) }
   }
 
-  node = goal.node()
-  var listed: [Size] = @by_mark.get(@ours.marks[node]) else return []
-  for origin in @ours.net.nodes[node].origins {
+  var listed: [Size] = @by_mark.get(@ours.marks[goal.node]) else return []
+  for origin in @ours.net.nodes[goal.node].origins {
     if origin is :output(from) and pairs.partners[from.box] is some(partner) {
       readers = @theirs.net.nodes[partner].readers[..]
       if readers.size < listed.size { listed = readers }
@@ -185,11 +187,12 @@ fn Search.shortlist(self, pairs: Pairs, goal: Goal) -> [Size] {
 // if they don't fit.
 fn Search.try_guess(self, edit pairs: Pairs, goal: Goal, guess: Size) -> Bool {
   require pairs.partners.size == @count(),
-    pairs.partners[goal.node()] is none,
-    @can_take(pairs, goal.node(), guess)
+    pairs.partners[goal.node] is none,
+    @can_take(pairs, goal.node, guess)
   claim never panics
   claim terminates
-  claim @extends(old pairs, pairs), if goal is :partner_of(node) { pairs.partners[node] == guess }
+  claim @extends(old pairs, pairs),
+    if goal.wanted is :partner { pairs.partners[goal.node] == guess }
   claim if result and @is_sound(old pairs) { @is_sound(pairs) }
   claim every solution: List<Size> {
     if @is_finished_by(old pairs, solution) and @right_guess(solution, goal) == guess {
@@ -197,21 +200,12 @@ fn Search.try_guess(self, edit pairs: Pairs, goal: Goal, guess: Size) -> Bool {
     }
   }
 
-  match goal {
-    :origins_of(node) => @guess_origins(edit pairs, node, guess)
-    :partner_of(node) => @guess_partner(edit pairs, node, guess)
+  first_new = pairs.trail.size
+  match goal.wanted {
+    :origins => if not @pair_origins(edit pairs, goal.node, guess) { return false }
+    :partner => pairs.add(goal.node, guess)
   }
-}
 
-// Guesses that the node's partner is `twin` or one of its twins, without choosing which.
-fn Search.guess_origins(self, edit pairs: Pairs, node: Size, twin: Size) -> Bool {
-  first_new = pairs.trail.size
-  @pair_origins(edit pairs, node, twin) and @follow_pairs(edit pairs, first_new)
-}
-
-fn Search.guess_partner(self, edit pairs: Pairs, node: Size, partner: Size) -> Bool {
-  first_new = pairs.trail.size
-  pairs.add(node, partner)
   @follow_pairs(edit pairs, first_new)
 }
 
@@ -248,7 +242,8 @@ fn Search.follow_pairs(self, edit pairs: Pairs, first_new: Size) -> Bool {
   true
 }
 
-fn Search.pair_origins(self, edit pairs: Pairs, node: Size, other: Size) -> Bool {
+// This is the inner loop of a search that has to guess a lot.
+inline fn Search.pair_origins(self, edit pairs: Pairs, node: Size, other: Size) -> Bool {
   require pairs.partners.size == @count(), node < @count(), other < @count()
   claim never panics
   claim @extends(old pairs, pairs)

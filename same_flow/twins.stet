@@ -3,7 +3,8 @@
 import ../wiring { Source }
 import ./marks { Mark, Marked }
 
-pub type Twins { firsts: List<Size> }
+// `first_of` has the first of each node's twins, which may be the node itself.
+pub type Twins { pub readonly first_of: List<Size> }
 
 pub fn Twins.of(marked: Marked, by_mark: Map<Mark, List<Size>>) -> Twins {
   claim never panics
@@ -30,19 +31,14 @@ pub fn Twins.of(marked: Marked, by_mark: Map<Mark, List<Size>>) -> Twins {
     }
   }
 
-  Twins { firsts }
+  Twins { first_of: firsts }
 }
-
-// How many nodes the net has.
-pub fn Twins.count(self) -> Size { @firsts.size }
-
-// The first of a node's twins, which may be itself.
-pub fn Twins.first_of(self, node: Size) -> Size { @firsts[node] }
 
 // Each node's first twin is a twin of it, and is its own first twin.
 pub spec fn Twins.are_those_of(self, marked: Marked) -> Bool {
-  @firsts.size == marked.marks.size
-    and every node, first in @firsts { are_twins(marked, node, first) and @firsts[first] == first }
+  @first_of.size == marked.marks.size and every node, first in @first_of {
+    are_twins(marked, node, first) and @first_of[first] == first
+  }
 }
 
 pub spec fn are_twins(marked: Marked, node: Int, other: Int) -> Bool {

@@ -6,11 +6,11 @@ spec fn Search.is_solution(self, partners: [Size]) -> Bool { @ours.renumbers_to(
 
 // The guess that follows the solution.
 spec fn Search.right_guess(self, solution: [Size], goal: Goal) -> Size {
-  require goal.node() < solution.size, solution[goal.node()] < @count()
+  require goal.node < solution.size, solution[goal.node] < @count()
 
-  match goal {
-    :origins_of(node) => @twins.first_of(solution[node])
-    :partner_of(node) => solution[node]
+  match goal.wanted {
+    :origins => @twins.first_of[solution[goal.node]]
+    :partner => solution[goal.node]
   }
 }
 
@@ -64,7 +64,7 @@ spec fn takes_turns(pairs: Pairs, goals: [Goal], guesses: [Size?]) -> Bool {
   pairs.turn == guesses.size
     and pairs.turn <= goals.size
     and (every turn, goal in goals {
-      if turn < pairs.turn and goal is :partner_of(node) { pairs.is_before(node, turn + 1) }
+      if turn < pairs.turn and goal.wanted is :partner { pairs.is_before(goal.node, turn + 1) }
     })
     and (every guess in guesses { (guess else -1) < pairs.partners.size })
     and every node, partner in pairs.partners {
@@ -119,7 +119,7 @@ spec fn Search.is_ahead(
 ) -> Bool {
   require @is_solution(solution),
     guesses.size <= goals.size,
-    every goal in goals { goal.node() < @count() }
+    every goal in goals { goal.node < @count() }
 
   (if agrees(pairs, solution) and goals.get(guesses.size) is some(goal) {
     @right_guess(solution, goal) >= untried
