@@ -6,7 +6,7 @@ part of wiring
 pub Diagram<Label, Type> is Equal {
   fn equals(self, other: Self) -> Bool {
     claim result == @connects_as(other)
-    claim if @is_written_as(other) { result }
+    claim if @is_written_as(other) { result }  // `is_written_as` says why this is needed too.
 
     @matching(other) is not none
   }
@@ -24,7 +24,7 @@ pub fn Diagram.matching(self, other: Diagram<Label, Type>) -> List<Size>? {
   claim terminates
   claim if @is_written_as(other) { result is not none }
 
-  if not @has_ports_of(other) { return none }
+  if not @has_same_ports(other) { return none }
   if @boxes.size != other.boxes.size { return none }
 
   // Diagrams that are written alike are renumbered by leaving each box where it is.
@@ -34,31 +34,6 @@ pub fn Diagram.matching(self, other: Diagram<Label, Type>) -> List<Size>? {
   // A label may hold a diagram, so comparing a pair of boxes here as well as in `pair_boxes`
   // would double the time for each level of nesting.
   pairing.pair_boxes(self, other)
-}
-
-// Whether two boxes were declared in the same way, however they're wired.
-internal fn PlacedBox.is_like(self, other: PlacedBox<Label, Type>) -> Bool {
-  @kind == other.kind
-    and all_types_match(@inputs, other.inputs)
-    and all_types_match(@outputs, other.outputs)
-}
-
-fn Diagram.has_ports_of(self, other: Diagram<Label, Type>) -> Bool {
-  all_types_match(@inputs, other.inputs) and all_types_match(@outputs, other.outputs)
-}
-
-// This is `a == b`, spelled out. With the `==` of lists here, Stet refuses to release a program
-// whose wire types hold diagrams, as in test/importer_nested_wires.sh, and says that it can't say
-// why.
-inline fn all_types_match<Type: Equal + Copy + Owned>(a: [Type], b: [Type]) -> Bool {
-  claim result == (a == b)
-
-  if a.size != b.size { return false }
-  for port, wire in a {
-    if wire != b[port] { return false }
-  }
-
-  true
 }
 
 // The diagrams have the same ports, and make the same connections between the same boxes.
@@ -83,24 +58,14 @@ internal spec fn Diagram.renumbers_to(self, other: Diagram<Label, Type>, partner
     }
 }
 
-internal spec fn has_each_once(positions: [Size], count: Int) -> Bool {
-  positions.size == count and every j, position in positions {
-    position < count and every i in 0..j { positions[i] != position }
-  }
-}
-
-internal spec fn same_ends(ours: [Source], theirs: [Source], partners: [Size]) -> Bool {
-  ours.size == theirs.size and every port, source in ours {
-    match source {
-      :input(_) => theirs[port] == source
-      :output(from) =>
-        theirs[port] is :output(to) and partners.get(from.box) == to.box and from.port == to.port
-    }
-  }
-}
-
-// The diagrams have the same boxes and wires in the same order. With `@boxes == other.boxes` here,
-// Stet can't prove any claim of a function that compares diagrams whose labels hold diagrams.
+// The diagrams have the same boxes and wires in the same order.
+//
+// That implies `connects_as`, but the claims about it have to stay. To use `connects_as`, a proof
+// has to come up with a renumbering, which Stet doesn't find by itself and an importer can't name.
+// Without them, regrouping isn't proved to keep equality, in proved.stet or in an importer.
+//
+// With `@boxes == other.boxes` here, Stet can't prove any claim of a function that compares
+// diagrams whose labels hold diagrams.
 spec fn Diagram.is_written_as(self, other: Diagram<Label, Type>) -> Bool {
   @inputs == other.inputs
     and @outputs == other.outputs

@@ -1,4 +1,5 @@
-// The words in which the claims about a diagram's wires are written. None of this is compiled.
+// The words that claims and proofs share, about a diagram's boxes and wires. None of this is
+// compiled.
 
 part of wiring
 
@@ -80,6 +81,11 @@ spec fn is_source<Label: Equal + Copy + Owned, Type: Equal + Copy + Owned>(
   }
 }
 
+// How many boxes have to be there before a source is.
+spec fn rank(source: Source) -> Int {
+  if source is :output(from) { from.box + 1 } else { 0 }
+}
+
 // How many of the boxes' input ports are wired to a source.
 spec fn wires_from<Label: Equal + Copy + Owned, Type: Equal + Copy + Owned>(
   boxes: [PlacedBox<Label, Type>],
@@ -117,6 +123,13 @@ spec fn is_attached<Label: Equal + Copy + Owned, Type: Equal + Copy + Owned>(
         and identical(after[at].outputs, box.outputs)
         and all_become(box.sources, feeds, before.size, after[at].sources)
     }
+}
+
+// The boxes have the very same kind and port types, however they're wired.
+spec fn PlacedBox.is_declared_as(self, other: PlacedBox<Label, Type>) -> Bool {
+  identical(@kind, other.kind)
+    and identical(@inputs, other.inputs)
+    and identical(@outputs, other.outputs)
 }
 
 // The diagram is one box, with each port wired to the diagram's own port of the same number.

@@ -21,7 +21,7 @@ pub fn Diagram.flow_matching(self, other: Diagram<Label, Type>) -> List<Size?>? 
   claim never panics
   claim terminates
 
-  if not @has_ports_of(other) { return none }
+  if not @has_same_ports(other) { return none }
 
   (our_net, their_net) = (Net.of(self), Net.of(other))
   ours = Steps { boxes: @boxes, net: our_net }

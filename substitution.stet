@@ -87,14 +87,3 @@ spec fn Substitution.reroutes_inside(self, at: Int, source: Source, after: Sourc
       after is :output(to) and to.box == @position(at) + from.box and to.port == from.port
   }
 }
-
-// How many boxes have to be there before a source is.
-spec fn rank(source: Source) -> Int {
-  if source is :output(from) { from.box + 1 } else { 0 }
-}
-
-spec fn PlacedBox.is_declared_as(self, other: PlacedBox<Label, Type>) -> Bool {
-  identical(@kind, other.kind)
-    and identical(@inputs, other.inputs)
-    and identical(@outputs, other.outputs)
-}

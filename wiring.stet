@@ -15,6 +15,7 @@ part compose
 part routing
 part stages
 part evaluate
+part comparing
 part equality
 part replace
 part origins
@@ -22,8 +23,11 @@ part flow_stages
 part same_flow
 part rules
 part substitution
-part lemmas
 part proofs/types
+part proofs/wires
+part proofs/attaching
+part proofs/moving
+part proofs/stages
 part proofs/routing
 part proofs/replacing
 part proofs/sliding
