@@ -4,6 +4,7 @@
 // of steps, so a limit on CPU time tells the two apart, even on a slow or busy machine.
 
 import wiring { Diagram, Source }
+import ./support/flows { chain, numbers, op, stack, straight }
 import ./support/timing { timed }
 
 type Flow = Diagram<Int, Text>
@@ -11,29 +12,12 @@ type Flow = Diagram<Int, Text>
 const size = 200_000
 const teeth = 14
 
-fn op(label: Int, inputs: Size, outputs: Size) -> Flow {
-  Flow.box(label, numbers(inputs), numbers(outputs))
-}
-
-fn numbers(count: Size) -> List<Text> { List.filled(count, "number") }
-fn straight(count: Size) -> Flow { Flow.wires(numbers(count)) }
-
-fn chain(length: Size) -> Flow {
-  var flow = straight(1)
-  for label in 0..length { flow = flow.then(op(label, 1, 1)) }
-  flow
-}
-
-fn stack<E>(count: Size, part: fn(Int) -> Flow fails E) -> Flow {
-  var flow = straight(0)
-  for at in 0..count { flow = flow.beside(part(at)) }
-  flow
-}
+fn numbered_chain(length: Size) -> Flow { chain(length, label => op(label)) }
 
 fn long_chains() -> Bool {
-  long = chain(size)
+  long = numbered_chain(size)
   upper_first = long.beside(long)
-  lower_first = straight(1).beside(long).then(long.beside(straight(1)))
+  lower_first = straight<Int>(1).beside(long).then(long.beside(straight(1)))
   upper_first == lower_first
     and upper_first.stages().size == size
     and lower_first.evaluate([0, 1], (_, values) => [values[0] + 1]) == [size, size + 1]
@@ -47,7 +31,7 @@ fn try_to_add(edit flow: Flow, step: Flow) -> Bool {
 }
 
 fn refused_steps() -> Bool {
-  var flow = straight(1)
+  var flow: Flow = straight(1)
   for at in 0..2 * size { _ = try_to_add(edit flow, op(at, at % 2, 1)) }
   flow.boxes().size == size
 }
@@ -103,7 +87,7 @@ fn twist(number: Int, inputs: Size, outputs: Size) -> Flow {
 
 // An island with a twist for each bit of a number. They all leave one box, or all arrive at one, so
 // only the wiring after that box tells the islands apart, or only the wiring before it.
-fn comb(number: Int, is_leaving: Bool) -> Flow {
+fn comb_island(number: Int, is_leaving: Bool) -> Flow {
   if is_leaving {
     return op(0, 0, teeth).then(stack(teeth, bit => twist(number >> bit, 1, 0)))
   }
@@ -112,7 +96,7 @@ fn comb(number: Int, is_leaving: Bool) -> Flow {
 }
 
 fn unlike_combs(is_leaving: Bool) -> Bool {
-  combs = List.filled_by(1 << teeth, number => comb(number, is_leaving))
+  combs = List.filled_by(1 << teeth, number => comb_island(number, is_leaving))
   stack(combs.size, at => combs[at]) == stack(combs.size, at => combs[combs.size - 1 - at])
 }
 
@@ -128,19 +112,19 @@ fn fence(first: Size) -> Flow {
 fn one_large_island() -> Bool { fence(size / 2) == fence(0) }
 
 // An island in which sources and sinks take turns around a ring, so its neighborhoods look alike.
-fn ring(length: Size) -> Flow {
+fn ring_island(length: Size) -> Flow {
   turn = Flow.cross(numbers(1), numbers(2 * length - 1))
   stack(length, _ => op(0, 0, 2)).then(turn).then(stack(length, _ => op(1, 2, 0)))
 }
 
 // However alike islands are, they're quick to compare if they're in the same order.
 fn rings_in_order() -> Bool {
-  rings = stack(size, at => ring(2 + at % 2))
-  rings == stack(size / 2, _ => ring(2).beside(ring(3)))
+  rings = stack(size, at => ring_island(2 + at % 2))
+  rings == stack(size / 2, _ => ring_island(2).beside(ring_island(3)))
 }
 
 fn many_replacements() -> Bool {
-  doubled = chain(size).replace_where(_ => true, chain(2))
+  doubled = numbered_chain(size).replace_where(_ => true, numbered_chain(2))
   doubled.stages().size == 2 * size and doubled.replace(0, straight(1)).boxes().size == 2 * size - 1
 }
 

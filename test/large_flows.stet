@@ -1,7 +1,7 @@
 // Holds the calls on flows to README.md's promises of speed, as large.stet does for the others.
 
 import wiring { BoxPort }
-import ./support/flows { Flow, are_same, differ, numbers, op, stack, straight }
+import ./support/flows { Flow, are_same, chain, differ, numbers, op, stack, straight }
 import ./support/timing { timed }
 
 // The calls take time in proportion to diagrams of the first size, and may not for the second.
@@ -14,15 +14,9 @@ fn crossing() -> Flow { Flow.cross(["n"], ["n"]) }
 fn save() -> Flow { op("save", 1, 0) }
 fn mail() -> Flow { op("mail", 1, 0) }
 
-fn chain<E>(count: Size, part: fn(Int) -> Flow fails E) -> Flow {
-  var flow = straight()
-  for at in 0..count { flow = flow.then(part(at)) }
-  flow
-}
-
 // One value feeds each branch, through a balanced tree of copies.
 fn fan<E>(count: Size, branch: fn(Int) -> Flow fails E) -> Flow {
-  var flow = straight()
+  var flow: Flow = straight()
   while flow.outputs().size < count {
     width = flow.outputs().size
     flow = flow.then(stack(width, at => if width + at < count { split() } else { straight() }))
@@ -32,7 +26,7 @@ fn fan<E>(count: Size, branch: fn(Int) -> Flow fails E) -> Flow {
 }
 
 // The same through a row of copies, for branches that have no outputs.
-fn comb<E>(count: Size, branch: fn(Int) -> Flow fails E) -> Flow {
+fn fan_in_a_row<E>(count: Size, branch: fn(Int) -> Flow fails E) -> Flow {
   chain(count, at => split().then(branch(at).beside(straight()))).then(drop())
 }
 
@@ -79,14 +73,14 @@ fn branch(at: Int, g: Int, mails: Int) -> Flow {
 }
 
 fn alike_branches() -> Bool {
-  p = comb(5000, at => branch(at, 0, 0))
+  p = fan_in_a_row(5000, at => branch(at, 0, 0))
   q = fan(5000, at => branch(at, 4999, 4999))
-  r = comb(5000, at => branch(at, 4999, 4998))
+  r = fan_in_a_row(5000, at => branch(at, 4999, 4998))
   are_same(p, q) and differ(p, r) and differ(q, r)
 }
 
 fn unlike_labels() -> Bool {
-  forward = comb(steps, at => op("save {at}", 1, 0))
+  forward = fan_in_a_row(steps, at => op("save {at}", 1, 0))
   forward.is_same_flow(fan(steps, at => op("save {steps - 1 - at}", 1, 0)))
     and not forward.is_same_flow(fan(steps, at => op("save {steps - at}", 1, 0)))
 }
@@ -94,7 +88,7 @@ fn unlike_labels() -> Bool {
 // Each label is there once on both sides, so only the wiring can differ.
 fn unlike_branches() -> Bool {
   count = steps / 2
-  named = comb(count, at => named_branch(at, at))
+  named = fan_in_a_row(count, at => named_branch(at, at))
   named.is_same_flow(fan(count, at => named_branch(count - 1 - at, count - 1 - at)))
     and not named.is_same_flow(fan(count, at => named_branch(at, if at < 2 { 1 - at } else { at })))
 }
@@ -102,22 +96,22 @@ fn unlike_branches() -> Bool {
 fn named_branch(first: Int, last: Int) -> Flow { op("f {first}").then(op("save {last}", 1, 0)) }
 
 // Links join the results of `count` alike steps in a ring, so no fingerprint tells them apart.
-fn ring(count: Size) -> Flow {
+fn linked_ring(count: Size) -> Flow {
   fan(count, _ => op("f").then(split()))
     .then(Flow.cross(numbers(1), numbers(2 * count - 1)))
     .then(stack(count, _ => op("link", 2, 0)))
 }
 
 fn long_rings() -> Bool {
-  whole = ring(steps / 2)
-  are_same_by_search(whole, ring(steps / 2))
-    and not whole.is_same_flow(fan(2, _ => ring(steps / 4)))
+  whole = linked_ring(steps / 2)
+  are_same_by_search(whole, linked_ring(steps / 2))
+    and not whole.is_same_flow(fan(2, _ => linked_ring(steps / 4)))
 }
 
 // Two branches, each of which splits and joins again. If they're tangled, each joins its "g" to the
 // other's "h", which no fingerprint shows.
 fn diamonds(are_tangled: Bool) -> Flow {
-  middle = if are_tangled {
+  middle: Flow = if are_tangled {
     Flow.cross(numbers(1), numbers(3)).then(crossing().beside(crossing()))
   } else {
     straight(4)
@@ -130,14 +124,14 @@ fn diamonds(are_tangled: Bool) -> Flow {
 
 fn one_tangle() -> Bool {
   count = steps / 10
-  first = comb(count, at => diamonds(at == 0))
+  first = fan_in_a_row(count, at => diamonds(at == 0))
   are_same(first, fan(count, at => diamonds(at == count - 1)))
     and differ(first, fan(count, _ => diamonds(false)))
 }
 
 fn many_tangles() -> Bool {
   count = steps / 10
-  half = comb(count, at => diamonds(at < count / 2))
+  half = fan_in_a_row(count, at => diamonds(at < count / 2))
   are_same(half, fan(count, at => diamonds(at >= count / 2)))
     and differ(half, fan(count, at => diamonds(at > count / 2)))
 }
@@ -163,7 +157,7 @@ fn long_branches() -> Bool {
     chain(size / 6, _ => op("f").then(fan(3, at => if at < 2 { save() } else { straight() })))
   are_same_by_search(
     fan(2, _ => tapped).then(drop().beside(drop())),
-    comb(2, _ => tapped.then(drop())),
+    fan_in_a_row(2, _ => tapped.then(drop())),
   )
 }
 

@@ -12,9 +12,9 @@ data Series { reads: Size, checks: List<(Int, Int)> }
 // read comes after the last.
 data Pattern { reach: Size, repeats: Size, is_ring: Bool }
 
-const row = Pattern { reach: 1, repeats: 3, is_ring: false }
-const ring = Pattern { reach: 1, repeats: 3, is_ring: true }
-const window = Pattern { reach: 2, repeats: 1, is_ring: false }
+const row_of_checks = Pattern { reach: 1, repeats: 3, is_ring: false }
+const ring_of_checks = Pattern { reach: 1, repeats: 3, is_ring: true }
+const window_of_checks = Pattern { reach: 2, repeats: 1, is_ring: false }
 
 fn Pattern.of(self, reads: Size) -> Series {
   var checks = List<(Int, Int)>()
@@ -45,7 +45,7 @@ fn two_of(pattern: Pattern, short: Size) -> Bool {
 
 // Each read's partner is halfway round, and each check's is in its own place.
 fn turned_window() -> Bool {
-  series = window.of(150)
+  series = window_of_checks.of(150)
   (plain, turned) = (series.flow(), series.renumbered(at => (at + 75) % 150).flow())
   wanted = List.filled_by(plain.boxes().size, at => if at < 150 {
     Size.of((at + 75) % 150)
@@ -59,7 +59,7 @@ fn turned_window() -> Bool {
 }
 
 fn long_windows() -> Bool {
-  series = window.of(1000)
+  series = window_of_checks.of(1000)
   turned = series.renumbered(at => (at + 500) % 1000)
   backward = Series { ..turned, checks: turned.checks.reversed() }
   flipped = series.checks.map(check => if check == (500, 501) { (501, 500) } else { check })
@@ -109,8 +109,8 @@ fn random_series(seed: u64) -> Bool {
 
 fn main() {
   for short in [26, 499] {
-    timed("rows of about {short}", () => two_of(row, short))
-    timed("rings of about {short}", () => two_of(ring, short))
+    timed("rows of about {short}", () => two_of(row_of_checks, short))
+    timed("rings of about {short}", () => two_of(ring_of_checks, short))
   }
 
   timed("a turned window", turned_window)

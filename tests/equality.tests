@@ -46,7 +46,7 @@ test "islands are compared in any order, and each counts" {
 }
 
 // Sources and sinks take turns around a ring, so that all of its neighborhoods look the same.
-fn ring(size: Size) -> Flow {
+fn ring_island(size: Size) -> Flow {
   var sources = straight(0), sinks = straight(0)
   for _ in 0..size {
     sources = sources.beside(op("source", 0, 2))
@@ -57,16 +57,19 @@ fn ring(size: Size) -> Flow {
 }
 
 test "one long ring isn't two short ones" {
-  expect ring(4) != ring(2).beside(ring(2)) and ring(2).beside(ring(2)) != ring(4)
-  expect ring(3).beside(ring(3)) != ring(2).beside(ring(4))
-  expect ring(2).beside(ring(4)) == ring(4).beside(ring(2))
+  expect ring_island(4) != ring_island(2).beside(ring_island(2))
+    and ring_island(2).beside(ring_island(2)) != ring_island(4)
+  expect ring_island(3).beside(ring_island(3)) != ring_island(2).beside(ring_island(4))
+  expect ring_island(2).beside(ring_island(4)) == ring_island(4).beside(ring_island(2))
 }
 
 // The first ring takes boxes that are still listed as candidates, between some that aren't taken.
 test "a box that one island has taken isn't tried for another" {
-  twos = ring(2).beside(ring(2))
-  expect ring(2).beside(ring(3)).beside(ring(4)) == ring(4).beside(ring(2)).beside(ring(3))
-  expect twos.beside(ring(4)) != ring(4).beside(ring(2)).beside(ring(1)).beside(ring(1))
+  twos = ring_island(2).beside(ring_island(2))
+  expect ring_island(2).beside(ring_island(3)).beside(ring_island(4))
+    == ring_island(4).beside(ring_island(2)).beside(ring_island(3))
+  expect twos.beside(ring_island(4))
+    != ring_island(4).beside(ring_island(2)).beside(ring_island(1)).beside(ring_island(1))
 }
 
 test "a label can be a diagram, and is compared as one" {
