@@ -2,8 +2,8 @@
 
 import random { Rng }
 import wiring { Source }
-import ./helpers { numbers, output }
-import ./model { Box, Connections, Term }
+import ./helpers { output }
+import ./model { Connections, Term }
 
 test "any order of assembly gives an equal diagram" (seed: u64) {
   var rng = random.new(seed)
@@ -59,8 +59,7 @@ fn orderings(tokens: [Source]) -> List<List<Source>> {
 
 // No label or border helps here. Burnside's lemma says that the 720 wirings fall into 26 classes.
 test "all the wirings of three sources to three sinks are told apart as the model does" {
-  source = Box { kind: :labeled("source"), inputs: [], outputs: numbers(2) }
-  sink = Box { kind: :labeled("sink"), inputs: numbers(2), outputs: [] }
+  (source, sink) = (model.step("source", 0, 2), model.step("sink", 2, 0))
   var rng = random.new(1), classes = List<Term>()
   for tokens in orderings(List.filled_by(6, at => output(at / 2, at % 2))) {
     var boxes = List.filled(3, (source, List<Source>()))

@@ -1,6 +1,6 @@
 import random
 import wiring { Diagram, WrongCount }
-import ./helpers { Flow, crossing, op, straight }
+import ./helpers { Flow, crossing, op, results_of, straight }
 import ./model
 
 data DividedByZero {}
@@ -102,7 +102,6 @@ test "labels and types can be any values with ==" {
   expect gain.then(gain).evaluate([8.0], (box, values) => [values[0] * box.label]) == [2.0]
 }
 
-// Each value is a number for the call that made it and all that went into that call.
 test "evaluating agrees with running the expression, and runs each box once" (seed: u64) {
   var rng = random.new(seed), names = Map<Text, Int>()
   var expected_calls = List<Text>(), calls = List<Text>()
@@ -126,8 +125,4 @@ test "evaluating agrees with running the expression, and runs each box once" (se
   })
 
   expect outputs == expected and calls.sorted() == expected_calls.sorted()
-}
-
-fn results_of(call: Str, count: Size, edit names: Map<Text, Int>) -> List<Int> {
-  List.filled_by(count, port => names.get_or_insert("{call} {port}", names.size))
 }

@@ -19,3 +19,8 @@ pub fn drop() -> Flow { Flow.discard(:number) }
 pub fn mean() -> Flow {
   split().then(op("total").beside(op("count"))).then(op("divide", 2, 1))
 }
+
+// Each result is a number for the call that made it, and so for all that went into that call.
+pub fn results_of(call: Str, count: Size, edit names: Map<Text, Int>) -> List<Int> {
+  List.filled_by(count, port => names.get_or_insert("{call} {port}", names.size))
+}

@@ -14,6 +14,11 @@ pub type Term =
 
 pub data Box { kind: Kind<Text>, inputs: List<Wire>, outputs: List<Wire> }
 
+// A labeled box whose ports all carry numbers.
+pub fn step(label: Str, inputs: Size = 1, outputs: Size = 1) -> Box {
+  Box { kind: :labeled(label), inputs: helpers.numbers(inputs), outputs: helpers.numbers(outputs) }
+}
+
 pub fn build(term: Term) -> Flow { build_with<Text>(term, label => label) }
 
 pub fn build_with<Label: Equal + Copy + Owned>(

@@ -25,15 +25,23 @@ test "a difference deep inside nested diagrams is found in good time" {
 }
 
 // The term at every level, with the level below it in the box that's labeled "group".
-fn nested(term: Term, core: Str) -> Nested {
-  var flow = op(:named(core))
+fn nest<Label: Equal + Copy + Owned>(
+  term: Term,
+  take core: Diagram<Label, Wire>,
+  named: fn(Str) -> Label,
+  holding: fn(take Frozen<Diagram<Label, Wire>>) -> Label,
+) -> Diagram<Label, Wire> {
+  var flow = core
   for _ in 0..depth {
-    group = Step.group(Frozen.of(flow))
-    flow =
-      model.build_with<Step>(term, label => if label == "group" { group } else { :named(label) })
+    group = holding(Frozen.of(flow))
+    flow = model.build_with<Label>(term, name => if name == "group" { group } else { named(name) })
   }
 
   flow
+}
+
+fn nested(term: Term, core: Str) -> Nested {
+  nest<Step>(term, op(:named(core)), name => :named(name), inner => :group(inner))
 }
 
 test "nested diagrams of any shape are equal just when their cores are" (seed: u64) {
@@ -67,18 +75,13 @@ Loose is Equal {
   }
 }
 
-fn loosely_nested(term: Term, core: Str) -> Diagram<Loose, Wire> {
-  var flow = Diagram<Loose, Wire>.box(Loose { name: core, inner: none }, [], [])
-  for _ in 0..depth {
-    group = Loose { name: "group", inner: Frozen.of(flow) }
-    flow = model.build_with<Loose>(term, name => if name == "group" {
-      group
-    } else {
-      Loose { name, inner: none }
-    })
-  }
+fn loose(name: Str) -> Loose { Loose { name, inner: none } }
 
-  flow
+fn loosely_nested(term: Term, core: Str) -> Diagram<Loose, Wire> {
+  nest<Loose>(term, Diagram.box(loose(core), [], []), loose, inner => Loose {
+    name: "group",
+    inner,
+  })
 }
 
 test "comparing flows never compares two labels twice either" (seed: u64) {
@@ -90,16 +93,12 @@ test "comparing flows never compares two labels twice either" (seed: u64) {
   expect not flow.is_same_flow(loosely_nested(other, "b"))
 }
 
-fn step(label: Str, inputs: Size, outputs: Size) -> Term {
-  :box(Box { kind: :labeled(label), inputs: numbers(inputs), outputs: numbers(outputs) })
-}
-
 // Pairing in order goes wrong at "p" and "q", or else at a "group" whose core differs.
 test "a label that was tried in order isn't compared again in the search" (seed: u64) {
   var rng = random.new(seed), steps = flow_model.random_steps(edit rng, 0, 5)
   steps.boxes[rng.below(5)].0.kind = :labeled("group")
   term = flow_model.write(edit rng, [], steps)
-  (p, q) = (step("p", 0, 0), step("q", 0, 0))
+  (p, q) = (Term.box(model.step("p", 0, 0)), Term.box(model.step("q", 0, 0)))
   flow = loosely_nested(:beside(term, :beside(p, q)), "a")
   other = Term.beside(term, :beside(q, p))
   expect flow.is_same_flow(loosely_nested(other, "a"))
@@ -108,8 +107,9 @@ test "a label that was tried in order isn't compared again in the search" (seed:
 
 test "nested flows with the same labels in the same order, but other wiring, compare at once" {
   split = Term.box(Box { kind: :duplicate, inputs: numbers(1), outputs: numbers(2) })
-  branches = Term.then(split, :beside(step("f", 1, 1), step("f", 1, 1)))
-  ends = Term.beside(step("group", 1, 0), step("mail", 1, 0))
+  f = Term.box(model.step("f"))
+  branches = Term.then(split, :beside(f, f))
+  ends = Term.beside(:box(model.step("group", 1, 0)), :box(model.step("mail", 1, 0)))
   x = Term.then(branches, ends)
   y = Term.then(:then(branches, :cross(numbers(1), numbers(1))), ends)
   (a, b) = each((x, y), (y, x))

@@ -3,7 +3,7 @@
 import random { Rng }
 import wiring { Source }
 import ./flow_model
-import ./helpers { Flow, numbers, output }
+import ./helpers { Flow, numbers, output, results_of }
 import ./model { Box, Connections, Term }
 
 // Whether the answer is `wanted` both ways round, and any pairing is a right one.
@@ -54,11 +54,9 @@ test "after one small change, comparing flows agrees with the model" (seed: u64)
   expect answers(a, b, flow_model.are_same_flow(a, b))
 }
 
-// Each value is a number for the call that made it and all that went into that call.
-fn results(flow: Flow, edit names: Map<Text, Int>) -> List<Int> {
+fn evaluated(flow: Flow, edit names: Map<Text, Int>) -> List<Int> {
   flow.evaluate(List.filled_by(flow.inputs().size, port => -1 - port), (box, values) => {
-    call = "{box.label} {box.outputs} {values}"
-    List.filled_by(box.outputs.size, port => names.get_or_insert("{call} {port}", names.size))
+    results_of("{box.label} {box.outputs} {values}", box.outputs.size, edit names)
   })
 }
 
@@ -67,19 +65,24 @@ test "the same flow has the same outputs, and partners share a flow stage" (seed
   term = model.any_term(edit rng, 5)
   ours = model.build(term)
   theirs = model.build(flow_model.write(edit rng, ours.inputs(), flow_model.steps(term)))
-  expect results(ours, edit names) == results(theirs, edit names)
+  expect evaluated(ours, edit names) == evaluated(theirs, edit names)
 
   partners = try ours.flow_matching(theirs)
   expect ours.flow_stages().map(stage => stage.filter_map(at => partners[at]).sorted())
     == theirs.flow_stages()
 }
 
+fn f_of(origin: Source) -> (Box, List<Source>) { (model.step("f"), [origin]) }
+
+// A step that reads the results of two others, and has no outputs.
+fn link(a: Size, b: Size) -> (Box, List<Source>) {
+  (model.step("link", 2, 0), [output(a), output(b)])
+}
+
 // One input feeds `count` steps "f", and a "link" reads each of these pairs of them.
 fn linked(edit rng: Rng, count: Size, pairs: [(Size, Size)]) -> Term {
-  f = Box { kind: :labeled("f"), inputs: numbers(1), outputs: numbers(1) }
-  link = Box { kind: :labeled("link"), inputs: numbers(2), outputs: [] }
-  var boxes = List.filled(count, (f, [Source.input(0)].list()))
-  for (a, b) in pairs { boxes.push((link, [output(a), output(b)])) }
+  var boxes = List.filled(count, f_of(:input(0)))
+  for (a, b) in pairs { boxes.push(link(a, b)) }
   flow_model.write(edit rng, numbers(1), Connections { boxes, outputs: [] })
 }
 
@@ -127,19 +130,14 @@ test "repeating each link changes no answer" (seed: u64) {
 
 // Each group is a "load" whose result feeds rings of these lengths. No fingerprint shows a length.
 fn ring_groups(edit rng: Rng, groups: [List<Size>]) -> Term {
-  load = Box { kind: :labeled("load"), inputs: [], outputs: numbers(1) }
-  f = Box { kind: :labeled("f"), inputs: numbers(1), outputs: numbers(1) }
-  link = Box { kind: :labeled("link"), inputs: numbers(2), outputs: [] }
   var boxes = List<(Box, List<Source>)>()
   for lengths in groups {
     loaded = output(boxes.size)
-    boxes.push((load, []))
+    boxes.push((model.step("load", 0, 1), []))
     for length in lengths {
       first = boxes.size
-      boxes.grow_by(length, (f, [loaded]))
-      for at in 0..length {
-        boxes.push((link, [output(first + at), output(first + (at + 1) % length)]))
-      }
+      boxes.grow_by(length, f_of(loaded))
+      for at in 0..length { boxes.push(link(first + at, first + (at + 1) % length)) }
     }
   }
 
