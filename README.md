@@ -249,8 +249,8 @@ your proofs can't use the package's claims about comparing at all.
 - That a comparison never compares two boxes twice. tests/nested.tests compares diagrams that are 64
   deep, in both ways. tests/same_flow_in_order.tests checks that steps that can be paired in order
   are only compared with their partners.
-- That an unrelated claim doesn't stop a release. The scripts test/importer_*.sh release and run
-  programs with each kind of label and wire type that's named above. slow/importer_wires.sh makes
+- That an unrelated claim doesn't stop a release. The scripts test/importer_with_*.sh release and run
+  programs with each kind of label and wire type that's named above. The script in slow/ makes
   every call on one more wire type, and is run by hand from this folder.
 - How a routing's copies and discards are arranged.
 - The wording of failures.

@@ -13,9 +13,8 @@ fn Diagram.has_same_ports(self, other: Diagram<Label, Type>) -> Bool {
   all_types_match(@inputs, other.inputs) and all_types_match(@outputs, other.outputs)
 }
 
-// This is `a == b`, spelled out. With the `==` of lists here, Stet refuses to release a program
-// whose wire types hold diagrams, as in test/importer_nested_wires.sh, and says that it can't say
-// why.
+// This is `a == b`, spelled out. With the `==` of lists here, Stet refuses to release the first
+// program in test/importer_with_diagrams_in_wire_types.sh, and says that it can't say why.
 inline fn all_types_match<Type: Equal + Copy + Owned>(a: [Type], b: [Type]) -> Bool {
   claim result == (a == b)
 

@@ -34,9 +34,22 @@ END
   fi
 }
 
-# The same, for a program that's given `make_every_call` too.
-makes_every_call_and_prints() {
-  releases_and_prints "$1" <<END
+# What `make_every_call` prints if it gets to its end. Its `flow` copies a value, gives one copy to
+# `step` and discards the other, and `replaced` has `step` put in its own place.
+every_answer() {
+  # `replaced` equals `flow`. Of `step` and `flow`, one equals `step`. The copy is in one stage and
+  # the other two boxes are in the next. Evaluating passes the 2 through.
+  echo 'true 1 [[0], [1, 2]] [2]'
+
+  # Both are the same flow as `step`. One box has a partner. That's box 1, the only one in a flow
+  # stage. The output's origin isn't the input.
+  echo '2 1 [[1]] false'
+}
+
+# Like `releases_and_prints`, for a program that's given `make_every_call` too. $1 is how many of
+# its calls of that have to get to the end.
+releases_and_makes_every_call() {
+  releases_and_prints "$(for _ in $(seq "$1"); do every_answer; done)" <<END
 import local/wiring { Diagram }
 
 $(cat)

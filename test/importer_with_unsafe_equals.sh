@@ -1,12 +1,10 @@
 #!/bin/sh
-# What an importer has to prove again mustn't need the `==` of its labels to give an answer.
+# What an importer has to prove again mustn't need the `==` of its labels or wire types to give an
+# answer.
 set -eu
 . test/support/importer.sh
 
-makes_every_call_and_prints 'true 1 [[0], [1, 2]] [2]
-2 1 [[1]] false
-true 1 [[0], [1, 2]] [2]
-2 1 [[1]] false' <<'END'
+releases_and_makes_every_call 2 <<'END'
 // Comparing a type that holds itself could run out of stack.
 type Setting = number(F64) | list(List<Setting>) | table(Map<Text, Setting>)
 

@@ -3,8 +3,7 @@
 set -eu
 . test/support/importer.sh
 
-makes_every_call_and_prints 'true 1 [[0], [1, 2]] [2]
-2 1 [[1]] false' <<'END'
+releases_and_makes_every_call 1 <<'END'
 type Function = number | computed_by(Diagram<Text, Int>)
 
 fn main() {

@@ -1,10 +1,10 @@
 #!/bin/sh
 # What an importer has to prove again mustn't need the `==` of its wire types to give an answer.
+# This is too slow for the gate, so run it by hand from the package's folder.
 set -eu
 . test/support/importer.sh
 
-makes_every_call_and_prints 'true 1 [[0], [1, 2]] [2]
-2 1 [[1]] false' <<'END'
+releases_and_makes_every_call 1 <<'END'
 // The prover reads an `==` this simple as arithmetic, which may overflow.
 type Product { a: Int, b: Int }
 

@@ -1,14 +1,11 @@
 #!/bin/sh
 # A program that has any claim at all has to prove the package's `proved require`s and its types'
-# claims, for the program's own labels and wire types. So those mustn't ask anything of their `==`.
+# claims, for the program's own labels and wire types. So those mustn't need a law of their `==`.
 set -eu
 . test/support/importer.sh
 
-# No two wires of the last type can be joined, so it prints nothing.
-makes_every_call_and_prints 'true 1 [[0], [1, 2]] [2]
-2 1 [[1]] false
-true 1 [[0], [1, 2]] [2]
-2 1 [[1]] false' <<'END'
+# No two wires of the last type can be joined, so only two of the calls get to the end.
+releases_and_makes_every_call 2 <<'END'
 // The prover has trouble showing that `==` is transitive for these.
 data Step { name: Text, options: Map<Text, Text> }
 type Schema = number | tags(Set<Text>) | row(Map<Text, Schema>)

@@ -1,5 +1,6 @@
 #!/bin/sh
-# As importer.sh does, this proves the package's claims astep, here those about comparing flows.
+# A program whose own claims rest on the package's proves those again, for its own types and without
+# proofs/found. This one rests on the claims about comparing flows.
 set -eu
 . test/support/importer.sh
 

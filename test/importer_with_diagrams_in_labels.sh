@@ -4,8 +4,7 @@
 set -eu
 . test/support/importer.sh
 
-makes_every_call_and_prints 'true 1 [[0], [1, 2]] [2]
-2 1 [[1]] false' <<'END'
+releases_and_makes_every_call 1 <<'END'
 type Step = gain(F64) | group(Diagram<Step, Int>) | choice(Map<Text, Diagram<Step, Int>>)
 
 fn main() {

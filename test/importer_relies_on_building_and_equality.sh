@@ -1,6 +1,7 @@
 #!/bin/sh
 # A program whose own claims rest on the package's proves those again, for its own types and without
-# proofs/found. So a proof that only just passes here can stop a user's release.
+# proofs/found. So a proof that only just passes here can stop a user's release. This one rests on
+# the claims about stacking, routing and `==`.
 set -eu
 . test/support/importer.sh
 
