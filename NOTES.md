@@ -35,11 +35,6 @@ None.
     `==`, or need `==` to return.
 
 ## Other rules
-- Under `==`, copying and discarding obey no laws, and are boxes like any other. Copying a wire and
-  discarding one copy isn't a plain wire, and crossing the two copies makes a different diagram.
-- A group of boxes with no path to the diagram's ports counts. It's compared, staged and evaluated.
-- Ports are ordered, on a box and on a diagram, and boxes are the same only if their labels and all
-  their ports' types are.
 - Labels that are equal count as the same, as 0.0 and -0.0 do.
 - A label or a type that doesn't equal itself, such as a NaN, is accepted, but a wire of such a type
   can't be joined.
