@@ -226,7 +226,6 @@ fn Search.follow_pairs(self, edit pairs: Pairs, first_new: Size) -> Bool {
 
   var done = first_new
   while done < pairs.trail.size {
-    invariant @extends(old pairs, pairs), done >= first_new
     invariant if is_ready { @is_sound_before(pairs, done) }
     invariant every solution: List<Size> {
       if @is_finished_by(old pairs, solution) { agrees(pairs, solution) }
